@@ -1,0 +1,158 @@
+// One round of reading: its stories, its readers and their verdicts. This is all that's saved.
+// Exclusions are never stored, so none can outlive the verdicts that it rests on.
+
+// Ids are positions in a Round's lists, which only grow.
+pub type StoryId = Size
+pub type ReaderId = Size
+pub type VerdictId = Size
+
+pub type Places = Int where it >= 1, "has to be 1 or more"
+
+// Names and titles are printed on other people's terminals.
+pub type Name = Text where is_name(it), "can't be blank or have control characters"
+
+fn is_name(text: Str) -> Bool {
+  not text.is_blank() and not text.chars.any(c => c.is_unsafe_to_print())
+}
+
+pub data Story {
+  title: Name,
+  file: Name,    // where its manuscript is, inside the shared folder
+  digest: Text,  // of the manuscript, to recognize one that's added again
+}
+
+// A Unix user ID.
+pub type Account = Int
+
+pub data Reader { name: Name, account: Account }
+
+// The reader who starts a round is its editor.
+pub const editor: ReaderId = 0
+
+pub data Connection { reader: ReaderId, story: StoryId }
+
+pub data Pair { first: StoryId, second: StoryId } where first < second
+
+pub fn pair_of(a: StoryId, b: StoryId) -> Pair {
+  require a != b
+
+  Pair { first: min(a, b), second: max(a, b) }
+}
+
+pub fn Pair.has(self, story: StoryId) -> Bool { @first == story or @second == story }
+
+// A reader's claim on a pair. Once it lapses others may have the pair, but a late answer is taken.
+pub data Hold { reader: ReaderId, pair: Pair, until: Moment }
+
+pub fn Hold.is_live(self, now: Moment) -> Bool { now < @until }
+
+pub data Verdict { reader: ReaderId, stronger: StoryId, weaker: StoryId } where stronger != weaker
+
+pub type Refusal =
+  | name_taken
+  | already_joined(name: Text)
+  | connected(StoryId)
+  | held_by_another
+  | not_held
+
+pub type Round {
+  pub readonly places: Places,
+  pub readonly stories: List<Story> = [],
+  pub readonly readers: List<Reader>,
+  pub readonly connections: List<Connection> = [],
+  pub readonly holds: List<Hold> = [],
+  pub readonly verdicts: List<Verdict> = [],
+}
+  // Nobody holds a story that they've declared a connection to.
+  claim every hold in @holds {
+    every tie in @connections { not (tie.reader == hold.reader and hold.pair.has(tie.story)) }
+  }
+
+pub fn Round.new(places: Places, take first_reader: Reader) -> Round {
+  Round { places, readers: [first_reader] }
+}
+
+pub fn Round.add_story(edit self, take story: Story) -> StoryId {
+  @stories.push(story)
+  @stories.size - 1
+}
+
+// An account gets one name, or a reader could shed their connections by joining again. Only the
+// editor's may have more, to enter the answers of readers who have no account.
+pub fn Round.join(edit self, take reader: Reader) {
+  if @readers.has(reader) { return }
+  if @readers.any(other => other.name == reader.name) { fail Refusal.name_taken }
+  if @readers.find_where(other => other.account == reader.account) is some(id) and id != editor {
+    fail Refusal.already_joined(@readers[id].name)
+  }
+
+  @readers.push(reader)
+}
+
+pub fn Round.is_connected(self, reader: ReaderId, story: StoryId) -> Bool {
+  @connections.has(Connection { reader, story })
+}
+
+pub fn Round.declare(edit self, reader: ReaderId, story: StoryId) {
+  require reader < @readers.size, story < @stories.size
+  claim @connections.has(Connection { reader, story })
+
+  @holds.retain(hold => not (hold.reader == reader and hold.pair.has(story)))
+  @connections.push_unique(Connection { reader, story })
+}
+
+pub fn Round.hold_of(self, reader: ReaderId) -> Hold? {
+  @holds.first_where(hold => hold.reader == reader)
+}
+
+// Takes the place of any hold that the reader had.
+pub fn Round.hold(edit self, wanted: Hold, now: Moment) {
+  require wanted.reader < @readers.size, wanted.pair.second < @stories.size
+  claim if succeeds { @holds.has(wanted) }
+
+  // Nobody else has a live hold on the same pair.
+  claim if succeeds {
+    every hold in @holds {
+      if hold.pair == wanted.pair and now < hold.until { hold == wanted }
+    }
+  }
+
+  @check_may_judge(wanted.reader, wanted.pair.first)
+  @check_may_judge(wanted.reader, wanted.pair.second)
+  is_taken = @holds.any(hold => {
+    hold.reader != wanted.reader and hold.pair == wanted.pair and hold.is_live(now)
+  })
+
+  if is_taken { fail Refusal.held_by_another }
+
+  @release(wanted.reader)
+  @holds.push(wanted)
+}
+
+fn Round.check_may_judge(self, reader: ReaderId, story: StoryId) {
+  if @is_connected(reader, story) { fail Refusal.connected(story) }
+}
+
+pub fn Round.release(edit self, reader: ReaderId) { @holds.retain(hold => hold.reader != reader) }
+
+// Answers the pair that the verdict's reader holds. Repeating a verdict that's already recorded, as
+// after a crash, changes nothing.
+pub fn Round.answer(edit self, verdict: Verdict) -> VerdictId {
+  claim if succeeds { @verdicts.get(result) == verdict }
+
+  @check_may_judge(verdict.reader, verdict.stronger)
+  @check_may_judge(verdict.reader, verdict.weaker)
+  if @hold_of(verdict.reader)?.pair != pair_of(verdict.stronger, verdict.weaker) {
+    return @verdicts.find(verdict) else fail Refusal.not_held
+  }
+
+  @release(verdict.reader)
+  @verdicts.push(verdict)
+  @verdicts.size - 1
+}
+
+// Whether a verdict is part of the web of preferences.
+pub fn Round.counts(self, verdict: Verdict) -> Bool {
+  not @is_connected(verdict.reader, verdict.stronger)
+    and not @is_connected(verdict.reader, verdict.weaker)
+}
