@@ -23,3 +23,40 @@ pub fn judge(edit sample: Round, stronger: StoryId, weaker: StoryId, reader: Rea
   sample.hold(hold_on(reader, stronger, weaker), noon)
   _ = sample.answer(Verdict { reader, stronger, weaker })
 }
+
+// A round in which the editor has given these verdicts, each as (stronger, weaker).
+pub fn judged(places: Places, stories: Size, verdicts: [(StoryId, StoryId)]) -> Round {
+  var sample = new_round(places, stories)
+  for (stronger, weaker) in verdicts { judge(edit sample, stronger, weaker) }
+  sample
+}
+
+// These are small, so that generated steps often meet.
+pub type FewPlaces = Int where 1 <= it <= 4
+pub type SomeStory = Int where 0 <= it < 7
+pub type SomeReader = Int where 0 <= it < 3
+
+pub type Step =
+  | judge(SomeReader, SomeStory, SomeStory)
+  | agree(SomeReader, SomeStory, SomeStory)  // The lower id wins, which makes long chains likelier.
+  | hold(SomeReader, SomeStory, SomeStory)
+  | declare(SomeReader, SomeStory)
+
+// A round of seven stories after these steps, apart from those that it refuses.
+pub fn played(places: Places, steps: [Step]) -> Round {
+  var sample = new_round(places, 7)
+  for step in steps {
+    play(edit sample, step) catch _ {}
+  }
+
+  sample
+}
+
+fn play(edit sample: Round, step: Step) {
+  match step {
+    :judge(reader, a, b) => if a != b { judge(edit sample, a, b, reader) }
+    :agree(reader, a, b) => if a != b { judge(edit sample, min(a, b), max(a, b), reader) }
+    :hold(reader, a, b) => if a != b { sample.hold(hold_on(reader, a, b), noon) }
+    :declare(reader, story) => sample.declare(reader, story)
+  }
+}

@@ -1,0 +1,39 @@
+// A slow model of the spec's words, which calls none of the program's rules.
+import ./round { Round, Verdict }
+
+pub fn valid_verdicts(round: Round) -> List<Verdict> {
+  round.verdicts.filter(verdict => [verdict.stronger, verdict.weaker].all(story => {
+    not round.connections.any(tie => tie.reader == verdict.reader and tie.story == story)
+  }))
+}
+
+// `result[a][b]` is true if a chain of these verdicts leads from a down to b.
+pub fn chains(story_count: Size, verdicts: [Verdict]) -> List<List<Bool>> {
+  var leads = List.filled(story_count, List.filled(story_count, false))
+  for verdict in verdicts { leads[verdict.stronger][verdict.weaker] = true }
+  for middle in 0..story_count {
+    for a in 0..story_count {
+      for b in 0..story_count {
+        if leads[a][middle] and leads[middle][b] { leads[a][b] = true }
+      }
+    }
+  }
+
+  leads
+}
+
+pub fn uncontradicted_verdicts(round: Round) -> List<Verdict> {
+  valid = valid_verdicts(round)
+  leads = chains(round.stories.size, valid)
+  valid.filter(verdict => not leads[verdict.weaker][verdict.stronger])
+}
+
+pub fn contenders(round: Round) -> List<Size> {
+  above = chains(round.stories.size, uncontradicted_verdicts(round))
+  var left = List<Size>()
+  for story in 0..round.stories.size {
+    if above.count(row => row[story]) < round.places { left.push(story) }
+  }
+
+  left
+}
