@@ -1,5 +1,7 @@
 // One round of reading: its stories, its readers and their verdicts. This is all that's saved.
 // Exclusions are never stored, so none can outlive the verdicts that it rests on.
+import json { Json }
+import time
 
 // Ids are positions in a Round's lists, which only grow.
 pub type StoryId = Size
@@ -7,6 +9,7 @@ pub type ReaderId = Size
 pub type VerdictId = Size
 
 pub type Places = Int where it >= 1, "has to be 1 or more"
+pub type Lease = time.Seconds where it > 0s, "has to be more than nothing"
 
 // Names and titles are printed on other people's terminals.
 pub type Name = Text where is_name(it), "can't be blank or have control characters"
@@ -57,19 +60,32 @@ pub type Refusal =
 
 pub type Round {
   pub readonly places: Places,
+  pub readonly lease: Lease,  // how long a hold lasts
   pub readonly stories: List<Story> = [],
   pub readonly readers: List<Reader>,
   pub readonly connections: List<Connection> = [],
   pub readonly holds: List<Hold> = [],
   pub readonly verdicts: List<Verdict> = [],
 }
+  // Every id stands for something. These claims are also tested when a saved round is read.
+  claim @readers.size > 0
+  claim every tie in @connections { tie.reader < @readers.size and tie.story < @stories.size }
+  claim every hold in @holds {
+    hold.reader < @readers.size and hold.pair.second < @stories.size
+  }
+  claim every verdict in @verdicts {
+    verdict.reader < @readers.size and max(verdict.stronger, verdict.weaker) < @stories.size
+  }
   // Nobody holds a story that they've declared a connection to.
+  // allow(slow-guard): there's at most one hold for each reader.
   claim every hold in @holds {
     every tie in @connections { not (tie.reader == hold.reader and hold.pair.has(tie.story)) }
   }
 
-pub fn Round.new(places: Places, take first_reader: Reader) -> Round {
-  Round { places, readers: [first_reader] }
+pub Round is Json { is_saved = true }
+
+pub fn Round.new(places: Places, lease: Lease, take first_reader: Reader) -> Round {
+  Round { places, lease, readers: [first_reader] }
 }
 
 pub fn Round.add_story(edit self, take story: Story) -> StoryId {

@@ -5,7 +5,7 @@ pub const noon = Moment.from_seconds(1_800_000_000)
 
 // Each reader's account is the same as their id.
 pub fn new_round(places: Places, stories: Size, readers: Size = 3) -> Round {
-  var sample = Round(places, Reader { name: "r0", account: 0 })
+  var sample = Round(places, 1h, Reader { name: "r0", account: 0 })
   for id in 1..readers { sample.join(Reader { name: "r{id}", account: id }) }
   for id in 0..stories {
     _ = sample.add_story(Story { title: "s{id}", file: "stories/{id}", digest: "{id}" })

@@ -1,0 +1,38 @@
+// Reads a submission that the editor names.
+import codec
+import file_details
+import printf
+import sha256
+import ./round { Name, Story, StoryId }
+
+// Where the shared folder keeps its copies.
+pub const folder = "stories"
+
+pub data Manuscript { story: Story, contents: List<u8> }
+
+// `id` is the one that the story will have if it's added.
+pub fn load(path: Path, id: StoryId) -> Manuscript {
+  file = file_details.open_regular_file(path)
+  contents = file.read_all()
+  (title, extension) = title_and_extension(file.name)
+  story = Story {
+    title: Name.of(printf.replace_control_chars(title)) else fail file.error(:invalid),
+    file: "{folder}/{id + 1}{extension}",
+    digest: codec.hex(sha256.sha256(contents)),
+  }
+
+  Manuscript { story, contents }
+}
+
+// The copy keeps the extension, so that it opens in the right program.
+fn title_and_extension(path: Str) -> (Str, Str) {
+  name = path.cut_last('/').1 else path
+  (stem, some(ending)) = name.cut_last('.') else return (name, "")
+  is_extension = not ending.is_empty() and ending.bytes.all(b => b.is_letter() or b.is_digit())
+  if is_extension and not stem.is_blank() { (stem, name[stem.size..]) } else { (name, "") }
+}
+
+expect title_and_extension("in.box/Salt Marsh.v2.pdf") == ("Salt Marsh.v2", ".pdf")
+expect title_and_extension("Mr. Fox") == ("Mr. Fox", "")
+expect title_and_extension("in.box/.plan") == (".plan", "")
+expect title_and_extension("And Then...") == ("And Then...", "")

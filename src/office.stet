@@ -1,0 +1,67 @@
+// The shared folder. Commands that change the round take turns by an flock on the folder, which the
+// kernel releases if one dies. Each replaces the round's file whole, so reading needs no lock.
+import file_details
+import file_trees
+import io
+import json
+import unix { ProcessControl }
+import ./manuscripts { Manuscript }
+import ./round { Round }
+
+const round_file = "round.json"
+
+pub type Trouble = no_round | in_use | damaged(json.Error)
+
+// An io.Folder follows no links, so one reader can't plant one to redirect another's writes.
+pub type Office { folder: io.Folder }
+
+// Starts a round in a folder that's new or empty, and opens it to the folder's group alone.
+pub fn start(path: Path, round: Round) {
+  share_new_files()
+  office = Office { folder: io.Folder.open_or_create(path) }
+  _lock = office.folder.lock()
+  if not office.is_free_for(round) { fail Trouble.in_use }
+
+  // With the set-group-ID bit, new files belong to the folder's group and not their maker's.
+  file_details.set_metadata(office.folder, mode: 0o2770)
+  office.save(round)
+}
+
+// A start that was interrupted may have left its own files.
+fn Office.is_free_for(self, round: Round) -> Bool {
+  names = @folder.list_names().filter(name => not file_trees.is_unfinished(name))
+  names.is_empty() or (names == [round_file] and load(@folder) == round)
+}
+
+pub fn open(path: Path) -> Office {
+  share_new_files()
+  Office { folder: io.Folder.open_to_edit(path) }
+}
+
+// Whatever the caller's own umask, the group can use what's made, and nobody else can.
+fn share_new_files() { _ = ProcessControl.umask(0o007) }
+
+pub fn look(path: Path) -> Round { load(io.Folder.open_to_read(path)) }
+
+// Every change goes through here. If `apply` fails, the round stays as it was.
+pub fn Office.change<R: Owned, E>(self, apply: fn(edit Round) -> R fails E) -> R {
+  _lock = @folder.lock()
+  var round = load(@folder)
+  outcome = apply(edit round)
+  @save(round)
+  outcome
+}
+
+// Call this inside `change`, so that the copy is on the disk before the round names it. A copy
+// that a crash leaves unnamed is replaced by the next.
+pub fn Office.shelve(self, manuscript: Manuscript) {
+  @folder.make_folders(manuscripts.folder, mode: 0o750)
+  @folder.save(manuscript.story.file, manuscript.contents, mode: 0o640)
+}
+
+fn load(folder: io.Folder) -> Round {
+  saved = folder.read(round_file) catch io.Error { reason: :missing, .. } { fail Trouble.no_round }
+  json.decode_saved<Round>(saved) catch e { fail Trouble.damaged(e) }
+}
+
+fn Office.save(self, round: Round) { @folder.save(round_file, json.encode(round)) }
