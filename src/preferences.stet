@@ -1,7 +1,7 @@
 // The web of preferences: what a round's verdicts add up to. It's worked out afresh by each
 // command.
 import graph { Graph }
-import ./round { Round, StoryId, Verdict, VerdictId }
+import ./round { Pair, Round, StoryId, Verdict, VerdictId }
 
 // `losses` has, for each story, the verdicts that count and call it the weaker. No such verdict
 // leads to a higher level, and two stories share a level only if a circle joins them.
@@ -65,4 +65,19 @@ pub fn Web.contenders(self) -> List<StoryId> {
   }
 
   contenders
+}
+
+// The story itself, and every story from which a chain leads down to it, disputed or not.
+pub fn Web.at_or_above(self, story: StoryId) -> Set<StoryId> {
+  graph.reachable([story], lower => @losses[lower].map(id => @round.verdicts[id].stronger))
+}
+
+// Whether a chain joins the two stories. If it's disputed, the question is the editor's.
+pub fn Web.is_answered(self, pair: Pair) -> Bool {
+  @at_or_above(pair.first).has(pair.second) or @at_or_above(pair.second).has(pair.first)
+}
+
+// Whether both stories are in contention, and nobody knows which is the stronger.
+pub fn Web.is_open(self, pair: Pair) -> Bool {
+  @is_contender(pair.first) and @is_contender(pair.second) and not @is_answered(pair)
 }

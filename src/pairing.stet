@@ -1,0 +1,119 @@
+// Chooses a reader's next pair. The question that others' answers are least likely to settle comes
+// first, and among those, the one that costs least.
+import ./forecast { Forecast, Outlook, future_count, needless_futures }
+import ./preferences { Web }
+import ./round { Pair, ReaderId, StoryId, pair_of }
+
+pub type NoPair =
+  | settled      // the contenders fit in the shortlist
+  | in_progress  // what's left for this reader is in other hands
+  | too_risky    // what's left is likely to be settled by pairs that are in other hands
+  | connected    // what's left has stories that this reader may not judge
+  | with_editor  // what's left is on circles
+
+// The costs lean toward a knockout tournament, in which unbeaten stories with few wins meet first.
+// That leaves few stories directly below each winner, so the later places take few comparisons.
+// Reading a new story costs as much as several wins, so a reader keeps a winner for a few pairs.
+const cost_of_reading = 5
+const cost_per_win = 2
+const cost_per_story_above = 12
+const cost_per_other_reader = 12
+
+data Contender {
+  story: StoryId,
+  at_or_above: Set<StoryId>,
+  outlook: Outlook,
+  cost: Int,
+  is_sure_of_place: Bool,
+}
+
+// `risk` is the number of futures in which the pair is needless.
+data Candidate { pair: Pair, risk: Int, cost: Int }
+
+pub fn choose(web: Web, reader: ReaderId, now: Moment, accepts_risk: Bool = false) -> Pair {
+  stories = web.contenders()
+  if stories.size <= web.round.places { fail NoPair.settled }
+
+  pending = web.round.holds.filter(hold => hold.is_live(now)).map(hold => hold.pair)
+
+  // A reader whose hold has lapsed may be halfway through it.
+  if web.round.hold_of(reader) is some(own)
+      and web.is_open(own.pair)
+      and not pending.has(own.pair) {
+    return own.pair
+  }
+
+  field = size_up(web, stories, reader, pending)
+  allowed = field.filter(contender => not web.round.is_connected(reader, contender.story))
+  best = best_candidate(allowed, pending) else {
+    if best_candidate(allowed, []) is not none { fail NoPair.in_progress }
+    if best_candidate(field, []) is not none { fail NoPair.connected }
+    fail NoPair.with_editor
+  }
+
+  if best.risk * 2 >= future_count and not accepts_risk { fail NoPair.too_risky }
+  best.pair
+}
+
+// Returns the contenders, cheapest first.
+fn size_up(web: Web, stories: [StoryId], reader: ReaderId, pending: [Pair]) -> List<Contender> {
+  forecast = Forecast.of(web, pending.filter(pair => not web.is_answered(pair)))
+  var wins = List.filled(web.losses.size, 0), is_known = List.filled(web.losses.size, false)
+  for verdict in web.round.verdicts {
+    if web.round.counts(verdict) { wins[verdict.stronger] += 1 }
+    if verdict.reader == reader {
+      is_known[verdict.stronger] = true
+      is_known[verdict.weaker] = true
+    }
+  }
+
+  uppers = stories.map(story => web.at_or_above(story))
+  var at_or_below = List.filled(web.losses.size, 0)
+  for upper in uppers {
+    for story in upper { at_or_below[story] += 1 }
+  }
+
+  var field = List<Contender>()
+  for at, story in stories {
+    cost = (if is_known[story] { 0 } else { cost_of_reading })
+      + cost_per_win * wins[story]
+      + cost_per_story_above * (uppers[at].size - 1)
+      + cost_per_other_reader * pending.count(pair => pair.has(story))
+    field.push(Contender {
+      story,
+      at_or_above: uppers[at],
+      outlook: forecast.outlook(story),
+      cost,
+      is_sure_of_place: stories.size - at_or_below[story] < web.round.places,
+    })
+  }
+
+  field.sort_by_int(contender => contender.cost)
+  field
+}
+
+// The shortlist has no order, so two stories that are both sure of a place needn't meet.
+fn is_worth_asking(a: Contender, b: Contender) -> Bool {
+  not (a.is_sure_of_place and b.is_sure_of_place)
+    and not a.at_or_above.has(b.story)
+    and not b.at_or_above.has(a.story)
+}
+
+// `field` has the cheapest first, so once a pair has no risk, the dearer ones can be skipped.
+fn best_candidate(field: [Contender], taken: [Pair]) -> Candidate? {
+  var best: Candidate? = none
+  for at, a in field {
+    for b in field[at + 1..] {
+      cost = a.cost + b.cost
+      if best is some(found) and found.risk == 0 and found.cost <= cost { break }
+      if not is_worth_asking(a, b) { continue }
+
+      risk = needless_futures(a.outlook, b.outlook)
+      if best is some(found) and (found.risk, found.cost) <= (risk, cost) { continue }
+      pair = pair_of(a.story, b.story)
+      if not taken.has(pair) { best = Candidate { pair, risk, cost } }
+    }
+  }
+
+  best
+}

@@ -1,0 +1,126 @@
+import random
+import ./model
+import ./round { Hold, Places, Round, Verdict }
+import ./samples { FewPlaces, SomeReader, Step, hold_on, judge, judged, new_round, noon, played }
+
+test "a reader is dealt stories that they already know" {
+  var round = new_round(1, 10)
+  judge(edit round, 6, 7, reader: 1)
+  judge(edit round, 8, 9, reader: 1)
+  judge(edit round, 4, 5, reader: 2)
+  expect choose(Web.of(round), 1, noon) == pair_of(6, 8)
+  expect choose(Web.of(round), 2, noon) == pair_of(4, 0)
+  expect choose(Web.of(round), 0, noon) == pair_of(0, 1)
+}
+
+test "a question that nobody else may settle comes before a familiar one" {
+  var round = new_round(1, 6)
+  judge(edit round, 0, 1, reader: 1)
+  round.hold(hold_on(2, 0, 2), noon)
+  expect choose(Web.of(round), 1, noon) == pair_of(3, 4)
+}
+
+test "a pair that's likely to be needless is held back, until the other hold lapses" {
+  var round = new_round(1, 3)
+  round.hold(hold_on(2, 0, 1), noon)
+  expect choose(Web.of(round), 1, noon) fails :too_risky
+  expect choose(Web.of(round), 1, noon, accepts_risk: true) == pair_of(0, 2)
+  expect choose(Web.of(round), 1, noon + 1h) == pair_of(0, 1)
+}
+
+test "a reader gets their lapsed pair back, unless another has it" {
+  var round = new_round(1, 6)
+  round.hold(hold_on(1, 4, 5), noon)
+  expect choose(Web.of(round), 1, noon + 1h) == pair_of(4, 5)
+  round.hold(Hold { ..hold_on(2, 4, 5), until: noon + 2h }, noon + 1h)
+  expect choose(Web.of(round), 1, noon + 1h) == pair_of(0, 1)
+}
+
+test "two stories that are sure of a place aren't compared" {
+  round = judged(3, 4, [(0, 2), (0, 3), (1, 2), (1, 3)])
+  expect choose(Web.of(round), 0, noon) == pair_of(2, 3)
+}
+
+test "a reader is told why there's no pair" {
+  expect choose(Web.of(new_round(2, each(0..=2))), 1, noon) fails :settled
+  expect choose(Web.of(judged(1, 2, [(0, 1), (1, 0)])), 1, noon) fails :with_editor
+
+  var round = new_round(1, 2)
+  round.declare(1, 0)
+  round.hold(hold_on(2, 0, 1), noon)
+  expect choose(Web.of(round), 1, noon) fails :connected
+  expect choose(Web.of(round), 0, noon) fails :in_progress
+}
+
+test "a pair is free, unanswered, in contention and the reader's to judge" (
+  places: FewPlaces,
+  steps: List<Step>,
+  reader: SomeReader,
+) {
+  var round = played(places, steps)
+  round.release(reader)
+  pair = choose(Web.of(round), reader, noon, accepts_risk: true) catch reason {
+    expect (reason is :settled) == (model.contenders(round).size <= places)
+    if reason is :with_editor {
+      expect model.uncontradicted_verdicts(round) != model.valid_verdicts(round)
+    }
+
+    if reason is :in_progress { expect not round.holds.is_empty() }
+    expect reason is not :connected or round.connections.any(tie => tie.reader == reader)
+    return
+  }
+
+  leads = model.chains(round.stories.size, model.valid_verdicts(round))
+  expect not leads[pair.first][pair.second] and not leads[pair.second][pair.first]
+  expect model.contenders(round).count(story => pair.has(story)) == 2
+  expect not round.holds.any(hold => hold.pair == pair)
+  expect not round.connections.any(tie => tie.reader == reader and pair.has(tie.story))
+}
+
+// `readings` counts each story once for each reader of it. An answer is `needless` if the question
+// was no longer open when it came.
+data Effort { comparisons: Int, readings: Int, needless: Int }
+
+// Readers who share one taste claim and answer in a random order, until the shortlist is settled.
+fn read_to_the_end(places: Places, stories: Size, readers: Size, seed: u64) -> Effort {
+  var rng = random.new(seed), rank = List.filled_by(stories, story => story)
+  rng.shuffle(edit rank)
+  var round = new_round(places, stories, readers), seen = Set<(Int, Int)>(), needless = 0
+  loop {
+    reader = rng.below(readers)
+    if round.hold_of(reader) is some(Hold { pair, .. }) {
+      if not Web.of(round).is_open(pair) { needless += 1 }
+      [stronger, weaker] =
+        [pair.first, pair.second].sorted_by(story => rank[story]) else panic("a pair has two")
+      _ = round.answer(Verdict { reader, stronger, weaker })
+      seen.extend([(reader, stronger), (reader, weaker)])
+    } else {
+      pair = choose(Web.of(round), reader, noon) catch reason {
+        if reason is :settled { break }
+        expect not round.holds.is_empty()
+        continue
+      }
+
+      round.hold(hold_on(reader, pair.first, pair.second), noon)
+    }
+  }
+
+  expect Web.of(round).contenders().map(story => rank[story]).sorted()
+    == List.filled_by(min(places, stories), at => at)
+  Effort { comparisons: round.verdicts.size, readings: seen.size, needless }
+}
+
+test "readers who agree always end with the strongest stories" (
+  places: FewPlaces,
+  stories: u8,
+  seed: u64,
+) {
+  _ = read_to_the_end(places, stories % 12, 3, seed)
+}
+
+// Sorting them all would take some 1,250 comparisons. Dealing pairs with no regard to what each
+// reader knows takes some 425 readings.
+test "six readers pick 10 of 200 with little effort to spare" {
+  effort = read_to_the_end(10, 200, 6, u64(each(0..3)))
+  expect effort.comparisons <= 325 and effort.readings <= 295 and effort.needless <= 5
+}
