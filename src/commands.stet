@@ -2,10 +2,12 @@
 // from 0, and their numbers are checked here.
 import ./manuscripts
 import ./office { Office }
-import ./reports { story_label }
-import ./round { Account, Name, Reader, ReaderId, Round, editor }
+import ./pairing
+import ./preferences { Web }
+import ./reports { story_label, verdict_label }
+import ./round { Account, Hold, Name, Pair, Reader, ReaderId, Round, StoryId, Verdict, editor }
 
-pub type Mistake = not_joined | not_your_name | not_the_editor
+pub type Mistake = not_joined | not_your_name | not_the_editor | no_such_story(Int) | same_story
 
 // The account comes from the kernel, and the name from `--as`.
 pub data Caller { account: Account, name: Name? }
@@ -21,6 +23,11 @@ pub fn Caller.reader_in(self, round: Round) -> ReaderId {
 
 fn Caller.check_is_editor(self, round: Round) {
   if @reader_in(round) != editor { fail Mistake.not_the_editor }
+}
+
+fn story_numbered(round: Round, number: Int) -> StoryId {
+  if not 1 <= number <= round.stories.size { fail Mistake.no_such_story(number) }
+  number - 1
 }
 
 pub fn join(edit round: Round, caller: Caller, name: Name) -> Text {
@@ -46,4 +53,51 @@ pub fn add(edit round: Round, caller: Caller, office: Office, files: [Path]) -> 
   }
 
   said
+}
+
+// Shows the reader's pair, after claiming one if they have none.
+pub fn next(
+  edit round: Round,
+  caller: Caller,
+  now: Moment,
+  accepts_risk: Bool,
+  folder: Str,
+) -> Text {
+  reader = caller.reader_in(round)
+  if round.hold_of(reader) is some(hold) and hold.is_live(now) {
+    return reports.assignment(round, hold, folder) + reports.staleness(Web.of(round), hold.pair)
+  }
+
+  pair = pairing.choose(Web.of(round), reader, now, accepts_risk)
+  assign(edit round, reader, pair, now, folder)
+}
+
+fn assign(edit round: Round, reader: ReaderId, pair: Pair, now: Moment, folder: Str) -> Text {
+  hold = Hold { reader, pair, until: now + round.lease }
+  round.hold(hold, now)
+  reports.assignment(round, hold, folder)
+}
+
+// The reader names both stories, so that an answer can't land on a pair that they didn't read.
+pub fn prefer(edit round: Round, caller: Caller, stronger: Int, weaker: Int) -> Text {
+  if stronger == weaker { fail Mistake.same_story }
+  id = round.answer(Verdict {
+    reader: caller.reader_in(round),
+    stronger: story_numbered(round, stronger),
+    weaker: story_numbered(round, weaker),
+  })
+
+  "Recorded {verdict_label(round, id)}\n"
+}
+
+pub fn release(edit round: Round, caller: Caller) -> Text {
+  round.release(caller.reader_in(round))
+  "You hold no pair now.\n"
+}
+
+pub fn declare(edit round: Round, caller: Caller, number: Int) -> Text {
+  reader = caller.reader_in(round)
+  story = story_numbered(round, number)
+  round.declare(reader, story)
+  "{round.readers[reader].name} is connected to {story_label(round, story)}, and has no say on it.\n"
 }

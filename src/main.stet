@@ -5,6 +5,7 @@ import system
 import unix { Process }
 import ./commands { Caller, Mistake }
 import ./office { Trouble }
+import ./pairing { NoPair }
 import ./round { Lease, Name, Places, Reader, Refusal, Round }
 
 // Picks a shortlist by asking readers which of two stories is stronger.
@@ -15,14 +16,22 @@ data Options {
 }
 
 type Command =
-  | init(Init)         // start a round, with you as its editor
-  | add(files: Files)  // (editor) add submissions, each titled by its file's name
-  | join(name: Name)   // become a reader
+  | init(Init)                          // start a round, with you as its editor
+  | add(files: Files)                   // (editor) add submissions, each titled by its file's name
+  | join(name: Name)                    // become a reader
+  | declare(story: Int)                 // declare a connection to a story, for good
+  | next(Next)                          // claim a pair to compare, or show the one that you hold
+  | prefer(stronger: Int, weaker: Int)  // answer the pair that you hold
+  | release                             // give your pair back unanswered
 
 data Init {
   editor: Name,        // your name
   places: Places,      // how many stories the shortlist holds
   lease: Lease = 72h,  // how long a pair is kept for the reader who claimed it
+}
+
+data Next {
+  anyway: Bool,  // accept a pair that others' answers are likely to make needless
 }
 
 type Files = List<cli.File> where it.size > 0
@@ -49,9 +58,19 @@ fn run(options: Options) -> Text {
         (edit round) => commands.add(edit round, caller, desk, files.map(file => file.path()))
       )
     }
-    :join(name) =>
-      office.open(folder).change((edit round) => commands.join(edit round, caller, name))
+    :join(name) => change(folder, round => commands.join(edit round, caller, name))
+    :declare(story) => change(folder, round => commands.declare(edit round, caller, story))
+    :next(next) => change(folder, round => {
+      commands.next(edit round, caller, Clock.now(), next.anyway, options.folder.text())
+    })
+    :prefer(stronger, weaker) =>
+      change(folder, round => commands.prefer(edit round, caller, stronger, weaker))
+    :release => change(folder, round => commands.release(edit round, caller))
   }
+}
+
+fn change<E>(folder: Path, command: fn(edit Round) -> Text fails E) -> Text {
+  office.open(folder).change(command)
 }
 
 fn describe_refusal(refusal: Refusal) -> Text {
@@ -69,6 +88,8 @@ fn describe_mistake(mistake: Mistake) -> Text {
     :not_joined => "you aren't a reader here yet; `join NAME` makes you one"
     :not_your_name => "your account has no reader of that name"
     :not_the_editor => "only the editor can do that"
+    :no_such_story(number) => "there's no story {number}"
+    :same_story => "name two different stories"
   }
 }
 
@@ -78,6 +99,14 @@ fn describe_trouble(trouble: Trouble) -> Text {
     :in_use => "a round needs a folder that's new or empty"
     :damaged(cause) => "the round's file is damaged, and has been left as it is: {cause}"
   }
+}
+
+table describe_no_pair(reason: NoPair) -> Str {
+  :settled     => "there's nothing to compare: the shortlist is settled"
+  :in_progress => "no pair for now: other readers hold the ones that are left"
+  :too_risky   => "no pair for now: others' answers may well settle the ones that are left; --anyway takes one"
+  :connected   => "no pair for now: the ones that are left have stories that you're connected to"
+  :with_editor => "no pair for now: the editor has a circle to break"
 }
 
 fn complain(exit_code: u8, message: Str) -> u8 {
@@ -91,6 +120,7 @@ fn main() -> u8 {
       Refusal(refusal) => complain(1, describe_refusal(refusal))
       Mistake(mistake) => complain(1, describe_mistake(mistake))
       Trouble(trouble) => complain(2, describe_trouble(trouble))
+      NoPair(reason) => complain(3, describe_no_pair(reason))
       io.Error(error) => complain(2, error.unquoted())
     }
   }

@@ -106,3 +106,69 @@ test "two readers can join at once" with scenarios {
 test "a round is started whole or not at all" with scenarios {
   with_inbox(() => check_all_or_nothing("spring init --editor Eve --places 2"))
 }
+
+test "a reader claims a pair, keeps it, and answers it" with scenarios {
+  with_round(() => {
+    pair = said("--as Ann next")
+    expect pair.starts_with("""
+      Which is stronger?
+        1 "Ash"  spring/stories/1.txt
+        2 "Birch"  spring/stories/2.txt
+      Answer `prefer 1 2` or `prefer 2 1`, stronger first. The pair is yours until 20
+      """)
+    expect said("--as Ann next") == pair
+    expect said("--as Bo next").contains("`prefer 3 4`")
+    expect_failure("--as Bo prefer 1 2", 1, "you don't hold that pair; `next` shows yours")
+    expect_failure("--as Ann prefer 1 1", 1, "name two different stories")
+    expect_failure("--as Ann prefer 1 5", 1, "there's no story 5")
+    expect_failure("--as Ann prefer 0 1", 1, "there's no story 0")
+    expect said("--as Ann prefer 2 1") == "Recorded 2 \"Birch\" over 1 \"Ash\" (verdict 1, Ann)\n"
+  })
+}
+
+test "a pair goes to another reader once it's released, lapses or meets a connection"
+    with scenarios {
+  with_round(() => {
+    _ = said("--as Ann next")
+    match each("release", "declare 2", "") {
+      "" => scenarios.move_clock(72h)
+      command => _ = said("--as Ann {command}")
+    }
+
+    expect said("--as Bo next").contains("`prefer 1 2`")
+  })
+}
+
+test "a connected reader can't answer, and is dealt other stories" with scenarios {
+  with_round(() => {
+    run_all(["--as Ann next", "--as Ann declare 2"])
+    expect_failure("--as Ann prefer 2 1", 1, "you've declared a connection to story 2")
+    expect said("--as Ann next").contains("`prefer 1 3`")
+  })
+}
+
+table Concurrent | arguments: Str {
+  answer         | "spring --as Ann prefer 1 2"
+  declare        | "spring --as Ann declare 1"
+  release        | "spring --as Ann release"
+  deal_to_bo     | "spring --as Bo next"
+  deal_to_eve    | "spring next"
+  add            | "spring add in/Elm.pdf"
+}
+
+test "two commands at once act as if one ran after the other" (
+  first: Concurrent,
+  second: Concurrent,
+) with scenarios {
+  with_round(() => {
+    _ = said("--as Ann next")
+    check_concurrent(first.arguments, second.arguments)
+  })
+}
+
+test "whatever fails, a verdict or a declaration is kept once it's acknowledged" with scenarios {
+  with_round(() => {
+    _ = said("--as Ann next")
+    check_all_or_nothing("spring --as Ann {each("prefer 1 2", "declare 1")}")
+  })
+}

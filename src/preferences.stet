@@ -67,6 +67,8 @@ pub fn Web.contenders(self) -> List<StoryId> {
   contenders
 }
 
+pub fn Web.is_settled(self) -> Bool { @contenders().size <= @round.places }
+
 // The story itself, and every story from which a chain leads down to it, disputed or not.
 pub fn Web.at_or_above(self, story: StoryId) -> Set<StoryId> {
   graph.reachable([story], lower => @losses[lower].map(id => @round.verdicts[id].stronger))
