@@ -25,7 +25,7 @@ fn Caller.check_is_editor(self, round: Round) {
   if @reader_in(round) != editor { fail Mistake.not_the_editor }
 }
 
-fn story_numbered(round: Round, number: Int) -> StoryId {
+pub fn story_numbered(round: Round, number: Int) -> StoryId {
   if not 1 <= number <= round.stories.size { fail Mistake.no_such_story(number) }
   number - 1
 }

@@ -6,6 +6,8 @@ import unix { Process }
 import ./commands { Caller, Mistake }
 import ./office { Trouble }
 import ./pairing { NoPair }
+import ./preferences { Web }
+import ./reports
 import ./round { Lease, Name, Places, Reader, Refusal, Round }
 
 // Picks a shortlist by asking readers which of two stories is stronger.
@@ -23,6 +25,9 @@ type Command =
   | next(Next)                          // claim a pair to compare, or show the one that you hold
   | prefer(stronger: Int, weaker: Int)  // answer the pair that you hold
   | release                             // give your pair back unanswered
+  | stories                             // list the stories and their numbers
+  | shortlist                           // show who's left, and the chains behind every exclusion
+  | why(story: Int)                     // show the chains behind one exclusion
 
 data Init {
   editor: Name,        // your name
@@ -66,6 +71,12 @@ fn run(options: Options) -> Text {
     :prefer(stronger, weaker) =>
       change(folder, round => commands.prefer(edit round, caller, stronger, weaker))
     :release => change(folder, round => commands.release(edit round, caller))
+    :stories => reports.stories(office.look(folder))
+    :shortlist => reports.shortlist(Web.of(office.look(folder)))
+    :why(story) => {
+      round = office.look(folder)
+      reports.why(Web.of(round), commands.story_numbered(round, story))
+    }
   }
 }
 

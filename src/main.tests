@@ -154,6 +154,7 @@ table Concurrent | arguments: Str {
   deal_to_bo     | "spring --as Bo next"
   deal_to_eve    | "spring next"
   add            | "spring add in/Elm.pdf"
+  look           | "spring shortlist"
 }
 
 test "two commands at once act as if one ran after the other" (
@@ -171,4 +172,53 @@ test "whatever fails, a verdict or a declaration is kept once it's acknowledged"
     _ = said("--as Ann next")
     check_all_or_nothing("spring --as Ann {each("prefer 1 2", "declare 1")}")
   })
+}
+
+// Ash and Cedar are left, and Damson's exclusion runs through Cedar.
+fn settle() {
+  run_all([
+    "--as Ann next",
+    "--as Bo next",
+    "--as Ann prefer 1 2",
+    "--as Bo prefer 3 4",
+    "--as Ann next",
+    "--as Ann prefer 1 3",
+    "--as Ann next",
+    "--as Ann prefer 3 2",
+  ])
+}
+
+test "the shortlist comes with the chains behind every exclusion" with scenarios {
+  with_round(() => {
+    expect said("shortlist").starts_with("Still in contention: 4 stories for 2 places\n")
+    settle()
+    expect_failure("next", 3, "there's nothing to compare: the shortlist is settled")
+    expect said("shortlist") == """
+      The shortlist is settled: 2 stories for 2 places
+        1 "Ash"
+        3 "Cedar"
+
+      2 "Birch" is excluded:
+        1 "Ash" over 2 "Birch" (verdict 1, Ann)
+        3 "Cedar" over 2 "Birch" (verdict 4, Ann)
+
+      4 "Damson" is excluded:
+        3 "Cedar" over 4 "Damson" (verdict 2, Bo)
+          1 "Ash" over 3 "Cedar" (verdict 3, Ann)
+
+      """
+  })
+}
+
+test "a late declaration lifts the exclusions that rested on the reader's say" with scenarios {
+  with_round(() => {
+    settle()
+    _ = said("--as Bo declare 3")
+    expect said("why 4") == "4 \"Damson\" isn't excluded.\n"
+    expect said("why 2").contains("is excluded")
+  })
+}
+
+test "whatever fails, a story is added with its manuscript or not at all" with scenarios {
+  with_round(() => check_all_or_nothing("spring add in/Elm.pdf", reads: ["spring stories"]))
 }

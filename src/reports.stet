@@ -31,3 +31,47 @@ pub fn staleness(web: Web, pair: Pair) -> Str {
   if web.is_open(pair) and not web.is_settled() { return "" }
   "The shortlist doesn't need this answer now. You may still give it, or `release` the pair.\n"
 }
+
+pub fn stories(round: Round) -> Text {
+  var text = ""
+  for story in 0..round.stories.size { text += "{story_label(round, story)}\n" }
+  text
+}
+
+pub fn shortlist(web: Web) -> Text {
+  contenders = web.contenders()
+  tally = "{contenders.size.with_noun("story", "stories")} for {web.round.places.with_noun("place", "places")}"
+  var text = if web.is_settled() {
+    "The shortlist is settled: {tally}\n"
+  } else {
+    "Still in contention: {tally}\n"
+  }
+
+  for story in contenders { text += "  {story_label(web.round, story)}\n" }
+  for story in 0..web.round.stories.size {
+    if web.exclusion(story) is not none { text += "\n" + why(web, story) }
+  }
+
+  text
+}
+
+pub fn why(web: Web, story: StoryId) -> Text {
+  label = story_label(web.round, story)
+  grounds = web.exclusion(story) else return "{label} isn't excluded.\n"
+  "{label} is excluded:\n" + chains(web.round, story, grounds)
+}
+
+// Lays an exclusion's verdicts out as a tree, with each indented below the one that it continues.
+fn chains(round: Round, story: StoryId, grounds: [VerdictId]) -> Text {
+  by_weaker = grounds.group_by(id => round.verdicts[id].weaker)
+  var text = "", to_show = List<(VerdictId, Int)>(), lower = story, depth = 0
+  loop {
+    if by_weaker.get(lower) is some(ids) {
+      for id in reverse ids { to_show.push((id, depth + 1)) }
+    }
+
+    (id, indent) = to_show.pop() else return text
+    text += "{"  ".repeat(indent)}{verdict_label(round, id)}\n"
+    (lower, depth) = (round.verdicts[id].stronger, indent)
+  }
+}
