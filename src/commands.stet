@@ -42,7 +42,7 @@ pub fn add(edit round: Round, caller: Caller, office: Office, files: [Path]) -> 
   for file in files {
     manuscript = manuscripts.load(file, round.stories.size)
     if by_digest.get(manuscript.story.digest) is some(id) {
-      said += "{manuscript.story.title} is here already, as {story_label(round, id)}\n"
+      said += "{manuscript.story.title} is here already, as {reports.listing(round, id)}\n"
       continue
     }
 
@@ -100,4 +100,22 @@ pub fn declare(edit round: Round, caller: Caller, number: Int) -> Text {
   story = story_numbered(round, number)
   round.declare(reader, story)
   "{round.readers[reader].name} is connected to {story_label(round, story)}, and has no say on it.\n"
+}
+
+pub fn withdraw(edit round: Round, caller: Caller, number: Int) -> Text {
+  caller.check_is_editor(round)
+  story = story_numbered(round, number)
+  before = copy round
+  round.withdraw(story)
+  "{story_label(round, story)} is withdrawn.\n"
+    + reports.consequences(Web.of(before), Web.of(round))
+}
+
+pub fn reinstate(edit round: Round, caller: Caller, number: Int) -> Text {
+  caller.check_is_editor(round)
+  story = story_numbered(round, number)
+  before = copy round
+  round.reinstate(story)
+  "{story_label(round, story)} is reinstated.\n"
+    + reports.consequences(Web.of(before), Web.of(round))
 }

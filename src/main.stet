@@ -28,6 +28,8 @@ type Command =
   | stories                             // list the stories and their numbers
   | shortlist                           // show who's left, and the chains behind every exclusion
   | why(story: Int)                     // show the chains behind one exclusion
+  | withdraw(story: Int)                // (editor) withdraw a story, and reconsider the exclusions
+  | reinstate(story: Int)               // (editor) undo a withdrawal
 
 data Init {
   editor: Name,        // your name
@@ -71,6 +73,8 @@ fn run(options: Options) -> Text {
     :prefer(stronger, weaker) =>
       change(folder, round => commands.prefer(edit round, caller, stronger, weaker))
     :release => change(folder, round => commands.release(edit round, caller))
+    :withdraw(story) => change(folder, round => commands.withdraw(edit round, caller, story))
+    :reinstate(story) => change(folder, round => commands.reinstate(edit round, caller, story))
     :stories => reports.stories(office.look(folder))
     :shortlist => reports.shortlist(Web.of(office.look(folder)))
     :why(story) => {
@@ -89,6 +93,7 @@ fn describe_refusal(refusal: Refusal) -> Text {
     :name_taken => "another reader has that name"
     :already_joined(name) => "your account has already joined, as {name}"
     :connected(story) => "you've declared a connection to story {story + 1}"
+    :withdrawn(story) => "story {story + 1} has been withdrawn"
     :held_by_another => "another reader holds that pair"
     :not_held => "you don't hold that pair; `next` shows yours"
   }

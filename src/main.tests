@@ -154,6 +154,7 @@ table Concurrent | arguments: Str {
   deal_to_bo     | "spring --as Bo next"
   deal_to_eve    | "spring next"
   add            | "spring add in/Elm.pdf"
+  withdraw       | "spring withdraw 1"
   look           | "spring shortlist"
 }
 
@@ -221,4 +222,35 @@ test "a late declaration lifts the exclusions that rested on the reader's say" w
 
 test "whatever fails, a story is added with its manuscript or not at all" with scenarios {
   with_round(() => check_all_or_nothing("spring add in/Elm.pdf", reads: ["spring stories"]))
+}
+
+test "a withdrawal lifts the exclusions that depended on the story, and can be undone"
+    with scenarios {
+  with_round(() => {
+    settle()
+    settled = said("shortlist")
+    expect_failure("--as Ann withdraw 3", 1, "only the editor can do that")
+    expect said("withdraw 3") == """
+      3 "Cedar" is withdrawn.
+        2 "Birch" is back in contention.
+        4 "Damson" is back in contention.
+
+      """
+    expect said("add in/Cedar.txt") == "Cedar is here already, as 3 \"Cedar\" (withdrawn)\n"
+
+    // Ash stood above Damson only by way of Cedar.
+    expect said("--as Bo next").contains("`prefer 1 4`")
+    expect_failure("--as Ann reinstate 3", 1, "only the editor can do that")
+    expect said("reinstate 3").contains("4 \"Damson\" is now excluded")
+    expect said("shortlist") == settled
+    expect said("--as Bo next").contains("doesn't need this answer")
+  })
+}
+
+test "a withdrawal takes the story from the reader who holds it" with scenarios {
+  with_round(() => {
+    run_all(["--as Ann next", "withdraw 2"])
+    expect_failure("--as Ann prefer 1 2", 1, "story 2 has been withdrawn")
+    expect said("--as Ann next").contains("`prefer 1 3`")
+  })
 }

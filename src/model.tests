@@ -3,7 +3,8 @@ import ./round { Round, Verdict }
 
 pub fn valid_verdicts(round: Round) -> List<Verdict> {
   round.verdicts.filter(verdict => [verdict.stronger, verdict.weaker].all(story => {
-    not round.connections.any(tie => tie.reader == verdict.reader and tie.story == story)
+    not round.stories[story].is_withdrawn
+      and not round.connections.any(tie => tie.reader == verdict.reader and tie.story == story)
   }))
 }
 
@@ -32,6 +33,7 @@ pub fn contenders(round: Round) -> List<Size> {
   above = chains(round.stories.size, uncontradicted_verdicts(round))
   var left = List<Size>()
   for story in 0..round.stories.size {
+    if round.stories[story].is_withdrawn { continue }
     if above.count(row => row[story]) < round.places { left.push(story) }
   }
 

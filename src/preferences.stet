@@ -55,7 +55,9 @@ pub fn Web.exclusion(self, story: StoryId) -> List<VerdictId>? {
   }
 }
 
-pub fn Web.is_contender(self, story: StoryId) -> Bool { @exclusion(story) is none }
+pub fn Web.is_contender(self, story: StoryId) -> Bool {
+  not @round.stories[story].is_withdrawn and @exclusion(story) is none
+}
 
 // The stories that may yet be on the shortlist. They are the shortlist once they fit in it.
 pub fn Web.contenders(self) -> List<StoryId> {

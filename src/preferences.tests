@@ -31,7 +31,7 @@ test "the contenders are the model's, and can fill the shortlist" (
   round = played(places, steps)
   contenders = Web.of(round).contenders()
   expect contenders == model.contenders(round)
-  expect contenders.size >= places
+  expect contenders.size >= min(places, round.stories.count(story => not story.is_withdrawn))
 }
 
 test "each exclusion's grounds are unbroken chains" (places: FewPlaces, steps: List<Step>) {

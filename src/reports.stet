@@ -7,6 +7,10 @@ pub fn story_label(round: Round, story: StoryId) -> Text {
   "{story + 1} \"{round.stories[story].title}\""
 }
 
+pub fn listing(round: Round, story: StoryId) -> Text {
+  story_label(round, story) + if round.stories[story].is_withdrawn { " (withdrawn)" } else { "" }
+}
+
 pub fn verdict_label(round: Round, id: VerdictId) -> Text {
   verdict = round.verdicts[id]
   "{story_label(round, verdict.stronger)} over {story_label(round, verdict.weaker)}"
@@ -34,7 +38,7 @@ pub fn staleness(web: Web, pair: Pair) -> Str {
 
 pub fn stories(round: Round) -> Text {
   var text = ""
-  for story in 0..round.stories.size { text += "{story_label(round, story)}\n" }
+  for story in 0..round.stories.size { text += "{listing(round, story)}\n" }
   text
 }
 
@@ -74,4 +78,26 @@ fn chains(round: Round, story: StoryId, grounds: [VerdictId]) -> Text {
     text += "{"  ".repeat(indent)}{verdict_label(round, id)}\n"
     (lower, depth) = (round.verdicts[id].stronger, indent)
   }
+}
+
+// What a change did to the exclusions. One is reconsidered if any verdict behind it has stopped
+// counting, and it may then stand on others.
+pub fn consequences(before: Web, after: Web) -> Text {
+  var text = ""
+  for story, details in after.round.stories {
+    if details.is_withdrawn { continue }
+    label = story_label(after.round, story)
+    match (before.exclusion(story), after.exclusion(story)) {
+      (none, none) => {}
+      (none, some(_)) => text += "  {label} is now excluded.\n"
+      (some(_), none) => text += "  {label} is back in contention.\n"
+      (some(grounds), some(_)) => if grounds.any(
+        id => not after.round.counts(after.round.verdicts[id])
+      ) {
+        text += "  {label} is still excluded, by other verdicts.\n"
+      }
+    }
+  }
+
+  text
 }

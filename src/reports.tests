@@ -12,3 +12,11 @@ test "an exclusion is shown as chains that lead up from the story" {
     """
   expect why(Web.of(round), 2) == "3 \"s2\" isn't excluded.\n"
 }
+
+test "a reconsidered exclusion may stand on other verdicts" {
+  before = judged(1, 4, [(0, 2), (1, 2), (1, 3)])
+  var after = copy before
+  after.withdraw(0)
+  expect consequences(Web.of(before), Web.of(after))
+    == "  3 \"s2\" is still excluded, by other verdicts.\n"
+}

@@ -22,6 +22,7 @@ pub data Story {
   title: Name,
   file: Name,    // where its manuscript is, inside the shared folder
   digest: Text,  // of the manuscript, to recognize one that's added again
+  is_withdrawn: Bool = false,
 }
 
 // A Unix user ID.
@@ -55,6 +56,7 @@ pub type Refusal =
   | name_taken
   | already_joined(name: Text)
   | connected(StoryId)
+  | withdrawn(StoryId)
   | held_by_another
   | not_held
 
@@ -91,6 +93,20 @@ pub fn Round.new(places: Places, lease: Lease, take first_reader: Reader) -> Rou
 pub fn Round.add_story(edit self, take story: Story) -> StoryId {
   @stories.push(story)
   @stories.size - 1
+}
+
+pub fn Round.withdraw(edit self, story: StoryId) {
+  require story < @stories.size
+  claim @stories[story].is_withdrawn
+
+  @holds.retain(hold => not hold.pair.has(story))
+  @stories[story].is_withdrawn = true
+}
+
+pub fn Round.reinstate(edit self, story: StoryId) {
+  require story < @stories.size
+
+  @stories[story].is_withdrawn = false
 }
 
 // An account gets one name, or a reader could shed their connections by joining again. Only the
@@ -147,6 +163,7 @@ pub fn Round.hold(edit self, wanted: Hold, now: Moment) {
 
 fn Round.check_may_judge(self, reader: ReaderId, story: StoryId) {
   if @is_connected(reader, story) { fail Refusal.connected(story) }
+  if @stories[story].is_withdrawn { fail Refusal.withdrawn(story) }
 }
 
 pub fn Round.release(edit self, reader: ReaderId) { @holds.retain(hold => hold.reader != reader) }
@@ -169,6 +186,7 @@ pub fn Round.answer(edit self, verdict: Verdict) -> VerdictId {
 
 // Whether a verdict is part of the web of preferences.
 pub fn Round.counts(self, verdict: Verdict) -> Bool {
-  not @is_connected(verdict.reader, verdict.stronger)
-    and not @is_connected(verdict.reader, verdict.weaker)
+  [verdict.stronger, verdict.weaker].all(story => {
+    not @stories[story].is_withdrawn and not @is_connected(verdict.reader, story)
+  })
 }

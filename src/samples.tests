@@ -41,6 +41,8 @@ pub type Step =
   | agree(SomeReader, SomeStory, SomeStory)  // The lower id wins, which makes long chains likelier.
   | hold(SomeReader, SomeStory, SomeStory)
   | declare(SomeReader, SomeStory)
+  | withdraw(SomeStory)
+  | reinstate(SomeStory)
 
 // A round of seven stories after these steps, apart from those that it refuses.
 pub fn played(places: Places, steps: [Step]) -> Round {
@@ -58,5 +60,7 @@ fn play(edit sample: Round, step: Step) {
     :agree(reader, a, b) => if a != b { judge(edit sample, min(a, b), max(a, b), reader) }
     :hold(reader, a, b) => if a != b { sample.hold(hold_on(reader, a, b), noon) }
     :declare(reader, story) => sample.declare(reader, story)
+    :withdraw(story) => sample.withdraw(story)
+    :reinstate(story) => sample.reinstate(story)
   }
 }
