@@ -7,7 +7,14 @@ import ./preferences { Web }
 import ./reports { story_label, verdict_label }
 import ./round { Account, Hold, Name, Pair, Reader, ReaderId, Round, StoryId, Verdict, editor }
 
-pub type Mistake = not_joined | not_your_name | not_the_editor | no_such_story(Int) | same_story
+pub type Mistake =
+  | not_joined
+  | not_your_name
+  | not_the_editor
+  | no_such_story(Int)
+  | same_story
+  | no_such_verdict(Int)
+  | not_on_a_circle
 
 // The account comes from the kernel, and the name from `--as`.
 pub data Caller { account: Account, name: Name? }
@@ -87,7 +94,12 @@ pub fn prefer(edit round: Round, caller: Caller, stronger: Int, weaker: Int) -> 
     weaker: story_numbered(round, weaker),
   })
 
-  "Recorded {verdict_label(round, id)}\n"
+  var said = "Recorded {verdict_label(round, id)}\n"
+  if Web.of(round).is_disputed(round.verdicts[id]) {
+    said += "That closes a circle, which goes to the editor.\n"
+  }
+
+  said
 }
 
 pub fn release(edit round: Round, caller: Caller) -> Text {
@@ -118,4 +130,20 @@ pub fn reinstate(edit round: Round, caller: Caller, number: Int) -> Text {
   round.reinstate(story)
   "{story_label(round, story)} is reinstated.\n"
     + reports.consequences(Web.of(before), Web.of(round))
+}
+
+// The editor overrules a reader only to break a circle.
+pub fn strike(edit round: Round, caller: Caller, number: Int) -> Text {
+  if not 1 <= number <= round.verdicts.size { fail Mistake.no_such_verdict(number) }
+  (id, reader) = (number - 1, caller.reader_in(round))
+  before = copy round
+  web = Web.of(before)
+  verdict = before.verdicts[id]
+  overrules = reader == editor and verdict.reader != editor and verdict.struck_by is none
+  if overrules and not (before.counts(verdict) and web.is_disputed(verdict)) {
+    fail Mistake.not_on_a_circle
+  }
+
+  round.strike(id, reader)
+  "Struck {verdict_label(round, id)}\n" + reports.consequences(web, Web.of(round))
 }

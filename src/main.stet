@@ -18,18 +18,20 @@ data Options {
 }
 
 type Command =
-  | init(Init)                          // start a round, with you as its editor
-  | add(files: Files)                   // (editor) add submissions, each titled by its file's name
-  | join(name: Name)                    // become a reader
-  | declare(story: Int)                 // declare a connection to a story, for good
-  | next(Next)                          // claim a pair to compare, or show the one that you hold
+  | init(Init)  // start a round, with you as its editor
+  | add(files: Files)  // (editor) add submissions, each titled by its file's name
+  | join(name: Name)  // become a reader
+  | declare(story: Int)  // declare a connection to a story, for good
+  | next(Next)  // claim a pair to compare, or show the one that you hold
   | prefer(stronger: Int, weaker: Int)  // answer the pair that you hold
-  | release                             // give your pair back unanswered
-  | stories                             // list the stories and their numbers
-  | shortlist                           // show who's left, and the chains behind every exclusion
-  | why(story: Int)                     // show the chains behind one exclusion
-  | withdraw(story: Int)                // (editor) withdraw a story, and reconsider the exclusions
-  | reinstate(story: Int)               // (editor) undo a withdrawal
+  | release  // give your pair back unanswered
+  | stories  // list the stories and their numbers
+  | shortlist  // show who's left, and the chains behind every exclusion
+  | why(story: Int)  // show the chains behind one exclusion
+  | withdraw(story: Int)  // (editor) withdraw a story, and reconsider the exclusions
+  | reinstate(story: Int)  // (editor) undo a withdrawal
+  | circles  // show the verdicts that contradict each other
+  | strike(verdict: Int)  // take back your verdict, or (editor) anyone's that's on a circle
 
 data Init {
   editor: Name,        // your name
@@ -75,6 +77,8 @@ fn run(options: Options) -> Text {
     :release => change(folder, round => commands.release(edit round, caller))
     :withdraw(story) => change(folder, round => commands.withdraw(edit round, caller, story))
     :reinstate(story) => change(folder, round => commands.reinstate(edit round, caller, story))
+    :strike(verdict) => change(folder, round => commands.strike(edit round, caller, verdict))
+    :circles => reports.circles(Web.of(office.look(folder)))
     :stories => reports.stories(office.look(folder))
     :shortlist => reports.shortlist(Web.of(office.look(folder)))
     :why(story) => {
@@ -96,6 +100,7 @@ fn describe_refusal(refusal: Refusal) -> Text {
     :withdrawn(story) => "story {story + 1} has been withdrawn"
     :held_by_another => "another reader holds that pair"
     :not_held => "you don't hold that pair; `next` shows yours"
+    :not_yours => "that's another reader's verdict"
   }
 }
 
@@ -106,6 +111,8 @@ fn describe_mistake(mistake: Mistake) -> Text {
     :not_the_editor => "only the editor can do that"
     :no_such_story(number) => "there's no story {number}"
     :same_story => "name two different stories"
+    :no_such_verdict(number) => "there's no verdict {number}"
+    :not_on_a_circle => "that verdict isn't on a circle, so only its reader can strike it"
   }
 }
 

@@ -254,3 +254,43 @@ test "a withdrawal takes the story from the reader who holds it" with scenarios 
     expect said("--as Ann next").contains("`prefer 1 3`")
   })
 }
+
+// Ann answers late, after Bo has taken the pair over and said the opposite.
+fn disagree() {
+  _ = said("--as Ann next")
+  scenarios.move_clock(72h)
+  run_all(["--as Bo next", "--as Bo prefer 2 1"])
+  expect said("--as Ann prefer 1 2").ends_with("That closes a circle, which goes to the editor.\n")
+}
+
+test "a circle goes to the editor, who breaks it" with scenarios {
+  with_round(() => {
+    disagree()
+    circles = said("circles")
+    expect circles == """
+      A circle for the editor:
+        1 "Ash" over 2 "Birch" (verdict 2, Ann)
+        2 "Birch" over 1 "Ash" (verdict 1, Bo)
+      `strike VERDICT` breaks a circle.
+
+      """
+    expect said("shortlist").ends_with(circles)
+    expect_failure("--as Ann strike 1", 1, "that's another reader's verdict")
+    expect_failure("strike 3", 1, "there's no verdict 3")
+    expect said(each("strike 1", "--as Bo strike 1")).starts_with("Struck 2 \"Birch\" over 1")
+    expect said("circles") == "There are no circles.\n"
+    expect_failure(
+      "strike 2",
+      1,
+      "that verdict isn't on a circle, so only its reader can strike it",
+    )
+  })
+}
+
+test "the editor can't rule on a story that they're connected to" with scenarios {
+  with_round(() => {
+    disagree()
+    _ = said("declare 1")
+    expect_failure("strike {each(1, 2)}", 1, "you've declared a connection to story 1")
+  })
+}

@@ -2,10 +2,12 @@
 import ./round { Round, Verdict }
 
 pub fn valid_verdicts(round: Round) -> List<Verdict> {
-  round.verdicts.filter(verdict => [verdict.stronger, verdict.weaker].all(story => {
-    not round.stories[story].is_withdrawn
-      and not round.connections.any(tie => tie.reader == verdict.reader and tie.story == story)
-  }))
+  round.verdicts.filter(
+    verdict => verdict.struck_by is none and [verdict.stronger, verdict.weaker].all(story => {
+      not round.stories[story].is_withdrawn
+        and not round.connections.any(tie => tie.reader == verdict.reader and tie.story == story)
+    })
+  )
 }
 
 // `result[a][b]` is true if a chain of these verdicts leads from a down to b.

@@ -85,3 +85,30 @@ pub fn Web.is_answered(self, pair: Pair) -> Bool {
 pub fn Web.is_open(self, pair: Pair) -> Bool {
   @is_contender(pair.first) and @is_contender(pair.second) and not @is_answered(pair)
 }
+
+// Short circles, the newest first, that between them have every disputed verdict. In each, a
+// verdict's weaker story is the next one's stronger.
+pub fn Web.circles(self) -> List<List<VerdictId>> {
+  beats = graph_of(@round, @losses)
+  var circles = List<List<VerdictId>>(), covered = Set<VerdictId>()
+  for id, verdict in reverse @round.verdicts {
+    if not @round.counts(verdict) or not @is_disputed(verdict) or covered.has(id) { continue }
+
+    way_back = beats.shortest_path(verdict.weaker, story => story == verdict.stronger)
+      else panic("a disputed verdict lies on a circle")
+    var circle: List<VerdictId> = [id]
+    for at in 1..way_back.size {
+      circle.push(@verdict_between(way_back[at - 1], way_back[at]))
+    }
+
+    covered.extend(circle)
+    circles.push(circle)
+  }
+
+  circles
+}
+
+fn Web.verdict_between(self, stronger: StoryId, weaker: StoryId) -> VerdictId {
+  @losses[weaker].first_where(id => @round.verdicts[id].stronger == stronger)
+    else panic("each edge of the graph is a verdict")
+}

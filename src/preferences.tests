@@ -51,3 +51,29 @@ test "each exclusion's grounds are unbroken chains" (places: FewPlaces, steps: L
     expect grounds.size == places
   }
 }
+
+test "the circles close, and have just the contradicted verdicts" (steps: List<Step>) {
+  round = played(1, steps)
+  var shown = Set<VerdictId>()
+  for circle in Web.of(round).circles() {
+    shown.extend(circle)
+    for at, id in circle {
+      expect round.verdicts[id].weaker == round.verdicts[circle[(at + 1) % circle.size]].stronger
+    }
+  }
+
+  (valid, sound) = (model.valid_verdicts(round), model.uncontradicted_verdicts(round))
+  for id, verdict in round.verdicts {
+    expect shown.has(id) == (valid.has(verdict) and not sound.has(verdict))
+  }
+}
+
+test "breaking a circle never lifts an exclusion" (places: FewPlaces, steps: List<Step>) {
+  round = played(places, steps)
+  contenders = Web.of(round).contenders()
+  for id in Web.of(round).circles().flat_map(circle => circle) {
+    var after = copy round
+    after.strike(id, round.verdicts[id].reader)
+    expect Web.of(after).contenders().all(story => contenders.has(story))
+  }
+}

@@ -56,6 +56,7 @@ pub fn shortlist(web: Web) -> Text {
     if web.exclusion(story) is not none { text += "\n" + why(web, story) }
   }
 
+  if not web.circles().is_empty() { text += "\n" + circles(web) }
   text
 }
 
@@ -100,4 +101,18 @@ pub fn consequences(before: Web, after: Web) -> Text {
   }
 
   text
+}
+
+pub fn circles(web: Web) -> Text {
+  var text = ""
+  for circle in web.circles() {
+    text += "A circle for the editor:\n"
+    for id in circle { text += "  {verdict_label(web.round, id)}\n" }
+  }
+
+  if text.is_empty() {
+    "There are no circles.\n"
+  } else {
+    text + "`strike VERDICT` breaks a circle.\n"
+  }
 }

@@ -50,7 +50,12 @@ pub data Hold { reader: ReaderId, pair: Pair, until: Moment }
 
 pub fn Hold.is_live(self, now: Moment) -> Bool { now < @until }
 
-pub data Verdict { reader: ReaderId, stronger: StoryId, weaker: StoryId } where stronger != weaker
+pub data Verdict {
+  reader: ReaderId,
+  stronger: StoryId,
+  weaker: StoryId,
+  struck_by: ReaderId? = none,  // A verdict that's struck stays on the record.
+} where stronger != weaker
 
 pub type Refusal =
   | name_taken
@@ -59,6 +64,7 @@ pub type Refusal =
   | withdrawn(StoryId)
   | held_by_another
   | not_held
+  | not_yours
 
 pub type Round {
   pub readonly places: Places,
@@ -184,9 +190,20 @@ pub fn Round.answer(edit self, verdict: Verdict) -> VerdictId {
   @verdicts.size - 1
 }
 
+// A reader may strike their own verdict, and the editor anyone's. Striking one is a judgment too.
+pub fn Round.strike(edit self, id: VerdictId, reader: ReaderId) {
+  require id < @verdicts.size
+
+  verdict = @verdicts[id]
+  if reader != verdict.reader and reader != editor { fail Refusal.not_yours }
+  @check_may_judge(reader, verdict.stronger)
+  @check_may_judge(reader, verdict.weaker)
+  if verdict.struck_by is none { @verdicts[id].struck_by = reader }
+}
+
 // Whether a verdict is part of the web of preferences.
 pub fn Round.counts(self, verdict: Verdict) -> Bool {
-  [verdict.stronger, verdict.weaker].all(story => {
+  verdict.struck_by is none and [verdict.stronger, verdict.weaker].all(story => {
     not @stories[story].is_withdrawn and not @is_connected(verdict.reader, story)
   })
 }

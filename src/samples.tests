@@ -43,6 +43,7 @@ pub type Step =
   | declare(SomeReader, SomeStory)
   | withdraw(SomeStory)
   | reinstate(SomeStory)
+  | strike(SomeReader, u8)
 
 // A round of seven stories after these steps, apart from those that it refuses.
 pub fn played(places: Places, steps: [Step]) -> Round {
@@ -62,5 +63,6 @@ fn play(edit sample: Round, step: Step) {
     :declare(reader, story) => sample.declare(reader, story)
     :withdraw(story) => sample.withdraw(story)
     :reinstate(story) => sample.reinstate(story)
+    :strike(reader, id) => if id < sample.verdicts.size { sample.strike(id, reader) }
   }
 }
