@@ -30,17 +30,22 @@ type Command =
   | why(story: Int)  // show the chains behind one exclusion
   | withdraw(story: Int)  // (editor) withdraw a story, and reconsider the exclusions
   | reinstate(story: Int)  // (editor) undo a withdrawal
-  | circles  // show the verdicts that contradict each other
+  | circles(Circles)  // show the verdicts that contradict each other
   | strike(verdict: Int)  // take back your verdict, or (editor) anyone's that's on a circle
 
 data Init {
-  editor: Name,        // your name
-  places: Places,      // how many stories the shortlist holds
-  lease: Lease = 72h,  // how long a pair is kept for the reader who claimed it
-}
+  editor: Name,           // your name
+  places: Places,         // how many stories the shortlist holds
+  lease: Duration = 72h,  // how long a pair is kept for the reader who claimed it
+} where lease > 0s, "--lease has to be more than 0s"
 
 data Next {
   anyway: Bool,  // accept a pair that others' answers are likely to make needless
+  wait: Bool,    // if there's no pair for you now, wait until there is
+}
+
+data Circles {
+  wait: Bool,  // if there's no circle now, wait until there is
 }
 
 type Files = List<cli.File> where it.size > 0
@@ -69,16 +74,14 @@ fn run(options: Options) -> Text {
     }
     :join(name) => change(folder, round => commands.join(edit round, caller, name))
     :declare(story) => change(folder, round => commands.declare(edit round, caller, story))
-    :next(next) => change(folder, round => {
-      commands.next(edit round, caller, Clock.now(), next.anyway, options.folder.text())
-    })
+    :next(next) => claim_pair(folder, options.folder.text(), caller, next)
     :prefer(stronger, weaker) =>
       change(folder, round => commands.prefer(edit round, caller, stronger, weaker))
     :release => change(folder, round => commands.release(edit round, caller))
     :withdraw(story) => change(folder, round => commands.withdraw(edit round, caller, story))
     :reinstate(story) => change(folder, round => commands.reinstate(edit round, caller, story))
     :strike(verdict) => change(folder, round => commands.strike(edit round, caller, verdict))
-    :circles => reports.circles(Web.of(office.look(folder)))
+    :circles(circles) => show_circles(folder, circles)
     :stories => reports.stories(office.look(folder))
     :shortlist => reports.shortlist(Web.of(office.look(folder)))
     :why(story) => {
@@ -86,6 +89,33 @@ fn run(options: Options) -> Text {
       reports.why(Web.of(round), commands.story_numbered(round, story))
     }
   }
+}
+
+fn claim_pair(folder: Path, folder_name: Str, caller: Caller, next: Next) -> Text {
+  if not next.wait {
+    // The clock is read once the lock is held, since the wait for it may be long.
+    return change(
+      folder,
+      round => commands.next(edit round, caller, Clock.now(), next.anyway, folder_name),
+    )
+  }
+
+  office.wait_for(folder, () => {
+    claim_pair(folder, folder_name, caller, Next { ..next, wait: false }) catch NoPair(reason) {
+      if reason is :settled { fail reason }
+      return none
+    }
+  })
+}
+
+fn show_circles(folder: Path, circles: Circles) -> Text {
+  if not circles.wait { return reports.circles(Web.of(office.look(folder))) }
+
+  office.wait_for(folder, () => {
+    round = office.look(folder)
+    web = Web.of(round)
+    if web.circles().is_empty() { none } else { reports.circles(web) }
+  })
 }
 
 fn change<E>(folder: Path, command: fn(edit Round) -> Text fails E) -> Text {

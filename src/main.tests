@@ -1,6 +1,7 @@
 // These tests run the real main on a simulated machine.
 import server/scenarios {
-  CommandResult, check_all_or_nothing, check_concurrent, read_file, run_command, write_file,
+  CommandResult, check_all_or_nothing, check_concurrent, read_file, run_command, start_command,
+  write_file,
 }
 
 fn with_inbox(scene: fn()) {
@@ -292,5 +293,49 @@ test "the editor can't rule on a story that they're connected to" with scenarios
     disagree()
     _ = said("declare 1")
     expect_failure("strike {each(1, 2)}", 1, "you've declared a connection to story 1")
+  })
+}
+
+// Ann holds the only useful pair.
+fn with_last_pair(scene: fn()) {
+  with_inbox(() => {
+    run_all([
+      "init --editor Eve --places 1 --lease 25m",
+      "add in/Ash.txt in/Birch.txt",
+      "join Ann",
+      "--as Ann next",
+    ])
+    scene()
+  })
+}
+
+test "a waiting reader gets a pair as soon as it's released or lapses" with scenarios {
+  with_last_pair(() => {
+    expect_failure("next", 3, "no pair for now: other readers hold the ones that are left")
+    waiter = start_command("spring next --wait")
+    scenarios.wait(24m)
+    expect waiter.exit_code() is none
+    if each(true, false) { _ = said("--as Ann release") } else { scenarios.wait(1m) }
+    expect waiter.wait_for_exit(2s) == 0
+    expect waiter.stdout().contains("`prefer 1 2`")
+  })
+}
+
+test "a waiting reader is let go when the shortlist is settled" with scenarios {
+  with_last_pair(() => {
+    waiter = start_command("spring next --wait")
+    scenarios.wait(1m)
+    _ = said("--as Ann prefer 1 2")
+    expect waiter.wait_for_exit(2s) == 3
+  })
+}
+
+test "a waiting editor hears of a circle as it closes" with scenarios {
+  with_round(() => {
+    waiter = start_command("spring circles --wait")
+    scenarios.wait(1m)
+    disagree()
+    expect waiter.wait_for_exit(2s) == 0
+    expect waiter.stdout() == said("circles")
   })
 }

@@ -2,13 +2,18 @@
 // kernel releases if one dies. Each replaces the round's file whole, so reading needs no lock.
 import file_details
 import file_trees
+import file_watch
 import io
 import json
+import tasks
 import unix { ProcessControl }
 import ./manuscripts { Manuscript }
 import ./round { Round }
 
 const round_file = "round.json"
+
+// A timer doesn't follow the date when that's reset or the machine sleeps, so waiters look again.
+const longest_wait = 10m
 
 pub type Trouble = no_round | in_use | damaged(json.Error)
 
@@ -57,6 +62,25 @@ pub fn Office.change<R: Owned, E>(self, apply: fn(edit Round) -> R fails E) -> R
 pub fn Office.shelve(self, manuscript: Manuscript) {
   @folder.make_folders(manuscripts.folder, mode: 0o750)
   @folder.save(manuscript.story.file, manuscript.contents, mode: 0o640)
+}
+
+// Calls `attempt` until it returns something. In between, it holds no lock, and sleeps until
+// inotify reports a change or a hold lapses. An attempt that returns none mustn't save, or it wakes
+// itself.
+pub fn wait_for<E>(path: Path, attempt: fn() -> Text? fails E) -> Text {
+  // The watch starts first, so that it can't miss a change that follows an attempt.
+  var watch = file_watch.watch_tree(path, [manuscripts.folder])
+  loop {
+    began = Clock.now()
+    if attempt() is some(found) { return found }
+
+    var wake_at = began + longest_wait
+    for hold in look(path).holds {
+      if hold.is_live(began) { wake_at = min(wake_at, hold.until) }
+    }
+
+    _ = tasks.within(wake_at - began, () => watch.next())
+  }
 }
 
 fn load(folder: io.Folder) -> Round {

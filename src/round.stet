@@ -9,7 +9,7 @@ pub type ReaderId = Size
 pub type VerdictId = Size
 
 pub type Places = Int where it >= 1, "has to be 1 or more"
-pub type Lease = time.Seconds where it > 0s, "has to be more than nothing"
+pub type Lease = time.Seconds where it > 0s
 
 // Names and titles are printed on other people's terminals.
 pub type Name = Text where is_name(it), "can't be blank or have control characters"
