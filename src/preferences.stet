@@ -1,7 +1,13 @@
 // The web of preferences: what a round's verdicts add up to. It's worked out afresh by each
 // command.
+part preferences_proofs
+
 import graph { Graph }
 import ./round { Pair, Round, StoryId, Verdict, VerdictId }
+import ./terms {
+  Chain, crowd_out, is_chain, is_contradicted, is_crowded_out, is_sound_chain, is_submitted,
+  is_valid, stands_above,
+}
 
 // `losses` has, for each story, the verdicts that count and call it the weaker. No such verdict
 // leads to a higher level, and two stories share a level only if a circle joins them.
@@ -10,13 +16,45 @@ pub type Web {
   pub readonly losses: List<List<VerdictId>>,
   levels: List<u32>,
 }
+  claim are_losses(@round, @losses)
+  claim are_levels(@round, @levels)
+
+spec fn are_losses(round: Round, losses: [List<VerdictId>]) -> Bool {
+  losses.size == round.stories.size and every story, ids in losses {
+    every id in ids {
+      id < round.verdicts.size
+        and round.verdicts[id].weaker == story
+        and is_valid(round, round.verdicts[id])
+    }
+  }
+}
+
+spec fn are_levels(round: Round, levels: [u32]) -> Bool {
+  levels.size == round.stories.size and every verdict in round.verdicts {
+    if is_valid(round, verdict) { levels[verdict.stronger] >= levels[verdict.weaker] }
+  }
+}
 
 pub fn Web.of(round: Round) -> Web {
+  claim identical(result.round, round)
+
   losses = losses_in(round)
-  Web { round, losses, levels: graph_of(round, losses).strongly_connected_components().labels }
+  levels = graph_of(round, losses).strongly_connected_components().labels
+
+  // The library's components aren't proved, so this checks what the proof of an exclusion needs.
+  if levels.size != round.stories.size { panic("every story has a level") }
+  for verdict in round.verdicts {
+    if round.counts(verdict) and levels[verdict.stronger] < levels[verdict.weaker] {
+      panic("no verdict leads to a higher level")
+    }
+  }
+
+  Web { round, losses, levels }
 }
 
 fn losses_in(round: Round) -> List<List<VerdictId>> {
+  claim are_losses(round, result)
+
   var losses = List.filled(round.stories.size, List<VerdictId>())
   for id, verdict in round.verdicts {
     if round.counts(verdict) { losses[verdict.weaker].push(id) }
@@ -40,11 +78,19 @@ pub fn Web.is_disputed(self, verdict: Verdict) -> Bool {
 // Returns the verdicts that exclude a story, if any do. There's one for each place on the
 // shortlist. Each puts a different story above this one, or above the winner of an earlier verdict.
 pub fn Web.exclusion(self, story: StoryId) -> List<VerdictId>? {
+  claim if result is some(ids) { @outrank(winners(@round, ids), story) }
+
   var grounds = List<VerdictId>(), above = Set<StoryId>(), lower = story, climbed = 0
   loop {
+    invariant @has_climbed(story, winners(@round, grounds), above)
+    invariant lower == story or (@is_higher(lower, story) and stands_above(@round, lower, story))
+
     for id in @losses[lower] {
+      invariant @has_climbed(story, winners(@round, grounds), above)
+
       verdict = @round.verdicts[id]
       if @is_disputed(verdict) or above.has(verdict.stronger) { continue }
+      proof extend_chain(@round, @levels, verdict, story)
       above.add(verdict.stronger)
       grounds.push(id)
       if grounds.size == @round.places { return grounds }
@@ -61,8 +107,25 @@ pub fn Web.is_contender(self, story: StoryId) -> Bool {
 
 // The stories that may yet be on the shortlist. They are the shortlist once they fit in it.
 pub fn Web.contenders(self) -> List<StoryId> {
+  claim every story in result { is_submitted(@round, story) }
+  claim every i in 1..result.size { result[i - 1] < result[i] }
+
+  // A story is left out only if enough others stand above it, without contradiction.
+  claim keeps_the_rest(@round, result)
+
+  // If any story is excluded, enough are left to fill the shortlist.
+  claim every story in 0..@round.stories.size {
+    if is_submitted(@round, story) and not result.has(story) { result.size >= @round.places }
+  } by {
+    if is_submitted(@round, story) and not result.has(story) { @fills_shortlist(result, story) }
+  }
+
   var contenders = List<StoryId>()
   for story in 0..@round.stories.size {
+    invariant every each in 0..story {
+      if is_submitted(@round, each) { @keeps_or_outranks(contenders, each) }
+    }
+
     if @is_contender(story) { contenders.push(story) }
   }
 

@@ -2,6 +2,7 @@
 // Exclusions are never stored, so none can outlive the verdicts that it rests on.
 import json { Json }
 import time
+import ./terms
 
 // Ids are positions in a Round's lists, which only grow.
 pub type StoryId = Size
@@ -203,6 +204,8 @@ pub fn Round.strike(edit self, id: VerdictId, reader: ReaderId) {
 
 // Whether a verdict is part of the web of preferences.
 pub fn Round.counts(self, verdict: Verdict) -> Bool {
+  claim result == terms.is_valid(self, verdict)
+
   verdict.struck_by is none and [verdict.stronger, verdict.weaker].all(story => {
     not @stories[story].is_withdrawn and not @is_connected(verdict.reader, story)
   })

@@ -1,0 +1,107 @@
+// Why the claims about exclusions hold. Every chain keeps to its level or goes down, so a verdict
+// between two levels can't be on a circle.
+part of preferences
+
+spec fn winners(round: Round, ids: [VerdictId]) -> [Int] {
+  ids.map(id => Int(round.verdicts.get(id)?.stronger else -1))
+}
+
+spec fn Web.has_climbed(self, story: StoryId, found: [Int], above: Set<StoryId>) -> Bool {
+  every i in 0..found.size {
+    every j in 0..i { found[i] != found[j] }
+  }
+    and every other in found {
+      @is_higher(other, story) and above.has(other) and stands_above(@round, other, story)
+    }
+}
+
+spec fn keeps_the_rest(round: Round, kept: [StoryId]) -> Bool {
+  every story in 0..round.stories.size {
+    if is_submitted(round, story) { kept.has(story) or is_crowded_out(round, story) }
+  }
+}
+
+// A chain never climbs.
+proof fn chain_descends(round: Round, levels: [u32], chain: [Verdict], top: Int, bottom: Int) {
+  require are_levels(round, levels), 0 <= top < levels.size
+  claim if is_chain(round, chain, top, bottom) {
+    0 <= bottom < levels.size and levels[top] >= levels[bottom]
+  }
+
+  if chain.size > 0 and is_chain(round, chain, top, bottom) {
+    chain_descends(round, levels, chain[1..], chain[0].weaker, bottom)
+  }
+}
+
+proof fn extend_chain(round: Round, levels: [u32], link: Verdict, story: Int) {
+  require are_levels(round, levels), round.verdicts.has(link), is_valid(round, link)
+  require levels[link.stronger] != levels[link.weaker]
+  require link.weaker == story or stands_above(round, link.weaker, story)
+  claim stands_above(round, link.stronger, story)
+
+  prove every chain: Chain { not is_chain(round, chain.links, link.weaker, link.stronger) } by {
+    chain_descends(round, levels, chain.links, link.weaker, link.stronger)
+  }
+
+  prove not is_contradicted(round, link)
+  prove is_sound_chain(round, Chain { links: [] }.links, story, story)
+  prove every chain: Chain {
+    if is_sound_chain(round, chain.links, link.weaker, story) {
+      stands_above(round, link.stronger, story)
+    }
+  } by {
+    longer_chain(round, link, chain, Chain { links: [link] + chain.links }, story)
+  }
+}
+
+proof fn longer_chain(round: Round, link: Verdict, chain: Chain, longer: Chain, story: Int) {
+  require round.verdicts.has(link), is_valid(round, link), not is_contradicted(round, link)
+  require longer.links == [link] + chain.links
+  claim if is_sound_chain(round, chain.links, link.weaker, story) {
+    stands_above(round, link.stronger, story)
+  }
+
+  prove longer.links[1..] == chain.links
+  prove if is_sound_chain(round, chain.links, link.weaker, story) {
+    is_sound_chain(round, longer.links, link.stronger, story)
+  }
+}
+
+// Each story is kept, or else has a shortlist's worth of others on higher levels.
+spec fn Web.keeps_or_outranks(self, kept: [StoryId], story: Int) -> Bool {
+  kept.has(story) or any others: List<Int> { @outrank(others, story) }
+}
+
+spec fn Web.outrank(self, others: [Int], story: Int) -> Bool {
+  crowd_out(@round, others, story) and every other in others { @is_higher(other, story) }
+}
+
+spec fn Web.is_higher(self, other: Int, story: Int) -> Bool {
+  is_submitted(@round, other) and 0 <= story < @levels.size and @levels[other] > @levels[story]
+}
+
+// Climb from an excluded story to one that has no excluded story above it. All of those above that
+// one are kept.
+proof fn Web.fills_shortlist(self, kept: [StoryId], story: Int) {
+  require is_submitted(@round, story), not kept.has(story)
+  require every each in 0..@levels.size {
+    if is_submitted(@round, each) { @keeps_or_outranks(kept, each) }
+  }
+
+  decreases (1 << 32) - @levels[story]
+  claim kept.size >= @round.places
+
+  prove every other in 0..@levels.size {
+    if @is_higher(other, story) and not kept.has(other) { kept.size >= @round.places }
+  } by {
+    if @is_higher(other, story) and not kept.has(other) { @fills_shortlist(kept, other) }
+  }
+
+  if kept.size < @round.places {
+    prove every others: List<Int> { not @outrank(others, story) } by {
+      if @outrank(others, story) {
+        pigeonhole(others, other => other, kept.map(each => Int(each)))
+      }
+    }
+  }
+}

@@ -1,0 +1,56 @@
+// The spec's terms, for claims to use. None of this is built, and it calls none of the program.
+import ./round { Round, Verdict }
+
+pub spec fn is_submitted(round: Round, story: Int) -> Bool {
+  0 <= story < round.stories.size and not round.stories[story].is_withdrawn
+}
+
+// Nobody has struck it, neither story is withdrawn, and its reader is connected to neither.
+pub spec fn is_valid(round: Round, verdict: Verdict) -> Bool {
+  verdict.struck_by is none
+    and is_submitted(round, verdict.stronger)
+    and is_submitted(round, verdict.weaker)
+    and every tie in round.connections {
+      tie.reader != verdict.reader
+        or (tie.story != verdict.stronger and tie.story != verdict.weaker)
+    }
+}
+
+// These are valid verdicts of the round's, and lead from `top` down to `bottom`.
+pub spec fn is_chain(round: Round, chain: [Verdict], top: Int, bottom: Int) -> Bool {
+  link = chain.first() else return top == bottom
+  round.verdicts.has(link)
+    and is_valid(round, link)
+    and link.stronger == top
+    and is_chain(round, chain[1..], link.weaker, bottom)
+}
+
+// Unlike a List in a claim, this may be of any length.
+pub spec data Chain { links: List<Verdict> }
+
+pub spec fn is_contradicted(round: Round, verdict: Verdict) -> Bool {
+  any chain: Chain {
+    is_chain(round, chain.links, verdict.weaker, verdict.stronger)
+  }
+}
+
+pub spec fn is_sound_chain(round: Round, chain: [Verdict], top: Int, bottom: Int) -> Bool {
+  is_chain(round, chain, top, bottom) and every link in chain { not is_contradicted(round, link) }
+}
+
+pub spec fn stands_above(round: Round, top: Int, bottom: Int) -> Bool {
+  top != bottom and any chain: Chain { is_sound_chain(round, chain.links, top, bottom) }
+}
+
+// There's a different one of these for each place on the shortlist, and all stand above the story.
+pub spec fn crowd_out(round: Round, others: [Int], story: Int) -> Bool {
+  others.size == round.places
+    and every i in 0..others.size {
+      every j in 0..i { others[i] != others[j] }
+    }
+    and every other in others { stands_above(round, other, story) }
+}
+
+pub spec fn is_crowded_out(round: Round, story: Int) -> Bool {
+  any others: List<Int> { crowd_out(round, others, story) }
+}
