@@ -65,7 +65,7 @@ test "a pair is free, unanswered, in contention and the reader's to judge" (
       expect model.uncontradicted_verdicts(round) != model.valid_verdicts(round)
     }
 
-    if reason is :in_progress { expect not round.holds.is_empty() }
+    expect reason is not :in_progress or not round.holds.is_empty()
     expect reason is not :connected or round.connections.any(tie => tie.reader == reader)
     return
   }

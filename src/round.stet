@@ -90,6 +90,8 @@ pub type Round {
   claim every hold in @holds {
     every tie in @connections { not (tie.reader == hold.reader and hold.pair.has(tie.story)) }
   }
+  claim every method { terms.loses_nothing(old self, self) }
+  claim every method { terms.is_judged_impartially(old self, self) }
 
 pub Round is Json { is_saved = true }
 

@@ -54,3 +54,27 @@ pub spec fn crowd_out(round: Round, others: [Int], story: Int) -> Bool {
 pub spec fn is_crowded_out(round: Round, story: Int) -> Bool {
   any others: List<Int> { crowd_out(round, others, story) }
 }
+
+// Every declaration and verdict is still on the record, though a verdict may have been struck.
+pub spec fn loses_nothing(was: Round, now: Round) -> Bool {
+  every tie in was.connections { now.connections.has(tie) }
+    and was.verdicts.size <= now.verdicts.size
+    and every id, verdict in was.verdicts {
+      now.verdicts[id] == Verdict { ..verdict, struck_by: now.verdicts[id].struck_by }
+    }
+}
+
+// Whoever gave or struck a verdict in between had no connection to either of its stories.
+pub spec fn is_judged_impartially(was: Round, now: Round) -> Bool {
+  every id, verdict in now.verdicts {
+    every tie in was.connections {
+      if tie.story == verdict.stronger or tie.story == verdict.weaker {
+        if id < was.verdicts.size {
+          verdict == was.verdicts[id] or verdict.struck_by != tie.reader
+        } else {
+          verdict.reader != tie.reader
+        }
+      }
+    }
+  }
+}
