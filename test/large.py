@@ -1,0 +1,34 @@
+#!/usr/bin/env python3
+# Runs each command on a round of 10,000 stories that's nearly finished. It writes the verdicts
+# straight into the round's file, since giving them one at a time would take minutes.
+import json, os, subprocess
+
+STORIES, PLACES = 10_000, 30
+
+
+def run(*arguments):
+    command = [os.environ["PROGRAM"], "spring", *map(str, arguments)]
+    return subprocess.run(command, check=True, stdout=subprocess.PIPE, text=True, timeout=30).stdout
+
+
+run("init", "--editor", "Eve", "--places", PLACES)
+with open("spring/round.json") as file:
+    saved = json.load(file)
+
+# One chain runs through every story but the last.
+saved["stories"] = [{"title": f"s{n}", "file": f"stories/{n}", "digest": str(n)} for n in range(1, STORIES + 1)]
+saved["verdicts"] = [{"reader": 0, "stronger": n, "weaker": n + 1} for n in range(STORIES - 2)]
+with open("spring/round.json", "w") as file:
+    json.dump(saved, file)
+
+assert f"`prefer 1 {STORIES}`" in run("next")
+run("prefer", STORIES, 1)
+shortlist = run("shortlist")
+assert shortlist.startswith("The shortlist is settled")
+assert shortlist.count("(verdict") == (STORIES - PLACES) * PLACES
+assert run("why", 5000).count("(verdict") == PLACES
+assert run("withdraw", 5000).count("back in contention") == PLACES
+assert run("reinstate", 5000).count("now excluded") == PLACES + 1
+assert run("strike", 7000).count("back in contention") == PLACES
+assert run("circles") == "There are no circles.\n"
+assert run("stories").count("\n") == STORIES
