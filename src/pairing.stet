@@ -1,5 +1,6 @@
 // Chooses a reader's next pair. The question that others' answers are least likely to settle comes
 // first, and among those, the one that costs least.
+import bitset { BitSet }
 import ./forecast { Forecast, Outlook, future_count, needless_futures }
 import ./preferences { Web }
 import ./round { Pair, ReaderId, StoryId, pair_of }
@@ -21,7 +22,7 @@ const cost_per_other_reader = 12
 
 data Contender {
   story: StoryId,
-  at_or_above: Set<StoryId>,
+  at_or_above: BitSet,
   outlook: Outlook,
   cost: Int,
   is_sure_of_place: Bool,
@@ -67,17 +68,17 @@ fn size_up(web: Web, stories: [StoryId], reader: ReaderId, pending: [Pair]) -> L
     }
   }
 
-  uppers = stories.map(story => web.at_or_above(story))
+  uppers = stories.map(story => BitSet.of(web.at_or_above(story).keys()))
   var at_or_below = List.filled(web.losses.size, 0)
   for upper in uppers {
-    for story in upper { at_or_below[story] += 1 }
+    for story in upper.iter() { at_or_below[story] += 1 }
   }
 
   var field = List<Contender>()
   for at, story in stories {
     cost = (if is_known[story] { 0 } else { cost_of_reading })
       + cost_per_win * wins[story]
-      + cost_per_story_above * (uppers[at].size - 1)
+      + cost_per_story_above * (uppers[at].count() - 1)
       + cost_per_other_reader * pending.count(pair => pair.has(story))
     field.push(Contender {
       story,
