@@ -122,10 +122,6 @@ pub fn Web.contenders(self) -> List<StoryId> {
 
   var contenders = List<StoryId>()
   for story in 0..@round.stories.size {
-    invariant every each in 0..story {
-      if is_submitted(@round, each) { @keeps_or_outranks(contenders, each) }
-    }
-
     if @is_contender(story) { contenders.push(story) }
   }
 

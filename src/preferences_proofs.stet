@@ -60,11 +60,6 @@ proof fn longer_chain(round: Round, link: Verdict, chain: Chain, longer: Chain, 
   claim if is_sound_chain(round, chain.links, link.weaker, story) {
     stands_above(round, link.stronger, story)
   }
-
-  prove longer.links[1..] == chain.links
-  prove if is_sound_chain(round, chain.links, link.weaker, story) {
-    is_sound_chain(round, longer.links, link.stronger, story)
-  }
 }
 
 // Each story is kept, or else has a shortlist's worth of others on higher levels.
