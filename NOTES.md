@@ -6,6 +6,10 @@
 - **How far does a contradiction reach?** Here a verdict that lies on a circle supports no exclusion.
   Other verdicts on the same stories still do, since they hold however the editor breaks the circle.
 - **What of a verdict that was given before its reader declared a connection?** Here it stops counting.
+- **Who breaks a circle that the editor is connected to?** The editor can't strike a verdict on that
+  story, but can strike the circle's others. If it has none, one of its readers has to strike their own.
+- **What if every reader is connected to one story or the other of a pair that's needed?** The round
+  stays unsettled until another reader joins.
 
 ## Rules that must always hold
 1. No story is excluded unless enough others to fill the shortlist stand above it, each by a chain of
@@ -15,3 +19,18 @@
 4. No exclusion rests on a story that has been withdrawn.
 5. No two readers hold the same pair at once, and nobody is dealt a pair whose answer is known.
 6. No verdict or declaration is lost once it's acknowledged, whatever crashes or runs at the same time.
+
+## Other rules
+- The shortlist has no order, so two stories that are both sure of a place aren't compared.
+- A reader holds one pair at a time, for 72 hours unless `init --lease` says otherwise. After that
+  others may be dealt it, but a late answer is taken until its reader moves on.
+- A pair is held back if, taking each pending answer as a coin toss, it has an even chance or more of
+  being needless. `next --anyway` takes it. Past six pending pairs, that chance is an estimate.
+- A declaration can't be taken back. It belongs to a reader, and an account gets only one reader,
+  apart from the editor's, which may have more for people who have no account.
+- A reader may strike their own verdict. The editor may strike another's only if it's on a circle.
+- Only the editor adds, withdraws and reinstates stories. Adding one may unsettle the shortlist.
+- A manuscript with the same bytes as an earlier one isn't added, even if that one was withdrawn. A
+  revised one is a new story, and connections to it have to be declared again.
+- A withdrawn story's manuscript stays in the folder. If it's reinstated, its verdicts count again.
+- `next` and `stories` show no standings, but any reader may run `shortlist`.
