@@ -100,6 +100,15 @@ test "a damaged round is reported, and isn't written over" with scenarios {
   })
 }
 
+test "a saved round in which a withdrawn story is held counts as damaged" with scenarios {
+  with_round(() => {
+    _ = said("--as Ann next")
+    edit_saved(`"is_withdrawn":false`, `"is_withdrawn":true`)
+    ended = run_command("spring --as Ann prefer 1 2")
+    expect ended.exit_code == 2 and ended.stderr.contains("is damaged")
+  })
+}
+
 test "two readers can join at once" with scenarios {
   with_round(() => check_concurrent("spring join Cy", "spring join Di"))
 }

@@ -90,6 +90,11 @@ pub type Round {
   claim every hold in @holds {
     every tie in @connections { not (tie.reader == hold.reader and hold.pair.has(tie.story)) }
   }
+  // Nobody holds a story that has been withdrawn.
+  claim every hold in @holds {
+    not @stories[hold.pair.first].is_withdrawn and not @stories[hold.pair.second].is_withdrawn
+  }
+  claim every method { terms.judges_only_submissions(old self, self) }
   claim every method { terms.loses_nothing(old self, self) }
   claim every method { terms.is_judged_impartially(old self, self) }
 
@@ -114,6 +119,7 @@ pub fn Round.withdraw(edit self, story: StoryId) {
 
 pub fn Round.reinstate(edit self, story: StoryId) {
   require story < @stories.size
+  claim not @stories[story].is_withdrawn
 
   @stories[story].is_withdrawn = false
 }
@@ -180,7 +186,15 @@ pub fn Round.release(edit self, reader: ReaderId) { @holds.retain(hold => hold.r
 // Answers the pair that the verdict's reader holds. Repeating a verdict that's already recorded, as
 // after a crash, changes nothing.
 pub fn Round.answer(edit self, verdict: Verdict) -> VerdictId {
+  require max(verdict.stronger, verdict.weaker) < @stories.size
   claim if succeeds { @verdicts.get(result) == verdict }
+
+  // A reader who holds a pair can always answer it, and nobody else adds a verdict.
+  claim if (old self).hold_of(verdict.reader)?.pair == pair_of(verdict.stronger, verdict.weaker) {
+    succeeds and @verdicts == old @verdicts + [verdict]
+  } else {
+    @verdicts == old @verdicts
+  }
 
   @check_may_judge(verdict.reader, verdict.stronger)
   @check_may_judge(verdict.reader, verdict.weaker)

@@ -47,5 +47,23 @@ test "a declaration ends the reader's hold, and voids their verdicts on that sto
   expect round.answer(Verdict { reader: 1, stronger: 1, weaker: 2 }) fails :connected(1)
 }
 
+test "a withdrawn story can't be held or judged until it's reinstated" {
+  var round = new_round(1, 3)
+  judge(edit round, 0, 1, reader: 1)
+  other = each(0, 2)
+  round.hold(hold_on(1, 1, other), noon)
+  round.hold(hold_on(2, 0, 2), noon)
+
+  round.withdraw(1)
+  expect round.holds == [hold_on(2, 0, 2)]
+  expect round.hold(hold_on(1, 1, other), noon) fails :withdrawn(1)
+  expect round.answer(Verdict { reader: 1, stronger: 1, weaker: other }) fails :withdrawn(1)
+  expect round.strike(0, 1) fails :withdrawn(1)
+
+  round.reinstate(1)
+  judge(edit round, 1, other, reader: 1)
+  expect round.verdicts.map(verdict => round.counts(verdict)) == [true, true]
+}
+
 expect Name.of("Zoë O'Neill") is not none
 expect Name.of(each("", " ", "a\nb", "\u{1b}[2J")) is none

@@ -78,3 +78,11 @@ pub spec fn is_judged_impartially(was: Round, now: Round) -> Bool {
     }
   }
 }
+
+// No verdict that was given or struck in between is on a withdrawn story.
+pub spec fn judges_only_submissions(was: Round, now: Round) -> Bool {
+  every id, verdict in now.verdicts {
+    was.verdicts.get(id) == verdict
+      or (is_submitted(was, verdict.stronger) and is_submitted(was, verdict.weaker))
+  }
+}
