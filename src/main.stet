@@ -4,11 +4,21 @@ import io
 import system
 import unix { Process }
 import ./commands { Caller, Mistake }
-import ./office { Trouble }
+import ./office { Office, Trouble }
 import ./pairing { NoPair }
 import ./preferences { Web }
 import ./reports
 import ./round { Lease, Name, Places, Reader, Refusal, Round }
+import ./terms
+
+// Whatever a command saves has every verdict and declaration of the round that it read. `init`
+// has none to keep, since it has found the folder free.
+claim before Office.save(_, now) inside Office.change, office.start {
+  Office.is_free_for returned true
+    or (last office.load returned was and terms.loses_nothing(was, now))
+}
+
+claim never uses io.Folder.save except [Office.save, Office.shelve]
 
 // Picks a shortlist by asking readers which of two stories is stronger.
 data Options {

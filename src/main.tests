@@ -297,6 +297,21 @@ test "a circle goes to the editor, who breaks it" with scenarios {
   })
 }
 
+test "whatever fails, a strike or a withdrawal is kept once it's acknowledged" with scenarios {
+  with_round(() => {
+    disagree()
+    check_all_or_nothing("spring {each("strike 1", "withdraw 1")}")
+  })
+}
+
+test "the editor's strike takes its turn with whatever else breaks the circle" with scenarios {
+  with_round(() => {
+    disagree()
+    other = each("--as Ann strike 2", "--as Ann declare 1", "declare 1", "withdraw 2")
+    check_concurrent("spring strike 1", "spring {other}")
+  })
+}
+
 test "the editor can't rule on a story that they're connected to" with scenarios {
   with_round(() => {
     disagree()

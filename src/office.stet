@@ -50,6 +50,10 @@ pub fn look(path: Path) -> Round { load(io.Folder.open_to_read(path)) }
 
 // Every change goes through here. If `apply` fails, the round stays as it was.
 pub fn Office.change<R: Owned, E>(self, apply: fn(edit Round) -> R fails E) -> R {
+  // It takes the lock before it reads the round, and only returns once that's durably saved.
+  claim before load(_) { io.Folder.lock(shared: false) returned _ }
+  claim if succeeds { Office.save returned _ }
+
   _lock = @folder.lock()
   var round = load(@folder)
   outcome = apply(edit round)
@@ -88,4 +92,8 @@ fn load(folder: io.Folder) -> Round {
   json.decode_saved<Round>(saved) catch e { fail Trouble.damaged(e) }
 }
 
-fn Office.save(self, round: Round) { @folder.save(round_file, json.encode(round)) }
+fn Office.save(self, round: Round) {
+  claim if succeeds { io.Folder.save(path: round_file, durable: true) returned _ }
+
+  @folder.save(round_file, json.encode(round))
+}

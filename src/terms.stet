@@ -1,5 +1,5 @@
 // The spec's terms, for claims to use. None of this is built, and it calls none of the program.
-import ./round { Round, Verdict }
+import ./round { Round, Story, Verdict }
 
 pub spec fn is_submitted(round: Round, story: Int) -> Bool {
   0 <= story < round.stories.size and not round.stories[story].is_withdrawn
@@ -55,12 +55,19 @@ pub spec fn is_crowded_out(round: Round, story: Int) -> Bool {
   any others: List<Int> { crowd_out(round, others, story) }
 }
 
-// Every declaration and verdict is still on the record, though a verdict may have been struck.
+// Every declaration and verdict is still on the record, and names the same reader and stories. A
+// verdict may have been struck since, but one that was struck stays so.
 pub spec fn loses_nothing(was: Round, now: Round) -> Bool {
-  every tie in was.connections { now.connections.has(tie) }
+  was.connections.is_prefix_of(now.connections)
+    and was.readers.is_prefix_of(now.readers)
+    and was.stories.size <= now.stories.size
+    and every id, story in was.stories {
+      now.stories[id] == Story { ..story, is_withdrawn: now.stories[id].is_withdrawn }
+    }
     and was.verdicts.size <= now.verdicts.size
     and every id, verdict in was.verdicts {
-      now.verdicts[id] == Verdict { ..verdict, struck_by: now.verdicts[id].struck_by }
+      now.verdicts[id]
+        == Verdict { ..verdict, struck_by: verdict.struck_by else now.verdicts[id].struck_by }
     }
 }
 
