@@ -6,7 +6,7 @@ import graph { Graph }
 import ./round { Pair, Round, StoryId, Verdict, VerdictId }
 import ./terms {
   Chain, crowd_out, is_chain, is_contradicted, is_crowded_out, is_sound_chain, is_submitted,
-  is_valid, stands_above,
+  is_valid, lead_up_from, stands_above,
 }
 
 // `losses` has, for each story, the verdicts that count and call it the weaker. No such verdict
@@ -78,15 +78,25 @@ pub fn Web.is_disputed(self, verdict: Verdict) -> Bool {
 // Returns the verdicts that exclude a story, if any do. There's one for each place on the
 // shortlist. Each puts a different story above this one, or above the winner of an earlier verdict.
 pub fn Web.exclusion(self, story: StoryId) -> List<VerdictId>? {
+  claim if result is some(ids) {
+    ids.size == @round.places and lead_up_from(@round, ids, story)
+  }
+
   claim if result is some(ids) { @outrank(winners(@round, ids), story) }
 
   var grounds = List<VerdictId>(), above = Set<StoryId>(), lower = story, climbed = 0
   loop {
     invariant @has_climbed(story, winners(@round, grounds), above)
+    invariant lead_up_from(@round, grounds, story)
+    invariant lower == story
+      or (0 < climbed <= grounds.size and @round.verdicts[grounds[climbed - 1]].stronger == lower)
     invariant lower == story or (@is_higher(lower, story) and stands_above(@round, lower, story))
 
     for id in @losses[lower] {
       invariant @has_climbed(story, winners(@round, grounds), above)
+      invariant lead_up_from(@round, grounds, story)
+      invariant lower == story
+        or (0 < climbed <= grounds.size and @round.verdicts[grounds[climbed - 1]].stronger == lower)
 
       verdict = @round.verdicts[id]
       if @is_disputed(verdict) or above.has(verdict.stronger) { continue }

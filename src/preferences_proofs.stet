@@ -37,6 +37,7 @@ proof fn extend_chain(round: Round, levels: [u32], link: Verdict, story: Int) {
   require are_levels(round, levels), round.verdicts.has(link), is_valid(round, link)
   require levels[link.stronger] != levels[link.weaker]
   require link.weaker == story or stands_above(round, link.weaker, story)
+  claim not is_contradicted(round, link)
   claim stands_above(round, link.stronger, story)
 
   prove every chain: Chain { not is_chain(round, chain.links, link.weaker, link.stronger) } by {

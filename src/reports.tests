@@ -1,4 +1,5 @@
-import ./samples { judged }
+import ./model
+import ./samples { FewPlaces, Step, judged, played }
 
 test "an exclusion is shown as chains that lead up from the story" {
   round = judged(4, 5, [(2, 4), (3, 4), (1, 2), (0, 1)])
@@ -11,6 +12,37 @@ test "an exclusion is shown as chains that lead up from the story" {
 
     """
   expect why(Web.of(round), 2) == "3 \"s2\" isn't excluded.\n"
+}
+
+// Reads the text as the editor would: each line continues the nearest one above it that's less
+// indented, or else the excluded story.
+test "every exclusion is printed with enough sound chains" (places: FewPlaces, steps: List<Step>) {
+  round = played(places, steps)
+  (sound, contenders) = (model.uncontradicted_verdicts(round), model.contenders(round))
+  printed = shortlist(Web.of(round))
+  for story, details in round.stories {
+    name = "{story + 1} \"s{story}\""
+    expect printed.contains("\n  {name}\n") == contenders.has(story)
+    (_, rest) = printed.cut_text("\n{name} is excluded:\n")
+    expect (rest is none) == (details.is_withdrawn or contenders.has(story))
+
+    section = rest else continue
+    var path: List<StoryId> = [story], above = Set<StoryId>()
+    for line in section.cut_text("\n\n").0.lines() {
+      number = try line.cut_text("(verdict ").1?.cut(',').0.to_int()
+      verdict = round.verdicts[number - 1]
+      depth = (line.size - line.trim_start().size) / 2
+      expect sound.has(verdict) and path.get(depth - 1) == verdict.weaker
+      expect line.trim_start()
+        == "{verdict.stronger + 1} \"s{verdict.stronger}\" over "
+          + "{verdict.weaker + 1} \"s{verdict.weaker}\" (verdict {number}, r{verdict.reader})"
+      path.truncate(depth)
+      path.push(verdict.stronger)
+      above.add(verdict.stronger)
+    }
+
+    expect above.size == places and not above.has(story)
+  }
 }
 
 test "a reconsidered exclusion may stand on other verdicts" {

@@ -1,5 +1,5 @@
 // The spec's terms, for claims to use. None of this is built, and it calls none of the program.
-import ./round { Round, Story, Verdict }
+import ./round { Round, Story, Verdict, VerdictId }
 
 pub spec fn is_submitted(round: Round, story: Int) -> Bool {
   0 <= story < round.stories.size and not round.stories[story].is_withdrawn
@@ -53,6 +53,25 @@ pub spec fn crowd_out(round: Round, others: [Int], story: Int) -> Bool {
 
 pub spec fn is_crowded_out(round: Round, story: Int) -> Bool {
   any others: List<Int> { crowd_out(round, others, story) }
+}
+
+// A verdict on the record that's valid, and lies on no circle.
+pub spec fn is_sound(round: Round, id: VerdictId) -> Bool {
+  id < round.verdicts.size
+    and is_valid(round, round.verdicts[id])
+    and not is_contradicted(round, round.verdicts[id])
+}
+
+// These verdicts form chains up from the story by themselves. Each is sound, and puts a new story
+// above either that one or the winner of an earlier verdict.
+pub spec fn lead_up_from(round: Round, ids: [VerdictId], story: Int) -> Bool {
+  every id in ids { is_sound(round, id) } and every at, id in ids {
+    verdict = round.verdicts[id]
+    verdict.stronger != story
+      and every earlier in 0..at { round.verdicts[ids[earlier]].stronger != verdict.stronger }
+      and (verdict.weaker == story
+        or any earlier in 0..at { round.verdicts[ids[earlier]].stronger == verdict.weaker })
+  }
 }
 
 // Every declaration and verdict is still on the record, and names the same reader and stories. A
