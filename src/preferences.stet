@@ -3,10 +3,11 @@
 part preferences_proofs
 
 import graph { Graph }
+import ./chains
 import ./round { Pair, Round, StoryId, Verdict, VerdictId }
 import ./terms {
   Chain, crowd_out, is_chain, is_contradicted, is_crowded_out, is_sound_chain, is_submitted,
-  is_valid, lead_up_from, stands_above,
+  is_link, is_valid, lead_up_from, stands_above,
 }
 
 // `losses` has, for each story, the verdicts that count and call it the weaker. No such verdict
@@ -18,6 +19,7 @@ pub type Web {
 }
   claim are_losses(@round, @losses)
   claim are_levels(@round, @levels)
+  claim are_circles(@round, @levels)
 
 spec fn are_losses(round: Round, losses: [List<VerdictId>]) -> Bool {
   losses.size == round.stories.size and every story, ids in losses {
@@ -35,21 +37,54 @@ spec fn are_levels(round: Round, levels: [u32]) -> Bool {
   }
 }
 
+spec fn are_circles(round: Round, levels: [u32]) -> Bool {
+  levels.size == round.stories.size and every verdict in round.verdicts {
+    if is_valid(round, verdict) and levels[verdict.stronger] == levels[verdict.weaker] {
+      is_contradicted(round, verdict)
+    }
+  }
+}
+
 pub fn Web.of(round: Round) -> Web {
   claim identical(result.round, round)
 
   losses = losses_in(round)
   levels = graph_of(round, losses).strongly_connected_components().labels
+  if not confirms_levels(round, levels) { panic("the levels are the graph's components") }
+  Web { round, losses, levels }
+}
 
-  // The library's components aren't proved, so this checks what the proof of an exclusion needs.
-  if levels.size != round.stories.size { panic("every story has a level") }
-  for verdict in round.verdicts {
-    if round.counts(verdict) and levels[verdict.stronger] < levels[verdict.weaker] {
-      panic("no verdict leads to a higher level")
+// The library's components aren't proved, so this checks what the proofs need of them.
+fn confirms_levels(round: Round, levels: [u32]) -> Bool {
+  claim if result { are_levels(round, levels) and are_circles(round, levels) }
+
+  if levels.size != round.stories.size { return false }
+  var knots = Map<u32, List<Verdict>>()
+  for at, verdict in round.verdicts {
+    invariant every _, knot in knots {
+      every link in knot { is_link(round, link) }
     }
+
+    invariant every done in round.verdicts[..at] {
+      if is_valid(round, done) {
+        levels[done.stronger] > levels[done.weaker]
+          or (levels[done.stronger] == levels[done.weaker]
+            and knots.get(levels[done.weaker]) is some(knot)
+            and knot.has(done))
+      }
+    }
+
+    level = levels[verdict.weaker]
+    if levels[verdict.stronger] > level or not round.counts(verdict) { continue }
+    if levels[verdict.stronger] < level { return false }
+    knots.get_or_insert(level, []).push(verdict)
   }
 
-  Web { round, losses, levels }
+  for _, knot in knots {
+    if not chains.is_knot(round, knot) { return false }
+  }
+
+  true
 }
 
 fn losses_in(round: Round) -> List<List<VerdictId>> {
@@ -72,6 +107,10 @@ fn graph_of(round: Round, losses: [List<VerdictId>]) -> Graph {
 
 // Whether a verdict that counts lies on a circle.
 pub fn Web.is_disputed(self, verdict: Verdict) -> Bool {
+  claim if is_link(@round, verdict) { result == is_contradicted(@round, verdict) } by {
+    no_way_back(@round, @levels, verdict)
+  }
+
   @levels[verdict.stronger] == @levels[verdict.weaker]
 }
 
@@ -100,7 +139,7 @@ pub fn Web.exclusion(self, story: StoryId) -> List<VerdictId>? {
 
       verdict = @round.verdicts[id]
       if @is_disputed(verdict) or above.has(verdict.stronger) { continue }
-      proof extend_chain(@round, @levels, verdict, story)
+      proof extend_chain(@round, verdict, story)
       above.add(verdict.stronger)
       grounds.push(id)
       if grounds.size == @round.places { return grounds }
@@ -158,9 +197,34 @@ pub fn Web.is_open(self, pair: Pair) -> Bool {
 // Short circles, the newest first, that between them have every disputed verdict. In each, a
 // verdict's weaker story is the next one's stronger.
 pub fn Web.circles(self) -> List<List<VerdictId>> {
+  // The editor is shown every verdict that's contradicted, and isn't called if there's none.
+  claim every id, verdict in @round.verdicts {
+    if is_valid(@round, verdict) and is_contradicted(@round, verdict) {
+      any circle in result { circle.has(id) }
+    }
+  }
+
+  claim result.is_empty() or any verdict in @round.verdicts {
+    is_valid(@round, verdict) and is_contradicted(@round, verdict)
+  }
+
   beats = graph_of(@round, @losses)
   var circles = List<List<VerdictId>>(), covered = Set<VerdictId>()
   for id, verdict in reverse @round.verdicts {
+    invariant every shown in covered {
+      any circle in circles { circle.has(shown) }
+    }
+
+    invariant every later in id..@round.verdicts.size {
+      if is_valid(@round, @round.verdicts[later])
+          and is_contradicted(@round, @round.verdicts[later]) {
+        covered.has(later)
+      }
+    }
+
+    invariant circles.is_empty()
+      or any link in @round.verdicts { is_valid(@round, link) and is_contradicted(@round, link) }
+
     if not @round.counts(verdict) or not @is_disputed(verdict) or covered.has(id) { continue }
 
     way_back = beats.shortest_path(verdict.weaker, story => story == verdict.stronger)

@@ -24,6 +24,13 @@ test "a story on a circle can be excluded by verdicts that aren't" {
   expect Web.of(round).contenders() == [0, 2]
 }
 
+test "levels that hide a circle, invent one or run uphill aren't accepted" {
+  round = judged(1, 3, [(0, 1), (1, 0), (1, 2)])
+  expect confirms_levels(round, [1, 1, 0])
+  expect not confirms_levels(round, each([2, 1, 0], [0, 0, 0], [0, 0, 1]))
+  expect not confirms_levels(round, [1, 1])
+}
+
 test "the contenders are the model's, and can fill the shortlist" (
   places: FewPlaces,
   steps: List<Step>,

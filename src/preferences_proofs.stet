@@ -33,18 +33,24 @@ proof fn chain_descends(round: Round, levels: [u32], chain: [Verdict], top: Int,
   }
 }
 
-proof fn extend_chain(round: Round, levels: [u32], link: Verdict, story: Int) {
-  require are_levels(round, levels), round.verdicts.has(link), is_valid(round, link)
-  require levels[link.stronger] != levels[link.weaker]
-  require link.weaker == story or stands_above(round, link.weaker, story)
-  claim not is_contradicted(round, link)
-  claim stands_above(round, link.stronger, story)
+proof fn no_way_back(round: Round, levels: [u32], link: Verdict) {
+  require are_levels(round, levels), is_link(round, link)
+  claim levels[link.stronger] == levels[link.weaker] or not is_contradicted(round, link)
 
-  prove every chain: Chain { not is_chain(round, chain.links, link.weaker, link.stronger) } by {
+  prove every chain: Chain {
+    if is_chain(round, chain.links, link.weaker, link.stronger) {
+      levels[link.stronger] == levels[link.weaker]
+    }
+  } by {
     chain_descends(round, levels, chain.links, link.weaker, link.stronger)
   }
+}
 
-  prove not is_contradicted(round, link)
+proof fn extend_chain(round: Round, link: Verdict, story: Int) {
+  require is_link(round, link), not is_contradicted(round, link)
+  require link.weaker == story or stands_above(round, link.weaker, story)
+  claim stands_above(round, link.stronger, story)
+
   prove is_sound_chain(round, Chain { links: [] }.links, story, story)
   prove every chain: Chain {
     if is_sound_chain(round, chain.links, link.weaker, story) {
@@ -56,7 +62,7 @@ proof fn extend_chain(round: Round, levels: [u32], link: Verdict, story: Int) {
 }
 
 proof fn longer_chain(round: Round, link: Verdict, chain: Chain, longer: Chain, story: Int) {
-  require round.verdicts.has(link), is_valid(round, link), not is_contradicted(round, link)
+  require is_link(round, link), not is_contradicted(round, link)
   require longer.links == [link] + chain.links
   claim if is_sound_chain(round, chain.links, link.weaker, story) {
     stands_above(round, link.stronger, story)

@@ -16,22 +16,25 @@ pub spec fn is_valid(round: Round, verdict: Verdict) -> Bool {
     }
 }
 
+pub spec fn is_link(round: Round, verdict: Verdict) -> Bool {
+  round.verdicts.has(verdict) and is_valid(round, verdict)
+}
+
 // These are valid verdicts of the round's, and lead from `top` down to `bottom`.
 pub spec fn is_chain(round: Round, chain: [Verdict], top: Int, bottom: Int) -> Bool {
   link = chain.first() else return top == bottom
-  round.verdicts.has(link)
-    and is_valid(round, link)
-    and link.stronger == top
-    and is_chain(round, chain[1..], link.weaker, bottom)
+  is_link(round, link) and link.stronger == top and is_chain(round, chain[1..], link.weaker, bottom)
 }
 
 // Unlike a List in a claim, this may be of any length.
 pub spec data Chain { links: List<Verdict> }
 
+pub spec fn leads_to(round: Round, top: Int, bottom: Int) -> Bool {
+  any chain: Chain { is_chain(round, chain.links, top, bottom) }
+}
+
 pub spec fn is_contradicted(round: Round, verdict: Verdict) -> Bool {
-  any chain: Chain {
-    is_chain(round, chain.links, verdict.weaker, verdict.stronger)
-  }
+  leads_to(round, verdict.weaker, verdict.stronger)
 }
 
 pub spec fn is_sound_chain(round: Round, chain: [Verdict], top: Int, bottom: Int) -> Bool {

@@ -32,3 +32,12 @@ assert run("reinstate", 5000).count("now excluded") == PLACES + 1
 assert run("strike", 7000).count("back in contention") == PLACES
 assert run("circles") == "There are no circles.\n"
 assert run("stories").count("\n") == STORIES
+
+# One circle runs through every story, so nobody is excluded until the editor breaks it.
+saved["verdicts"] = [{"reader": 0, "stronger": n, "weaker": (n + 1) % STORIES} for n in range(STORIES)]
+with open("spring/round.json", "w") as file:
+    json.dump(saved, file)
+
+assert run("circles").count("(verdict") == STORIES
+assert run("shortlist").startswith(f"Still in contention: {STORIES:,} stories")
+assert run("strike", STORIES).count("now excluded") == STORIES - PLACES
