@@ -6,8 +6,8 @@ import graph { Graph }
 import ./chains
 import ./round { Pair, Round, StoryId, Verdict, VerdictId }
 import ./terms {
-  Chain, crowd_out, is_chain, is_contradicted, is_crowded_out, is_sound_chain, is_submitted,
-  is_link, is_valid, lead_up_from, stands_above,
+  Chain, Crowd, crowd_out, is_chain, is_contradicted, is_crowded_out, is_sound, is_sound_chain,
+  is_submitted, is_in_contention, is_link, is_valid, lead_up_from, stands_above,
 }
 
 // `losses` has, for each story, the verdicts that count and call it the weaker. No such verdict
@@ -22,13 +22,17 @@ pub type Web {
   claim are_circles(@round, @levels)
 
 spec fn are_losses(round: Round, losses: [List<VerdictId>]) -> Bool {
-  losses.size == round.stories.size and every story, ids in losses {
-    every id in ids {
-      id < round.verdicts.size
-        and round.verdicts[id].weaker == story
-        and is_valid(round, round.verdicts[id])
+  losses.size == round.stories.size
+    and every story, ids in losses {
+      every id in ids {
+        id < round.verdicts.size
+          and round.verdicts[id].weaker == story
+          and is_valid(round, round.verdicts[id])
+      }
     }
-  }
+    and every id, verdict in round.verdicts {
+      if is_valid(round, verdict) { losses[verdict.weaker].has(id) }
+    }
 }
 
 spec fn are_levels(round: Round, levels: [u32]) -> Bool {
@@ -117,6 +121,7 @@ pub fn Web.is_disputed(self, verdict: Verdict) -> Bool {
 // Returns the verdicts that exclude a story, if any do. There's one for each place on the
 // shortlist. Each puts a different story above this one, or above the winner of an earlier verdict.
 pub fn Web.exclusion(self, story: StoryId) -> List<VerdictId>? {
+  claim (result is not none) == is_crowded_out(@round, story)
   claim if result is some(ids) {
     ids.size == @round.places and lead_up_from(@round, ids, story)
   }
@@ -125,38 +130,44 @@ pub fn Web.exclusion(self, story: StoryId) -> List<VerdictId>? {
 
   var grounds = List<VerdictId>(), above = Set<StoryId>(), lower = story, climbed = 0
   loop {
-    invariant @has_climbed(story, winners(@round, grounds), above)
-    invariant lead_up_from(@round, grounds, story)
-    invariant lower == story
-      or (0 < climbed <= grounds.size and @round.verdicts[grounds[climbed - 1]].stronger == lower)
-    invariant lower == story or (@is_higher(lower, story) and stands_above(@round, lower, story))
+    invariant @has_found(story, grounds, above) and grounds.size < @round.places
+    invariant @has_followed(story, grounds, above, climbed, lower)
 
-    for id in @losses[lower] {
-      invariant @has_climbed(story, winners(@round, grounds), above)
-      invariant lead_up_from(@round, grounds, story)
-      invariant lower == story
-        or (0 < climbed <= grounds.size and @round.verdicts[grounds[climbed - 1]].stronger == lower)
+    for done, id in @losses[lower] {
+      invariant @has_found(story, grounds, above) and grounds.size < @round.places
+      invariant @has_followed(story, grounds, above, climbed, lower)
+      invariant @has_winners_of(@losses[lower][..done], above)
 
       verdict = @round.verdicts[id]
       if @is_disputed(verdict) or above.has(verdict.stronger) { continue }
       proof extend_chain(@round, verdict, story)
       above.add(verdict.stronger)
       grounds.push(id)
-      if grounds.size == @round.places { return grounds }
+      if grounds.size == @round.places {
+        proof crowded_out_by(@round, Crowd { stories: winners(@round, grounds) }, story)
+        return grounds
+      }
     }
 
-    lower = @round.verdicts[try grounds.get(climbed)].stronger
+    if climbed == grounds.size {
+      proof @too_few_above(story, winners(@round, grounds), above)
+      return none
+    }
+
+    lower = @round.verdicts[grounds[climbed]].stronger
     climbed += 1
   }
 }
 
 pub fn Web.is_contender(self, story: StoryId) -> Bool {
+  claim result == is_in_contention(@round, story)
+
   not @round.stories[story].is_withdrawn and @exclusion(story) is none
 }
 
 // The stories that may yet be on the shortlist. They are the shortlist once they fit in it.
 pub fn Web.contenders(self) -> List<StoryId> {
-  claim every story in result { is_submitted(@round, story) }
+  claim every story in result { is_in_contention(@round, story) }
   claim every i in 1..result.size { result[i - 1] < result[i] }
 
   // A story is left out only if enough others stand above it, without contradiction.

@@ -6,13 +6,40 @@ spec fn winners(round: Round, ids: [VerdictId]) -> [Int] {
   ids.map(id => Int(round.verdicts.get(id)?.stronger else -1))
 }
 
-spec fn Web.has_climbed(self, story: StoryId, found: [Int], above: Set<StoryId>) -> Bool {
-  every i in 0..found.size {
-    every j in 0..i { found[i] != found[j] }
-  }
+// All that `exclusion` has found so far does stand above the story.
+spec fn Web.has_found(self, story: StoryId, grounds: [VerdictId], above: Set<StoryId>) -> Bool {
+  found = winners(@round, grounds)
+  lead_up_from(@round, grounds, story)
+    and every other in above { found.has(other) }
     and every other in found {
       @is_higher(other, story) and above.has(other) and stands_above(@round, other, story)
     }
+}
+
+// It has missed no loss of the stories that it came to before `lower`.
+spec fn Web.has_followed(
+  self,
+  story: StoryId,
+  grounds: [VerdictId],
+  above: Set<StoryId>,
+  climbed: Int,
+  lower: StoryId,
+) -> Bool {
+  found = winners(@round, grounds)
+  0 <= climbed <= grounds.size
+    and lower == (if climbed == 0 { story } else { found[climbed - 1] })
+    and (climbed == 0 or @has_winners_over(story, above))
+    and every at in 0..climbed - 1 { @has_winners_over(found[at], above) }
+}
+
+spec fn Web.has_winners_of(self, ids: [VerdictId], above: Set<StoryId>) -> Bool {
+  every id in ids {
+    if is_sound(@round, id) { above.has(@round.verdicts[id].stronger) }
+  }
+}
+
+spec fn Web.has_winners_over(self, story: Int, above: Set<StoryId>) -> Bool {
+  0 <= story < @losses.size and @has_winners_of(@losses[story], above)
 }
 
 spec fn keeps_the_rest(round: Round, kept: [StoryId]) -> Bool {
@@ -69,6 +96,11 @@ proof fn longer_chain(round: Round, link: Verdict, chain: Chain, longer: Chain, 
   }
 }
 
+proof fn crowded_out_by(round: Round, crowd: Crowd, story: Int) {
+  require crowd_out(round, crowd.stories, story)
+  claim is_crowded_out(round, story)
+}
+
 // Each story is kept, or else has a shortlist's worth of others on higher levels.
 spec fn Web.keeps_or_outranks(self, kept: [StoryId], story: Int) -> Bool {
   kept.has(story) or any others: List<Int> { @outrank(others, story) }
@@ -104,6 +136,50 @@ proof fn Web.fills_shortlist(self, kept: [StoryId], story: Int) {
       if @outrank(others, story) {
         pigeonhole(others, other => other, kept.map(each => Int(each)))
       }
+    }
+  }
+}
+
+// A climb that has followed every loss has found all the stories that stand above its start.
+proof fn Web.too_few_above(self, story: Int, found: [Int], above: Set<StoryId>) {
+  require found.size < @round.places
+  require every other in above { found.has(other) }
+  require @has_winners_over(story, above), every other in found { @has_winners_over(other, above) }
+  claim not is_crowded_out(@round, story)
+
+  prove every top: Int {
+    if stands_above(@round, top, story) { found.has(top) }
+  } by {
+    prove every chain: Chain {
+      if is_sound_chain(@round, chain.links, top, story) { found.has(top) }
+    } by {
+      @chain_is_found(story, found, above, chain.links, top)
+    }
+  }
+
+  prove every crowd: Crowd { not crowd_out(@round, crowd.stories, story) } by {
+    if crowd_out(@round, crowd.stories, story) { pigeonhole(crowd.stories, other => other, found) }
+  }
+}
+
+proof fn Web.chain_is_found(
+  self,
+  story: Int,
+  found: [Int],
+  above: Set<StoryId>,
+  chain: [Verdict],
+  top: Int,
+) {
+  require every other in above { found.has(other) }
+  require @has_winners_over(story, above), every other in found { @has_winners_over(other, above) }
+  require is_sound_chain(@round, chain, top, story)
+  claim top == story or found.has(top)
+
+  if chain.first() is some(link) {
+    @chain_is_found(story, found, above, chain[1..], link.weaker)
+    prove @has_winners_over(link.weaker, above)
+    if @round.verdicts.find(link) is some(id) {
+      prove is_sound(@round, id) and @losses[link.weaker].has(id)
     }
   }
 }

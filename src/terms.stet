@@ -54,8 +54,14 @@ pub spec fn crowd_out(round: Round, others: [Int], story: Int) -> Bool {
     and every other in others { stands_above(round, other, story) }
 }
 
+pub spec data Crowd { stories: List<Int> }
+
 pub spec fn is_crowded_out(round: Round, story: Int) -> Bool {
-  any others: List<Int> { crowd_out(round, others, story) }
+  any crowd: Crowd { crowd_out(round, crowd.stories, story) }
+}
+
+pub spec fn is_in_contention(round: Round, story: Int) -> Bool {
+  is_submitted(round, story) and not is_crowded_out(round, story)
 }
 
 // A verdict on the record that's valid, and lies on no circle.
