@@ -6,8 +6,9 @@ import graph { Graph }
 import ./chains
 import ./round { Pair, Round, StoryId, Verdict, VerdictId }
 import ./terms {
-  Chain, Crowd, crowd_out, is_chain, is_contradicted, is_crowded_out, is_sound, is_sound_chain,
-  is_submitted, is_in_contention, is_link, is_valid, lead_up_from, stands_above,
+  Chain, Crowd, better_stories, crowd_out, follows_merit, is_chain, is_contradicted, is_crowded_out,
+  is_sound, is_sound_chain, is_submitted, is_in_contention, is_link, is_valid, lead_up_from,
+  stands_above,
 }
 
 // `losses` has, for each story, the verdicts that count and call it the weaker. No such verdict
@@ -186,6 +187,15 @@ pub fn Web.contenders(self) -> List<StoryId> {
   }
 
   contenders
+}
+
+// The harm to rule out: if the readers share one taste, no story that deserves a place loses it.
+pub proof fn deserving_story_stays(web: Web, merit: [Int], story: StoryId) {
+  require follows_merit(web.round, merit), is_submitted(web.round, story)
+  require better_stories(web.round, merit, story).size < web.round.places
+  claim if web.contenders() returns kept { kept.has(story) }
+
+  too_few_are_better(web.round, merit, story)
 }
 
 pub fn Web.is_settled(self) -> Bool { @contenders().size <= @round.places }

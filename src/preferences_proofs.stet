@@ -183,3 +183,37 @@ proof fn Web.chain_is_found(
     }
   }
 }
+
+proof fn too_few_are_better(round: Round, merit: [Int], story: StoryId) {
+  require follows_merit(round, merit), is_submitted(round, story)
+  require better_stories(round, merit, story).size < round.places
+  claim not is_crowded_out(round, story)
+
+  better = better_stories(round, merit, story)
+  prove every top: Int {
+    if stands_above(round, top, story) { better.has(top) }
+  } by {
+    prove every chain: Chain {
+      if is_chain(round, chain.links, top, story) {
+        is_submitted(round, top) and merit[top] > merit[story]
+      }
+    } by {
+      merit_descends(round, merit, chain.links, top, story)
+    }
+  }
+
+  prove every crowd: Crowd { not crowd_out(round, crowd.stories, story) } by {
+    if crowd_out(round, crowd.stories, story) { pigeonhole(crowd.stories, other => other, better) }
+  }
+}
+
+proof fn merit_descends(round: Round, merit: [Int], chain: [Verdict], top: Int, bottom: StoryId) {
+  require follows_merit(round, merit),
+    is_submitted(round, bottom),
+    is_chain(round, chain, top, bottom)
+  claim top == bottom or (is_submitted(round, top) and merit[top] > merit[bottom])
+
+  if chain.first() is some(link) {
+    merit_descends(round, merit, chain[1..], link.weaker, bottom)
+  }
+}

@@ -64,6 +64,20 @@ pub spec fn is_in_contention(round: Round, story: Int) -> Bool {
   is_submitted(round, story) and not is_crowded_out(round, story)
 }
 
+// Each story has some merit, and every valid verdict prefers the one that has more.
+pub spec fn follows_merit(round: Round, merit: [Int]) -> Bool {
+  merit.size == round.stories.size and every verdict in round.verdicts {
+    if is_valid(round, verdict) { merit[verdict.stronger] > merit[verdict.weaker] }
+  }
+}
+
+pub spec fn better_stories(round: Round, merit: [Int], story: Int) -> [Int] {
+  require merit.size == round.stories.size, 0 <= story < merit.size
+
+  range_list(0, merit.size)
+    .filter(other => is_submitted(round, other) and merit[other] > merit[story])
+}
+
 // A verdict on the record that's valid, and lies on no circle.
 pub spec fn is_sound(round: Round, id: VerdictId) -> Bool {
   id < round.verdicts.size
