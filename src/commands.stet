@@ -6,6 +6,7 @@ import ./pairing
 import ./preferences { Web }
 import ./reports { story_label, verdict_label }
 import ./round { Account, Hold, Name, Pair, Reader, ReaderId, Round, StoryId, Verdict, editor }
+import ./terms
 
 pub type Mistake =
   | not_joined
@@ -21,6 +22,9 @@ pub data Caller { account: Account, name: Name? }
 
 // Without a name, the caller is the first reader that their account joined as.
 pub fn Caller.reader_in(self, round: Round) -> ReaderId {
+  // Nobody acts as a reader from another account.
+  claim if succeeds { round.readers.get(result)?.account == @account }
+
   if @name is some(name) {
     round.readers.find(Reader { name, account: @account }) else fail Mistake.not_your_name
   } else {
@@ -134,6 +138,25 @@ pub fn reinstate(edit round: Round, caller: Caller, number: Int) -> Text {
 
 // The editor overrules a reader only to break a circle.
 pub fn strike(edit round: Round, caller: Caller, number: Int) -> Text {
+  claim terms.overrules_only_on_circles(old round, round)
+
+  // The verdict is struck, and in the caller's own name if it wasn't before.
+  claim if succeeds {
+    round.verdicts[number - 1].struck_by
+      == ((old round).verdicts[number - 1].struck_by else caller.reader_in(old round))
+  }
+
+  // An editor who has no connection to its stories can always strike a verdict that's on a circle.
+  claim if caller.reader_in(old round) returns reader
+      and reader == editor
+      and (old round).verdicts.get(number - 1) is some(verdict)
+      and terms.is_valid(old round, verdict)
+      and terms.is_contradicted(old round, verdict)
+      and not (old round).is_connected(editor, verdict.stronger)
+      and not (old round).is_connected(editor, verdict.weaker) {
+    succeeds
+  }
+
   if not 1 <= number <= round.verdicts.size { fail Mistake.no_such_verdict(number) }
   (id, reader) = (number - 1, caller.reader_in(round))
   before = copy round

@@ -11,11 +11,11 @@ import ./reports
 import ./round { Lease, Name, Places, Reader, Refusal, Round }
 import ./terms
 
-// Whatever a command saves has every verdict and declaration of the round that it read. `init`
-// has none to keep, since it has found the folder free.
+// Whatever a command saves is a fair change to the round that it read. `init` has no round to keep
+// to, since it has found the folder free.
 claim before Office.save(_, now) inside Office.change, office.start {
   Office.is_free_for returned true
-    or (last office.load returned was and terms.loses_nothing(was, now))
+    or (last office.load returned was and terms.is_fair_change(was, now))
 }
 
 claim never uses io.Folder.save except [Office.save, Office.shelve]

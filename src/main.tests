@@ -312,6 +312,18 @@ test "the editor's strike takes its turn with whatever else breaks the circle" w
   })
 }
 
+test "the editor can't strike another's verdict once its circle has gone" with scenarios {
+  with_round(() => {
+    disagree()
+    _ = said(each("--as Ann strike 2", "--as Ann declare 1", "--as Bo declare 2", "withdraw 1"))
+    expect_failure(
+      "strike 1",
+      1,
+      "that verdict isn't on a circle, so only its reader can strike it",
+    )
+  })
+}
+
 test "the editor can't rule on a story that they're connected to" with scenarios {
   with_round(() => {
     disagree()

@@ -40,11 +40,16 @@ pub data Pair { first: StoryId, second: StoryId } where first < second
 
 pub fn pair_of(a: StoryId, b: StoryId) -> Pair {
   require a != b
+  claim (result.first, result.second) == if a < b { (a, b) } else { (b, a) }
 
   Pair { first: min(a, b), second: max(a, b) }
 }
 
-pub fn Pair.has(self, story: StoryId) -> Bool { @first == story or @second == story }
+pub fn Pair.has(self, story: StoryId) -> Bool {
+  claim result == [@first, @second].has(story)
+
+  @first == story or @second == story
+}
 
 // A reader's claim on a pair. Once it lapses others may have the pair, but a late answer is taken.
 pub data Hold { reader: ReaderId, pair: Pair, until: Moment }
@@ -137,6 +142,8 @@ pub fn Round.join(edit self, take reader: Reader) {
 }
 
 pub fn Round.is_connected(self, reader: ReaderId, story: StoryId) -> Bool {
+  claim result == any tie in @connections { tie.reader == reader and tie.story == story }
+
   @connections.has(Connection { reader, story })
 }
 
@@ -149,6 +156,9 @@ pub fn Round.declare(edit self, reader: ReaderId, story: StoryId) {
 }
 
 pub fn Round.hold_of(self, reader: ReaderId) -> Hold? {
+  claim if result is some(hold) { @holds.has(hold) and hold.reader == reader }
+  claim (result is none) == every hold in @holds { hold.reader != reader }
+
   @holds.first_where(hold => hold.reader == reader)
 }
 
@@ -208,6 +218,7 @@ pub fn Round.answer(edit self, verdict: Verdict) -> VerdictId {
 }
 
 // A reader may strike their own verdict, and the editor anyone's. Striking one is a judgment too.
+// It's for the caller to see that another's is on a circle, and main's rule holds it to that.
 pub fn Round.strike(edit self, id: VerdictId, reader: ReaderId) {
   require id < @verdicts.size
 

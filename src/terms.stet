@@ -1,5 +1,5 @@
 // The spec's terms, for claims to use. None of this is built, and it calls none of the program.
-import ./round { Round, Story, Verdict, VerdictId }
+import ./round { Round, Story, Verdict, VerdictId, editor }
 
 pub spec fn is_submitted(round: Round, story: Int) -> Bool {
   0 <= story < round.stories.size and not round.stories[story].is_withdrawn
@@ -134,4 +134,23 @@ pub spec fn judges_only_submissions(was: Round, now: Round) -> Bool {
     was.verdicts.get(id) == verdict
       or (is_submitted(was, verdict.stronger) and is_submitted(was, verdict.weaker))
   }
+}
+
+// A verdict that was struck in between was struck by its own reader, or else by the editor while
+// it lay on a circle.
+pub spec fn overrules_only_on_circles(was: Round, now: Round) -> Bool {
+  was.verdicts.size <= now.verdicts.size and every id, verdict in was.verdicts {
+    striker = now.verdicts[id].struck_by
+    striker == verdict.struck_by
+      or striker == verdict.reader
+      or (striker == editor and is_valid(was, verdict) and is_contradicted(was, verdict))
+  }
+}
+
+// The rules for what one command may do to a round.
+pub spec fn is_fair_change(was: Round, now: Round) -> Bool {
+  loses_nothing(was, now)
+    and is_judged_impartially(was, now)
+    and judges_only_submissions(was, now)
+    and overrules_only_on_circles(was, now)
 }
