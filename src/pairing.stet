@@ -3,7 +3,8 @@
 import bitset { BitSet }
 import ./forecast { Forecast, Outlook, future_count, needless_futures }
 import ./preferences { Web }
-import ./round { Pair, ReaderId, StoryId, pair_of }
+import ./round { Pair, ReaderId, Round, StoryId, pair_of }
+import ./terms { is_in_contention, is_open_question, leads_to }
 
 pub type NoPair =
   | settled      // the contenders fit in the shortlist
@@ -32,6 +33,19 @@ data Contender {
 data Candidate { pair: Pair, risk: Int, cost: Int }
 
 pub fn choose(web: Web, reader: ReaderId, now: Moment, accepts_risk: Bool = false) -> Pair {
+  // Both stories are in contention, and no chain joins them.
+  claim if succeeds { is_open_question(web.round, result) }
+
+  // The reader may judge both, and nobody has a running claim on the pair.
+  claim if succeeds {
+    not web.round.is_connected(reader, result.first)
+      and not web.round.is_connected(reader, result.second)
+      and every hold in web.round.holds { hold.pair != result or hold.until <= now }
+  }
+
+  // Readers are sent home just when the contenders fit in the shortlist.
+  claim (fails :settled) == (web.contenders().size <= web.round.places)
+
   stories = web.contenders()
   if stories.size <= web.round.places { fail NoPair.settled }
 
@@ -56,8 +70,22 @@ pub fn choose(web: Web, reader: ReaderId, now: Moment, accepts_risk: Bool = fals
   best.pair
 }
 
+spec fn is_sized_up(round: Round, contender: Contender) -> Bool {
+  is_in_contention(round, contender.story)
+    and has_all_above(round, contender.story, contender.at_or_above)
+}
+
+spec fn has_all_above(round: Round, story: StoryId, above: BitSet) -> Bool {
+  every top: StoryId {
+    if leads_to(round, top, story) { above.has(top) }
+  }
+}
+
 // Returns the contenders, cheapest first.
 fn size_up(web: Web, stories: [StoryId], reader: ReaderId, pending: [Pair]) -> List<Contender> {
+  proved require every story in stories { is_in_contention(web.round, story) }
+  claim every contender in result { is_sized_up(web.round, contender) }
+
   forecast = Forecast.of(web, pending.filter(pair => not web.is_answered(pair)))
   var wins = List.filled(web.losses.size, 0), is_known = List.filled(web.losses.size, false)
   for verdict in web.round.verdicts {
@@ -68,7 +96,14 @@ fn size_up(web: Web, stories: [StoryId], reader: ReaderId, pending: [Pair]) -> L
     }
   }
 
-  uppers = stories.map(story => BitSet.of(web.at_or_above(story).keys()))
+  var uppers = List<BitSet>()
+  for at, story in stories {
+    invariant uppers.size == at
+      and every done in 0..at { has_all_above(web.round, stories[done], uppers[done]) }
+
+    uppers.push(BitSet.of(web.at_or_above(story).keys()))
+  }
+
   var at_or_below = List.filled(web.losses.size, 0)
   for upper in uppers {
     for story in upper.iter() { at_or_below[story] += 1 }
@@ -76,6 +111,8 @@ fn size_up(web: Web, stories: [StoryId], reader: ReaderId, pending: [Pair]) -> L
 
   var field = List<Contender>()
   for at, story in stories {
+    invariant every contender in field { is_sized_up(web.round, contender) }
+
     cost = (if is_known[story] { 0 } else { cost_of_reading })
       + cost_per_win * wins[story]
       + cost_per_story_above * (uppers[at].count() - 1)
@@ -100,8 +137,21 @@ fn is_worth_asking(a: Contender, b: Contender) -> Bool {
     and not b.at_or_above.has(a.story)
 }
 
+spec fn is_candidate(field: [Contender], taken: [Pair], pair: Pair) -> Bool {
+  not taken.has(pair) and any a in field {
+    any b in field {
+      a.story == pair.first
+        and b.story == pair.second
+        and not a.at_or_above.has(b.story)
+        and not b.at_or_above.has(a.story)
+    }
+  }
+}
+
 // `field` has the cheapest first, so once a pair has no risk, the dearer ones can be skipped.
 fn best_candidate(field: [Contender], taken: [Pair]) -> Candidate? {
+  claim if result is some(found) { is_candidate(field, taken, found.pair) }
+
   var best: Candidate? = none
   for at, a in field {
     for b in field[at + 1..] {

@@ -7,8 +7,8 @@ import ./chains
 import ./round { Pair, Round, StoryId, Verdict, VerdictId }
 import ./terms {
   Chain, Crowd, better_stories, crowd_out, follows_merit, is_chain, is_contradicted, is_crowded_out,
-  is_sound, is_sound_chain, is_submitted, is_in_contention, is_link, is_valid, lead_up_from,
-  stands_above,
+  is_sound, is_sound_chain, is_submitted, is_in_contention, is_known, is_link, is_open_question,
+  leads_to, is_valid, lead_up_from, stands_above,
 }
 
 // `losses` has, for each story, the verdicts that count and call it the weaker. No such verdict
@@ -202,16 +202,47 @@ pub fn Web.is_settled(self) -> Bool { @contenders().size <= @round.places }
 
 // The story itself, and every story from which a chain leads down to it, disputed or not.
 pub fn Web.at_or_above(self, story: StoryId) -> Set<StoryId> {
-  graph.reachable([story], lower => @losses[lower].map(id => @round.verdicts[id].stronger))
+  require story < @losses.size
+  claim every top: StoryId { result.has(top) == leads_to(@round, top, story) }
+
+  var above = Set.of([story]), to_follow: List<StoryId> = [story]
+  proof chains.no_links(@round, story)
+  while to_follow.pop() is some(lower) {
+    invariant @has_reached(story, above, to_follow)
+    invariant every found in above {
+      to_follow.has(found) or @has_all_winners(@losses[found], above)
+    }
+
+    for done, id in @losses[lower] {
+      invariant @has_reached(story, above, to_follow) and above.has(lower)
+      invariant every found in above {
+        found == lower or to_follow.has(found) or @has_all_winners(@losses[found], above)
+      }
+
+      invariant @has_all_winners(@losses[lower][..done], above)
+
+      verdict = @round.verdicts[id]
+      proof chains.one_link(@round, verdict)
+      proof chains.join_chains(@round, verdict.stronger, lower, story)
+      if above.add(verdict.stronger) { to_follow.push(verdict.stronger) }
+    }
+  }
+
+  proof @misses_no_chain(above, story)
+  above
 }
 
 // Whether a chain joins the two stories. If it's disputed, the question is the editor's.
 pub fn Web.is_answered(self, pair: Pair) -> Bool {
+  claim result == is_known(@round, pair)
+
   @at_or_above(pair.first).has(pair.second) or @at_or_above(pair.second).has(pair.first)
 }
 
 // Whether both stories are in contention, and nobody knows which is the stronger.
 pub fn Web.is_open(self, pair: Pair) -> Bool {
+  claim result == is_open_question(@round, pair)
+
   @is_contender(pair.first) and @is_contender(pair.second) and not @is_answered(pair)
 }
 

@@ -217,3 +217,52 @@ proof fn merit_descends(round: Round, merit: [Int], chain: [Verdict], top: Int, 
     merit_descends(round, merit, chain[1..], link.weaker, bottom)
   }
 }
+
+// All that `at_or_above` has found so far is at or above the story.
+spec fn Web.has_reached(self, story: StoryId, above: Set<StoryId>, to_follow: [StoryId]) -> Bool {
+  above.has(story)
+    and every found in above { found < @losses.size and leads_to(@round, found, story) }
+    and every found in to_follow { above.has(found) }
+}
+
+spec fn Web.has_all_winners(self, ids: [VerdictId], above: Set<StoryId>) -> Bool {
+  every id in ids {
+    @round.verdicts.get(id) is some(verdict) and above.has(verdict.stronger)
+  }
+}
+
+spec fn is_closed_upward(round: Round, stories: Set<StoryId>) -> Bool {
+  every verdict in round.verdicts {
+    if is_valid(round, verdict) and stories.has(verdict.weaker) { stories.has(verdict.stronger) }
+  }
+}
+
+proof fn Web.misses_no_chain(self, stories: Set<StoryId>, story: StoryId) {
+  require is_closed_upward(@round, stories), stories.has(story)
+  claim every top: StoryId {
+    if leads_to(@round, top, story) { stories.has(top) }
+  }
+
+  prove every top: StoryId {
+    every chain: Chain {
+      if is_chain(@round, chain.links, top, story) { stories.has(top) }
+    }
+  } by {
+    chain_stays_inside(@round, stories, chain.links, top, story)
+  }
+}
+
+proof fn chain_stays_inside(
+  round: Round,
+  stories: Set<StoryId>,
+  chain: [Verdict],
+  top: StoryId,
+  bottom: StoryId,
+) {
+  require is_closed_upward(round, stories), stories.has(bottom), is_chain(round, chain, top, bottom)
+  claim stories.has(top)
+
+  if chain.first() is some(link) {
+    chain_stays_inside(round, stories, chain[1..], link.weaker, bottom)
+  }
+}

@@ -1,5 +1,5 @@
 // The spec's terms, for claims to use. None of this is built, and it calls none of the program.
-import ./round { Round, Story, Verdict, VerdictId, editor }
+import ./round { Pair, Round, Story, Verdict, VerdictId, editor }
 
 pub spec fn is_submitted(round: Round, story: Int) -> Bool {
   0 <= story < round.stories.size and not round.stories[story].is_withdrawn
@@ -62,6 +62,17 @@ pub spec fn is_crowded_out(round: Round, story: Int) -> Bool {
 
 pub spec fn is_in_contention(round: Round, story: Int) -> Bool {
   is_submitted(round, story) and not is_crowded_out(round, story)
+}
+
+// A chain of valid verdicts joins the two stories, one way or the other.
+pub spec fn is_known(round: Round, pair: Pair) -> Bool {
+  leads_to(round, pair.first, pair.second) or leads_to(round, pair.second, pair.first)
+}
+
+pub spec fn is_open_question(round: Round, pair: Pair) -> Bool {
+  is_in_contention(round, pair.first)
+    and is_in_contention(round, pair.second)
+    and not is_known(round, pair)
 }
 
 // Each story has some merit, and every valid verdict prefers the one that has more.
@@ -147,10 +158,16 @@ pub spec fn overrules_only_on_circles(was: Round, now: Round) -> Bool {
   }
 }
 
+// Any pair that was dealt in between was an open question.
+pub spec fn deals_only_open_questions(was: Round, now: Round) -> Bool {
+  every hold in now.holds { was.holds.has(hold) or is_open_question(was, hold.pair) }
+}
+
 // The rules for what one command may do to a round.
 pub spec fn is_fair_change(was: Round, now: Round) -> Bool {
   loses_nothing(was, now)
     and is_judged_impartially(was, now)
     and judges_only_submissions(was, now)
     and overrules_only_on_circles(was, now)
+    and deals_only_open_questions(was, now)
 }
