@@ -345,6 +345,29 @@ fn with_last_pair(scene: fn()) {
   })
 }
 
+test "a reader is told why there's no pair, and may take a risky one anyway" with scenarios {
+  with_last_pair(() => {
+    _ = said("add in/Cedar.txt")
+    expect_failure(
+      "next",
+      3,
+      "no pair for now: others' answers may well settle the ones that are left; --anyway takes one",
+    )
+    expect said("next --anyway").contains("`prefer 1 3`")
+
+    run_all(["withdraw 3", "declare 1"])
+    expect_failure(
+      "next",
+      3,
+      "no pair for now: the ones that are left have stories that you're connected to",
+    )
+
+    scenarios.move_clock(25m)
+    run_all(["join Bo", "--as Bo next", "--as Bo prefer 2 1", "--as Ann prefer 1 2"])
+    expect_failure("--as Bo next", 3, "no pair for now: the editor has a circle to break")
+  })
+}
+
 test "a waiting reader gets a pair as soon as it's released or lapses" with scenarios {
   with_last_pair(() => {
     expect_failure("next", 3, "no pair for now: other readers hold the ones that are left")

@@ -1,5 +1,5 @@
 // A slow model of the spec's words, which calls none of the program's rules.
-import ./round { Round, Verdict }
+import ./round { Pair, Round, Verdict }
 
 pub fn valid_verdicts(round: Round) -> List<Verdict> {
   round.verdicts.filter(
@@ -40,4 +40,23 @@ pub fn contenders(round: Round) -> List<Size> {
   }
 
   left
+}
+
+// The pairs of contenders that no chain joins, unless both are sure of a place. A story is sure of
+// one if too few contenders could still pass it to fill the shortlist.
+pub fn useful_pairs(round: Round) -> List<Pair> {
+  (left, leads) = (contenders(round), chains(round.stories.size, valid_verdicts(round)))
+  unsure = left.filter(
+    story => left.count(other => other != story and not leads[story][other]) >= round.places
+  )
+
+  var pairs = List<Pair>()
+  for first in left {
+    for second in left {
+      if first >= second or leads[first][second] or leads[second][first] { continue }
+      if unsure.has(first) or unsure.has(second) { pairs.push(Pair { first, second }) }
+    }
+  }
+
+  pairs
 }

@@ -77,6 +77,56 @@ test "a pair is free, unanswered, in contention and the reader's to judge" (
   expect not round.connections.any(tie => tie.reader == reader and pair.has(tie.story))
 }
 
+test "a reader gets a useful pair of the least risk, or else the true reason why not" (
+  places: FewPlaces,
+  steps: List<Step>,
+  reader: SomeReader,
+  accepts_risk: Bool,
+) {
+  var round = played(places, steps)
+  round.release(reader)
+  web = Web.of(round)
+  pending = round.holds.map(hold => hold.pair)
+  useful = model.useful_pairs(round)
+  allowed = useful.filter(
+    pair => not round.connections.any(tie => tie.reader == reader and pair.has(tie.story))
+  )
+  free = allowed.filter(pair => not pending.has(pair))
+
+  // The forecast has its own model, in forecast.tests.
+  leads = model.chains(round.stories.size, model.valid_verdicts(round))
+  forecast = Forecast.of(
+    web,
+    pending.filter(
+      pair => not leads[pair.first][pair.second] and not leads[pair.second][pair.first]
+    ),
+  )
+  risks =
+    free.map(pair => needless_futures(forecast.outlook(pair.first), forecast.outlook(pair.second)))
+
+  expected: NoPair? = if model.contenders(round).size <= places {
+    :settled
+  } else if useful.is_empty() {
+    :with_editor
+  } else if allowed.is_empty() {
+    :connected
+  } else if free.is_empty() {
+    :in_progress
+  } else if risks.all(risk => risk >= 32) and not accepts_risk {
+    :too_risky
+  } else {
+    none
+  }
+
+  pair = choose(web, reader, noon, accepts_risk) catch reason {
+    expect reason == expected
+    return
+  }
+
+  expect expected is none
+  expect risks[try free.find(pair)] == risks.min()
+}
+
 // `readings` counts each story once for each reader of it. An answer is `needless` if the question
 // was no longer open when it came.
 data Effort { comparisons: Int, readings: Int, needless: Int }
