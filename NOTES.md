@@ -23,7 +23,8 @@
 ## Other rules
 - The shortlist has no order, so two stories that are both sure of a place aren't compared.
 - A reader holds one pair at a time, for 72 hours unless `init --lease` says otherwise. After that
-  others may be dealt it, but a late answer is taken until its reader moves on.
+  others may be dealt it, but a late answer is taken until its reader moves on. A pair that has gone
+  to another reader stays theirs even if the clock is set back.
 - A pair is held back if, taking each pending answer as a coin toss, it has an even chance or more of
   being needless. `next --anyway` takes it. Past six pending pairs, that chance is an estimate.
 - A declaration can't be taken back. It belongs to a reader, and an account gets only one reader,

@@ -149,6 +149,17 @@ test "a pair goes to another reader once it's released, lapses or meets a connec
   })
 }
 
+test "a pair that's been taken over stays so if the clock is set back" with scenarios {
+  with_round(() => {
+    _ = said("--as Ann next")
+    scenarios.move_clock(72h)
+    expect said("--as Bo next").contains("`prefer 1 2`")
+    scenarios.move_clock(-1h)
+    expect said("--as Bo next").contains("`prefer 1 2`")
+    expect said("--as Ann next").contains("`prefer 3 4`")
+  })
+}
+
 test "a connected reader can't answer, and is dealt other stories" with scenarios {
   with_round(() => {
     run_all(["--as Ann next", "--as Ann declare 2"])

@@ -54,6 +54,10 @@ pub fn Pair.has(self, story: StoryId) -> Bool {
 // A reader's claim on a pair. Once it lapses others may have the pair, but a late answer is taken.
 pub data Hold { reader: ReaderId, pair: Pair, until: Moment }
 
+// What `until` becomes once another reader is dealt the pair. Otherwise setting the clock back
+// would give the pair two holders.
+pub const long_ago = Moment.epoch()
+
 pub fn Hold.is_live(self, now: Moment) -> Bool { now < @until }
 
 pub data Verdict {
@@ -174,6 +178,22 @@ pub fn Round.hold(edit self, wanted: Hold, now: Moment) {
     }
   }
 
+  // No other pair is dealt, and no earlier hold on this one can come back to life.
+  claim if succeeds {
+    every hold in @holds {
+      if hold.pair == wanted.pair {
+        hold == wanted or hold.until <= long_ago
+      } else {
+        (old @holds).has(hold)
+      }
+    }
+  }
+
+  // Nobody else loses a live hold.
+  claim every hold in old @holds {
+    if hold.reader != wanted.reader and now < hold.until { @holds.has(hold) }
+  }
+
   @check_may_judge(wanted.reader, wanted.pair.first)
   @check_may_judge(wanted.reader, wanted.pair.second)
   is_taken = @holds.any(hold => {
@@ -183,6 +203,10 @@ pub fn Round.hold(edit self, wanted: Hold, now: Moment) {
   if is_taken { fail Refusal.held_by_another }
 
   @release(wanted.reader)
+  for edit lapsed in @holds {
+    if lapsed.pair == wanted.pair { lapsed.until = min(lapsed.until, long_ago) }
+  }
+
   @holds.push(wanted)
 }
 

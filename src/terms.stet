@@ -1,5 +1,5 @@
 // The spec's terms, for claims to use. None of this is built, and it calls none of the program.
-import ./round { Pair, Round, Story, Verdict, VerdictId, editor }
+import ./round { Pair, Round, Story, Verdict, VerdictId, editor, long_ago }
 
 pub spec fn is_submitted(round: Round, story: Int) -> Bool {
   0 <= story < round.stories.size and not round.stories[story].is_withdrawn
@@ -163,6 +163,20 @@ pub spec fn deals_only_open_questions(was: Round, now: Round) -> Bool {
   every hold in now.holds { was.holds.has(hold) or is_open_question(was, hold.pair) }
 }
 
+// No pair has come to have two holders, whatever the clock may say later.
+pub spec fn deals_each_pair_once(was: Round, now: Round) -> Bool {
+  every one in now.holds {
+    every other in now.holds {
+      if one != other
+          and one.pair == other.pair
+          and one.until > long_ago
+          and other.until > long_ago {
+        was.holds.has(one) and was.holds.has(other)
+      }
+    }
+  }
+}
+
 // The rules for what one command may do to a round.
 pub spec fn is_fair_change(was: Round, now: Round) -> Bool {
   loses_nothing(was, now)
@@ -170,4 +184,5 @@ pub spec fn is_fair_change(was: Round, now: Round) -> Bool {
     and judges_only_submissions(was, now)
     and overrules_only_on_circles(was, now)
     and deals_only_open_questions(was, now)
+    and deals_each_pair_once(was, now)
 }
