@@ -5,7 +5,9 @@ import ./office { Office }
 import ./pairing
 import ./preferences { Web }
 import ./reports { story_label, verdict_label }
-import ./round { Account, Hold, Name, Pair, Reader, ReaderId, Round, StoryId, Verdict, editor }
+import ./round {
+  Account, Connection, Hold, Name, Pair, Reader, ReaderId, Round, StoryId, Verdict, editor,
+}
 import ./terms
 
 pub type Mistake =
@@ -47,6 +49,8 @@ pub fn join(edit round: Round, caller: Caller, name: Name) -> Text {
 }
 
 pub fn add(edit round: Round, caller: Caller, office: Office, files: [Path]) -> Text {
+  claim if succeeds { caller.reader_in(old round) == editor }
+
   caller.check_is_editor(round)
   var said = "", by_digest = Map<Text, Size>()
   for id, story in round.stories { by_digest[story.digest] = id }
@@ -91,6 +95,16 @@ fn assign(edit round: Round, reader: ReaderId, pair: Pair, now: Moment, folder: 
 
 // The reader names both stories, so that an answer can't land on a pair that they didn't read.
 pub fn prefer(edit round: Round, caller: Caller, stronger: Int, weaker: Int) -> Text {
+  // What's recorded is what the caller said.
+  claim if succeeds {
+    any verdict in round.verdicts {
+      verdict.reader == caller.reader_in(old round)
+        and verdict.stronger == stronger - 1
+        and verdict.weaker == weaker - 1
+        and verdict.struck_by is none
+    }
+  }
+
   if stronger == weaker { fail Mistake.same_story }
   id = round.answer(Verdict {
     reader: caller.reader_in(round),
@@ -107,11 +121,24 @@ pub fn prefer(edit round: Round, caller: Caller, stronger: Int, weaker: Int) -> 
 }
 
 pub fn release(edit round: Round, caller: Caller) -> Text {
+  claim if succeeds {
+    reader = caller.reader_in(old round)
+    round.holds == (old round).holds.filter(hold => hold.reader != reader)
+  }
+
   round.release(caller.reader_in(round))
   "You hold no pair now.\n"
 }
 
 pub fn declare(edit round: Round, caller: Caller, number: Int) -> Text {
+  // Any reader can declare a connection to any story, and that's the only one that's added.
+  claim if caller.reader_in(old round) returns reader and 1 <= number <= (old round).stories.size {
+    declared = Connection { reader, story: number - 1 }
+    succeeds
+      and round.connections.has(declared)
+      and every tie in round.connections { tie == declared or (old round).connections.has(tie) }
+  }
+
   reader = caller.reader_in(round)
   story = story_numbered(round, number)
   round.declare(reader, story)
@@ -119,6 +146,10 @@ pub fn declare(edit round: Round, caller: Caller, number: Int) -> Text {
 }
 
 pub fn withdraw(edit round: Round, caller: Caller, number: Int) -> Text {
+  claim if succeeds {
+    caller.reader_in(old round) == editor and round.stories[number - 1].is_withdrawn
+  }
+
   caller.check_is_editor(round)
   story = story_numbered(round, number)
   before = copy round
@@ -128,6 +159,10 @@ pub fn withdraw(edit round: Round, caller: Caller, number: Int) -> Text {
 }
 
 pub fn reinstate(edit round: Round, caller: Caller, number: Int) -> Text {
+  claim if succeeds {
+    caller.reader_in(old round) == editor and not round.stories[number - 1].is_withdrawn
+  }
+
   caller.check_is_editor(round)
   story = story_numbered(round, number)
   before = copy round

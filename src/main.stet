@@ -20,6 +20,11 @@ claim before Office.save(_, now) inside Office.change, office.start {
 
 claim never uses io.Folder.save except [Office.save, Office.shelve]
 
+// The caller's account is the one that the kernel reports.
+claim before Caller.reader_in(caller, _) {
+  any Process.identity returned identity { identity.real_user == caller.account }
+}
+
 // Picks a shortlist by asking readers which of two stories is stronger.
 data Options {
   folder: cli.File,  // the folder that the readers share
@@ -102,6 +107,8 @@ fn run(options: Options) -> Text {
 }
 
 fn claim_pair(folder: Path, folder_name: Str, caller: Caller, next: Next) -> Text {
+  claim before Caller.reader_in(asker, _) { asker.account == caller.account }
+
   if not next.wait {
     // The clock is read once the lock is held, since the wait for it may be long.
     return change(
