@@ -65,6 +65,30 @@ test "a round starts only in a folder that has nothing else in it" with scenario
   })
 }
 
+test "a round that has no stories yet isn't started over either" with scenarios {
+  with_inbox(() => {
+    run_all(["init --editor Eve --places 2", "join Ann"])
+    expect_failure(
+      "init --editor {each("Eve", "Fay")} --places 2",
+      2,
+      "a round needs a folder that's new or empty",
+    )
+  })
+}
+
+test "of two editors who start a round at once, only one does" with scenarios {
+  with_inbox(() => {
+    check_concurrent("spring init --editor Eve --places 2", "spring init --editor Fay --places 3")
+  })
+}
+
+test "a manuscript that's named twice in one batch is added once" with scenarios {
+  with_round(() => {
+    expect said("add in/Elm.pdf in/Elm.pdf")
+      == "Added 5 \"Elm\"\nElm is here already, as 5 \"Elm\"\n"
+  })
+}
+
 test "a manuscript is copied in once, and a batch is added whole or not at all" with scenarios {
   with_round(() => {
     expect_failure("add in/Elm.pdf in/Fir", 2, "in/Fir: no such file or folder")

@@ -1,4 +1,5 @@
 import ./model
+import ./round { pair_of }
 import ./samples { FewPlaces, Step, judged, played }
 
 test "an exclusion is shown as chains that lead up from the story" {
@@ -43,6 +44,18 @@ test "every exclusion is printed with enough sound chains" (places: FewPlaces, s
 
     expect above.size == places and not above.has(story)
   }
+}
+
+test "a shortlist with places to spare is settled" {
+  expect shortlist(Web.of(judged(3, 2, [])))
+    .starts_with("The shortlist is settled: 2 stories for 3")
+}
+
+test "a held pair is stale once it's answered, has an excluded story, or the shortlist is settled" {
+  round = judged(2, 5, [(0, 1), (1, 2)])
+  expect staleness(Web.of(round), pair_of(1, 3)) == ""
+  expect staleness(Web.of(round), each(pair_of(0, 1), pair_of(2, 3))).contains("doesn't need")
+  expect staleness(Web.of(judged(2, 2, [])), pair_of(0, 1)).contains("doesn't need")
 }
 
 test "a reconsidered exclusion may stand on other verdicts" {
