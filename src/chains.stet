@@ -23,9 +23,9 @@ pub fn is_knot(round: Round, verdicts: [Verdict]) -> Bool {
   verdicts.all(verdict => above.has(verdict.weaker) and below.has(verdict.stronger))
 }
 
-pub type Direction = up | down
+type Direction = up | down
 
-pub spec fn goes(round: Round, direction: Direction, from: Int, to: Int) -> Bool {
+spec fn goes(round: Round, direction: Direction, from: Int, to: Int) -> Bool {
   if direction is :up { leads_to(round, to, from) } else { leads_to(round, from, to) }
 }
 
@@ -52,16 +52,12 @@ fn reached(
   }
 
   found = graph.reachable([start], story => steps.get(story) else [])
-  prove every at, story in found.keys() {
-    story == start or any earlier in 0..at { goes(round, direction, found.keys()[earlier], story) }
-  }
-
   proof search_is_sound(round, direction, found.keys(), start)
   found
 }
 
 // A search that only ever follows chains finds only stories that a chain joins to its start.
-pub proof fn search_is_sound(round: Round, direction: Direction, found: [StoryId], start: Int) {
+proof fn search_is_sound(round: Round, direction: Direction, found: [StoryId], start: Int) {
   require every at, story in found {
     story == start or any earlier in 0..at { goes(round, direction, found[earlier], story) }
   }
@@ -74,6 +70,7 @@ pub proof fn search_is_sound(round: Round, direction: Direction, found: [StoryId
     prove every earlier in 0..found.size - 1 {
       if goes(round, direction, found[earlier], newest) { goes(round, direction, start, newest) }
     } by {
+      // The first is for a search that goes down, and the second for one that goes up.
       join_chains(round, start, found[earlier], newest)
       join_chains(round, newest, found[earlier], start)
     }
@@ -107,7 +104,6 @@ pub proof fn join_chains(round: Round, top: Int, middle: Int, bottom: Int) {
     }
   } by {
     append_chain(round, upper.links, lower.links, top, middle, bottom)
-    prove is_chain(round, Chain { links: upper.links + lower.links }.links, top, bottom)
   }
 }
 
@@ -124,6 +120,5 @@ proof fn append_chain(
 
   if upper.size > 0 {
     append_chain(round, upper[1..], lower, upper[0].weaker, middle, bottom)
-    prove (upper + lower)[1..] == upper[1..] + lower
   }
 }

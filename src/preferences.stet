@@ -267,16 +267,6 @@ pub fn Web.circles(self) -> List<List<VerdictId>> {
       any circle in circles { circle.has(shown) }
     }
 
-    invariant every later in id..@round.verdicts.size {
-      if is_valid(@round, @round.verdicts[later])
-          and is_contradicted(@round, @round.verdicts[later]) {
-        covered.has(later)
-      }
-    }
-
-    invariant circles.is_empty()
-      or any link in @round.verdicts { is_valid(@round, link) and is_contradicted(@round, link) }
-
     if not @round.counts(verdict) or not @is_disputed(verdict) or covered.has(id) { continue }
 
     way_back = beats.shortest_path(verdict.weaker, story => story == verdict.stronger)

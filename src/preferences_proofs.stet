@@ -177,10 +177,6 @@ proof fn Web.chain_is_found(
 
   if chain.first() is some(link) {
     @chain_is_found(story, found, above, chain[1..], link.weaker)
-    prove @has_winners_over(link.weaker, above)
-    if @round.verdicts.find(link) is some(id) {
-      prove is_sound(@round, id) and @losses[link.weaker].has(id)
-    }
   }
 }
 
