@@ -95,6 +95,14 @@ fn assign(edit round: Round, reader: ReaderId, pair: Pair, now: Moment, folder: 
 
 // The reader names both stories, so that an answer can't land on a pair that they didn't read.
 pub fn prefer(edit round: Round, caller: Caller, stronger: Int, weaker: Int) -> Text {
+  // A reader can always answer the pair that they hold.
+  claim if caller.reader_in(old round) returns reader
+      and (old round).hold_of(reader) is some(hold)
+      and min(stronger, weaker) == hold.pair.first + 1
+      and max(stronger, weaker) == hold.pair.second + 1 {
+    succeeds
+  }
+
   // What's recorded is what the caller said.
   claim if succeeds {
     any verdict in round.verdicts {

@@ -18,6 +18,7 @@ claim before Office.save(_, now) inside Office.change, office.start {
     or (last office.load returned was and terms.is_fair_change(was, now))
 }
 
+claim never uses Office.is_free_for except [office.start]
 claim never uses io.Folder.save except [Office.save, Office.shelve]
 
 // The caller's account is the one that the kernel reports.
