@@ -56,22 +56,57 @@ since commands take turns by `flock` and wait by `inotify`.
 
 ## What's proved
 
-- A story that hasn't been withdrawn is left out only if enough different stories to fill the
-  shortlist stand above it, each by a chain in which no verdict lies on a circle.
-- None of those chains has a withdrawn story, a struck verdict, or a verdict by a reader who has
-  declared a connection to either of its stories.
-- If any story is excluded, enough are left to fill the shortlist.
-- No reader holds a story, or gives or strikes a verdict on it, after declaring a connection to it.
-- Once a reader is given a pair, no other reader has a running claim on it.
-- No change to a round drops a declaration or a verdict, or alters a verdict except by striking it.
+A verdict *counts* unless it's struck, one of its stories is withdrawn, or its reader has declared a
+connection to either. Chains and circles are made only of verdicts that count.
 
-The proofs about exclusions use an ordering of the stories that a library finds, and that's **checked
-on every run**. A saved round is checked for impossible ids and claims as it's read.
+**Exclusions**
+- A story that hasn't been withdrawn is left out if, and only if, enough different stories to fill
+  the shortlist stand above it, each by a chain in which no verdict lies on a circle.
+- The verdicts that are returned for an exclusion are such chains themselves, with one verdict for
+  each place. Laying them out as text is only tested.
+- If any story is excluded, enough are left to fill the shortlist.
+- If the verdicts that count all agree with one ranking, no story in its top places is excluded.
+- A verdict that counts is disputed if, and only if, it lies on a circle. Each such verdict is in the
+  editor's list, which is empty if there's none. That each circle in the list closes is only tested.
+
+**Whatever any command saves,** compared with the round that it read
+- A pair is dealt only if both stories are in contention and no chain joins them. Its answer may
+  become known while the reader has it.
+- No pair comes to have two readers' claims running on it, even if the clock is later set back (to
+  any time since 1970).
+- Nobody holds a story, or gives or strikes a verdict on it, while it's withdrawn or after they've
+  declared a connection to it.
+- A verdict is struck only by its own reader, or by the editor while it lies on a circle.
+- No declaration, verdict, reader or story is dropped or altered, except that a verdict may be struck,
+  for good, and a story withdrawn or reinstated.
+
+`init` is outside these rules: it saves only after it finds the folder free, and that check is only
+tested.
+
+**Commands**
+- A caller acts only as a reader of the account that the kernel reports, and `add`, `withdraw` and
+  `reinstate` succeed only for the editor.
+- `prefer`, `declare`, `strike`, `release`, `withdraw` and `reinstate` record what was asked for.
+- A reader can always declare a connection, and answer the pair that they hold. The editor can always
+  strike a verdict on a circle, unless they're connected to one of its stories. The disk may still fail.
+- The choice of a pair ends in "settled" if, and only if, the contenders fit in the shortlist.
+- A change takes the folder's lock before it reads the round, and succeeds only after a durable save.
+
+## What's checked on every run
+
+- The proofs about exclusions, circles, pairs and strikes use an ordering of the stories that a
+  library finds. A proved check confirms it each time, and the command stops without saving if it's
+  wrong. That the check accepts a right ordering is only tested.
+- A saved round is refused if it has an impossible id, or if a reader holds a story that's withdrawn
+  or that they're connected to.
 
 ## What's only tested
 
-- That a story *is* excluded once it should be, and that every circle is found (against a slow model).
-- The choice of pairs, and that readers who agree end with the strongest stories.
-- Which reader the caller is, who may do what, and all that's printed, including the chains.
-- That saved changes survive kills, power cuts and commands that run at once (in simulation, and with
-  eight real processes). The files' modes are tested, but no test runs under a second real account.
+- That a reader gets a pair whenever a useful one is free, that it has the least risk, and the reason
+  that's given when there's none (against a slow model). That it favors stories that the reader knows,
+  and that readers who agree finish, with little effort.
+- Reading the command line, joining, copying manuscripts, waiting, and all that's printed. The printed
+  shortlist is read back and compared with the model.
+- That a round reads back as it was saved, and that saved changes survive kills, power cuts and
+  commands that run at once (in simulation, and with eight real processes). The files' modes are
+  tested, but no test runs under a second real account.
