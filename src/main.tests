@@ -192,6 +192,19 @@ test "a connected reader can't answer, and is dealt other stories" with scenario
   })
 }
 
+test "a reader can't leave their connections behind by spelling their name another way"
+    with scenarios {
+  with_round(() => {
+    run_all(["join Zo\u{eb}", "--as Zo\u{eb} declare 1", "--as Ann declare 1"])
+    expect_failure(
+      "join {each("ann", "ANN", "Ann\u{a0}", "Zoe\u{308}")}",
+      1,
+      "another reader has that name",
+    )
+    expect said("join Zoe") == "Zoe is a reader.\n"
+  })
+}
+
 table Concurrent | arguments: Str {
   answer         | "spring --as Ann prefer 1 2"
   declare        | "spring --as Ann declare 1"
