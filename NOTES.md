@@ -29,6 +29,7 @@
   being needless. `next --anyway` takes it. Past six pending pairs, that chance is an estimate.
 - A declaration can't be taken back. It belongs to a reader, and an account gets only one reader,
   apart from the editor's, which may have more for people who have no account.
+- Two readers' names have to differ by more than case, spaces at the ends or how an accent was typed.
 - A reader may strike their own verdict. The editor may strike another's only if it's on a circle.
 - Only the editor adds, withdraws and reinstates stories. Adding one may unsettle the shortlist.
 - A manuscript with the same bytes as an earlier one isn't added, even if that one was withdrawn. A

@@ -2,6 +2,7 @@
 // Exclusions are never stored, so none can outlive the verdicts that it rests on.
 import json { Json }
 import time
+import unicode
 import ./terms
 
 // Ids are positions in a Round's lists, which only grow.
@@ -137,11 +138,12 @@ pub fn Round.reinstate(edit self, story: StoryId) {
 // editor's may have more, to enter the answers of readers who have no account.
 pub fn Round.join(edit self, take reader: Reader) {
   if @readers.has(reader) { return }
-  if @readers.any(other => other.name == reader.name) { fail Refusal.name_taken }
   if @readers.find_where(other => other.account == reader.account) is some(id) and id != editor {
     fail Refusal.already_joined(@readers[id].name)
   }
 
+  key = unicode.name_key(reader.name)
+  if @readers.any(other => unicode.name_key(other.name) == key) { fail Refusal.name_taken }
   @readers.push(reader)
 }
 

@@ -3,7 +3,7 @@ import ./samples { hold_on, judge, new_round, noon }
 test "an account has one name, unless it's the editor's" {
   var round = new_round(1, 0, readers: 2)
   round.join(Reader { name: "r1", account: 1 })
-  expect round.join(Reader { name: "alias", account: 1 }) fails :already_joined("r1")
+  expect round.join(Reader { name: each("alias", "R1"), account: 1 }) fails :already_joined("r1")
   expect round.join(Reader { name: "r1", account: 7 }) fails :name_taken
   round.join(Reader { name: "by post", account: 0 })
   expect round.readers.size == 3
