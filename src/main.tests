@@ -99,6 +99,15 @@ test "a manuscript is copied in once, and a batch is added whole or not at all" 
   })
 }
 
+test "a batch that's refused leaves no manuscript under another story's number" with scenarios {
+  with_round(() => {
+    expect_failure("add in/Elm.pdf in/Fir.txt", 2, "in/Fir.txt: no such file or folder")
+    write_file("in/Fir.txt", "f")
+    expect said("add in/Fir.txt") == "Added 5 \"Fir\"\n"
+    expect (read_file("spring/stories/5.txt"), read_file("spring/stories/5.pdf")) == ("f", none)
+  })
+}
+
 test "nobody can act as a reader on another account" with scenarios {
   with_round(() => {
     edit_saved(`"account":0`, `"account":1001`)
