@@ -108,6 +108,60 @@ test "a batch that's refused leaves no manuscript under another story's number" 
   })
 }
 
+// Each manuscript's text is its title. Gone.txt doesn't exist.
+table Submission | title: Str | extension: Str {
+  fir            | "Fir"      | ".txt"
+  gorse          | "Gorse"    | ".pdf"
+  hazel          | "Hazel"    | ""
+  gone           | "Gone"     | ".txt"
+}
+
+type FewSyncs = Int where 0 <= it <= 8
+
+data Batch { files: List<Submission>, disk_fails_after: FewSyncs? } where 1 <= files.size <= 3
+
+type Batches = List<Batch> where it.size <= 4
+
+// The extension and the text of each copy that has this number.
+fn copies_of(number: Int) -> List<(Text, Text)> {
+  ["", ".pdf", ".txt"].filter_map(
+    extension => ("{extension}", try read_file("spring/stories/{number}{extension}"))
+  )
+}
+
+test "whichever batches fail, a story's number is on its own manuscript and no other" (
+  batches: Batches,
+) with scenarios {
+  with_inbox(() => {
+    _ = said("init --editor Eve --places 1")
+    for file in Submission.all {
+      if file is not :gone { write_file("in/{file.title}{file.extension}", file.title) }
+    }
+
+    for batch in batches {
+      before = List.filled_by(3, id => copies_of(id + 1))
+      if batch.disk_fails_after is some(syncs) {
+        scenarios.set_disk_fault(:error_after(syncs), optional: true)
+      }
+
+      names = batch.files.map(file => "in/{file.title}{file.extension}")
+      ended = run_command("spring add {names.join(" ")}")
+      scenarios.set_disk_fault(:ok)
+      if batch.files.has(:gone) {
+        expect List.filled_by(3, id => copies_of(id + 1)) == before
+      } else if batch.disk_fails_after is none {
+        expect ended.exit_code == 0
+      }
+
+      for id, line in said("stories").lines() {
+        file = Submission.all.first_where(file => line == "{id + 1} \"{file.title}\"")
+          else panic("only these were submitted")
+        expect copies_of(id + 1) == [("{file.extension}", "{file.title}")]
+      }
+    }
+  })
+}
+
 test "nobody can act as a reader on another account" with scenarios {
   with_round(() => {
     edit_saved(`"account":0`, `"account":1001`)
