@@ -34,5 +34,7 @@
 - Only the editor adds, withdraws and reinstates stories. Adding one may unsettle the shortlist.
 - A manuscript with the same bytes as an earlier one isn't added, even if that one was withdrawn. A
   revised one is a new story, and connections to it have to be declared again.
+- An `add` that's refused copies nothing. One that's cut short, by a crash or a failing disk, may leave
+  copies in stories/, and a later `add` removes those whose numbers it may need.
 - A withdrawn story's manuscript stays in the folder. If it's reinstated, its verdicts count again.
 - `next` and `stories` show no standings, but any reader may run `shortlist`.

@@ -52,6 +52,11 @@ pub fn add(edit round: Round, caller: Caller, office: Office, files: [Path]) -> 
   claim if succeeds { caller.reader_in(old round) == editor }
 
   caller.check_is_editor(round)
+
+  // A batch that has a wrong name in it is refused before the readers can see any of it.
+  for file in files { manuscripts.check(file) }
+  office.make_room(round, files.size)
+
   var said = "", by_digest = Map<Text, Size>()
   for id, story in round.stories { by_digest[story.digest] = id }
   for file in files {

@@ -108,6 +108,15 @@ test "a batch that's refused leaves no manuscript under another story's number" 
   })
 }
 
+test "adding a story removes none of the editor's own files from the shelf" with scenarios {
+  with_round(() => {
+    own = "spring/stories/{each("4.pdf", "5.notes.txt", "6.txt", "notes")}"
+    write_file(own, "mine")
+    _ = said("add in/Elm.pdf")
+    expect read_file(own) == "mine"
+  })
+}
+
 // Each manuscript's text is its title. Gone.txt doesn't exist.
 table Submission | title: Str | extension: Str {
   fir            | "Fir"      | ".txt"

@@ -1,6 +1,7 @@
 // Reads a submission that the editor names.
 import codec
 import file_details
+import io
 import printf
 import sha256
 import ./round { Name, Story, StoryId }
@@ -14,15 +15,28 @@ pub data Manuscript { story: Story, contents: List<u8> }
 pub fn load(path: Path, id: StoryId) -> Manuscript {
   file = file_details.open_regular_file(path)
   contents = file.read_all()
-  (title, extension) = title_and_extension(file.name)
   story = Story {
-    title: Name.of(printf.replace_control_chars(title)) else fail file.error(:invalid),
-    file: "{folder}/{id + 1}{extension}",
+    title: title_of(file),
+    file: "{folder}/{id + 1}{title_and_extension(file.name).1}",
     digest: codec.hex(sha256.sha256(contents)),
   }
 
   Manuscript { story, contents }
 }
+
+// Fails if `load` would refuse the file, but doesn't read it.
+pub fn check(path: Path) { _ = title_of(file_details.open_regular_file(path)) }
+
+fn title_of(file: io.File) -> Name {
+  title = title_and_extension(file.name).0
+  Name.of(printf.replace_control_chars(title)) else fail file.error(:invalid)
+}
+
+// The story that a copy of this name would be for.
+pub fn id_of_copy(name: Str) -> Int? { (try title_and_extension(name).0.parse_digits(10)) - 1 }
+
+expect id_of_copy(each("5", "5.pdf")) == 4
+expect id_of_copy(each("notes.txt", "5.notes.txt", "+5.txt")) is none
 
 // The copy keeps the extension, so that it opens in the right program.
 fn title_and_extension(path: Str) -> (Str, Str) {

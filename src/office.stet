@@ -61,10 +61,21 @@ pub fn Office.change<R: Owned, E>(self, apply: fn(edit Round) -> R fails E) -> R
   outcome
 }
 
-// Call this inside `change`, so that the copy is on the disk before the round names it. A copy
-// that a crash leaves unnamed is replaced by the next.
-pub fn Office.shelve(self, manuscript: Manuscript) {
+// Readies the shelf for the round's next `count` stories. A batch that was cut short may have left
+// copies with their numbers, which `shelve` wouldn't replace if they have other extensions.
+pub fn Office.make_room(self, round: Round, count: Size) {
   @folder.make_folders(manuscripts.folder, mode: 0o750)
+  for name in @folder.list_names(manuscripts.folder) {
+    id = manuscripts.id_of_copy(name) else continue
+    if not round.stories.size <= id < round.stories.size + count { continue }
+    path = "{manuscripts.folder}/{name}"
+    if @folder.stat(path)?.kind == :file { @folder.remove(path) }
+  }
+}
+
+// Call this inside `change`, after `make_room`, so that the copy is on the disk before the round
+// names it.
+pub fn Office.shelve(self, manuscript: Manuscript) {
   @folder.save(manuscript.story.file, manuscript.contents, mode: 0o640)
 }
 
