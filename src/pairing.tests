@@ -41,6 +41,12 @@ test "two stories that are sure of a place aren't compared" {
   expect choose(Web.of(round), 0, noon) == pair_of(2, 3)
 }
 
+test "a lapsed pair isn't dealt again once both of its stories are sure of a place" {
+  var round = judged(3, 4, [(0, 2), (0, 3), (1, 2), (1, 3)])
+  round.hold(hold_on(1, 0, 1), noon)
+  expect choose(Web.of(round), 1, noon + 1h) == pair_of(2, 3)
+}
+
 test "a reader is told why there's no pair" {
   expect choose(Web.of(new_round(2, each(0..=2))), 1, noon) fails :settled
   expect choose(Web.of(judged(1, 2, [(0, 1), (1, 0)])), 1, noon) fails :with_editor

@@ -58,6 +58,11 @@ test "a held pair is stale once it's answered, has an excluded story, or the sho
   expect staleness(Web.of(judged(2, 2, [])), pair_of(0, 1)).contains("doesn't need")
 }
 
+test "a held pair is stale once both of its stories are sure of a place" {
+  round = judged(3, 4, [(0, 2), (0, 3), (1, 2), (1, 3)])
+  expect staleness(Web.of(round), pair_of(0, 1)).contains("doesn't need")
+}
+
 test "a reconsidered exclusion may stand on other verdicts" {
   before = judged(1, 4, [(0, 2), (1, 2), (1, 3)])
   var after = copy before
