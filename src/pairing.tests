@@ -1,7 +1,10 @@
 import random
 import ./model
+import ./reports
 import ./round { Hold, Places, Round, Verdict }
-import ./samples { FewPlaces, SomeReader, Step, hold_on, judge, judged, new_round, noon, played }
+import ./samples {
+  FewPlaces, SomeReader, SomeStory, Step, hold_on, judge, judged, new_round, noon, played,
+}
 
 test "a reader is dealt stories that they already know" {
   var round = new_round(1, 10)
@@ -131,6 +134,39 @@ test "a reader gets a useful pair of the least risk, or else the true reason why
 
   expect expected is none
   expect risks[try free.find(pair)] == risks.min()
+}
+
+// Random steps seldom make a story sure of a place. So after them the lower id wins every pair,
+// apart from those within the ranges that are left out.
+test "whatever pair a reader holds, they're kept to it just when it's useful" (
+  places: FewPlaces,
+  left_out: List<(SomeStory, SomeStory)>,
+  steps: List<Step>,
+) {
+  var round = played(places, steps)
+  for first in 0..7 {
+    for second in first + 1..7 {
+      if left_out.any(((a, b)) => min(a, b) <= first and second <= max(a, b)) { continue }
+      judge(edit round, first, second) catch _ {}
+    }
+  }
+
+  useful = model.useful_pairs(round)
+  for first in 0..7 {
+    for second in first + 1..7 {
+      var held = copy round
+      held.hold(hold_on(1, first, second), noon) catch _ { continue }
+      (web, pair) = (Web.of(held), pair_of(first, second))
+      expect reports.staleness(web, pair).is_empty() == useful.has(pair)
+
+      dealt = choose(web, 1, noon + 1h) catch _ {
+        expect not useful.has(pair)
+        continue
+      }
+
+      expect useful.has(dealt) and (dealt == pair) == useful.has(pair)
+    }
+  }
 }
 
 // `readings` counts each story once for each reader of it. An answer is `needless` if the question
