@@ -25,6 +25,8 @@
 - A reader holds one pair at a time, for 72 hours unless `init --lease` says otherwise. After that
   others may be dealt it, but a late answer is taken until its reader moves on. A pair that has gone
   to another reader stays theirs even if the clock is set back.
+- A reader whose hold has lapsed gets the same pair again, whatever its risk, if it's free and needed.
+- While a circle stands, a pair that its verdicts would make needless isn't dealt either.
 - A pair is held back if, taking each pending answer as a coin toss, it has an even chance or more of
   being needless. `next --anyway` takes it. Past six pending pairs, that chance is an estimate.
 - A declaration can't be taken back. It belongs to a reader, and an account gets only one reader,

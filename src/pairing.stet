@@ -53,7 +53,7 @@ pub fn choose(web: Web, reader: ReaderId, now: Moment, accepts_risk: Bool = fals
 
   // A reader whose hold has lapsed may be halfway through it.
   if web.round.hold_of(reader) is some(own)
-      and web.is_open(own.pair)
+      and web.is_needed(own.pair)
       and not pending.has(own.pair) {
     return own.pair
   }

@@ -246,6 +246,20 @@ pub fn Web.is_open(self, pair: Pair) -> Bool {
   @is_contender(pair.first) and @is_contender(pair.second) and not @is_answered(pair)
 }
 
+// Whether the shortlist needs the answer. It has no order, so two stories that are both sure of a
+// place needn't meet. Once it's settled, every contender is sure.
+pub fn Web.is_needed(self, pair: Pair) -> Bool {
+  claim if result { is_open_question(@round, pair) }
+
+  @is_open(pair) and not (@is_sure_of_place(pair.first) and @is_sure_of_place(pair.second))
+}
+
+// Too few contenders could still pass this one to fill the shortlist.
+fn Web.is_sure_of_place(self, story: StoryId) -> Bool {
+  is_at_or_below = graph_of(@round, @losses).reached([story])
+  @contenders().count(other => not is_at_or_below[other]) < @round.places
+}
+
 // Short circles, the newest first, that between them have every disputed verdict. In each, a
 // verdict's weaker story is the next one's stronger.
 pub fn Web.circles(self) -> List<List<VerdictId>> {

@@ -32,7 +32,7 @@ pub fn assignment(round: Round, hold: Hold, folder: Str) -> Text {
 }
 
 pub fn staleness(web: Web, pair: Pair) -> Str {
-  if web.is_open(pair) and not web.is_settled() { return "" }
+  if web.is_needed(pair) { return "" }
   "The shortlist doesn't need this answer now. You may still give it, or `release` the pair.\n"
 }
 
