@@ -377,6 +377,14 @@ test "a withdrawal lifts the exclusions that depended on the story, and can be u
   })
 }
 
+test "asking why a withdrawn story isn't on the shortlist gets the reason" with scenarios {
+  with_round(() => {
+    settle()
+    _ = said("withdraw 4")
+    expect said("why 4") == "4 \"Damson\" is withdrawn.\n"
+  })
+}
+
 test "a withdrawal takes the story from the reader who holds it" with scenarios {
   with_round(() => {
     run_all(["--as Ann next", "withdraw 2"])
