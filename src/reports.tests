@@ -46,6 +46,21 @@ test "every exclusion is printed with enough sound chains" (places: FewPlaces, s
   }
 }
 
+test "`why` gives every story's true standing" (places: FewPlaces, steps: List<Step>) {
+  round = played(places, steps)
+  for story, details in round.stories {
+    standing = if model.contenders(round).has(story) {
+      "isn't excluded."
+    } else if details.is_withdrawn {
+      "is withdrawn."
+    } else {
+      "is excluded:"
+    }
+
+    expect why(Web.of(round), story).starts_with("{story + 1} \"s{story}\" {standing}\n")
+  }
+}
+
 test "a shortlist with places to spare is settled" {
   expect shortlist(Web.of(judged(3, 2, [])))
     .starts_with("The shortlist is settled: 2 stories for 3")
