@@ -62,6 +62,7 @@ pub fn shortlist(web: Web) -> Text {
 
 pub fn why(web: Web, story: StoryId) -> Text {
   label = story_label(web.round, story)
+  if web.round.stories[story].is_withdrawn { return "{label} is withdrawn.\n" }
   grounds = web.exclusion(story) else return "{label} isn't excluded.\n"
   "{label} is excluded:\n" + chains(web.round, story, grounds)
 }
