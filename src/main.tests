@@ -425,6 +425,28 @@ test "a circle goes to the editor, who breaks it" with scenarios {
   })
 }
 
+test "the editor is told when reinstating a story closes a circle" with scenarios {
+  with_inbox(() => {
+    run_all([
+      "init --editor Eve --places 1",
+      "add in/Ash.txt in/Birch.txt in/Cedar.txt",
+      "next",
+      "prefer 2 1",
+      "next",
+      "prefer 3 2",
+      "withdraw 2",
+      "next",
+      "prefer 1 3",
+    ])
+    expect said("reinstate 2") == """
+      2 "Birch" is reinstated.
+        3 "Cedar" is back in contention.
+      That closes a circle, which goes to the editor.
+
+      """
+  })
+}
+
 test "whatever fails, a strike or a withdrawal is kept once it's acknowledged" with scenarios {
   with_round(() => {
     disagree()
