@@ -78,6 +78,25 @@ test "a held pair is stale once both of its stories are sure of a place" {
   expect staleness(Web.of(round), pair_of(0, 1)).contains("doesn't need")
 }
 
+fn disputed(round: Round) -> List<VerdictId> {
+  (valid, sound) = (model.valid_verdicts(round), model.uncontradicted_verdicts(round))
+  var ids = List<VerdictId>()
+  for id, verdict in round.verdicts {
+    if valid.has(verdict) and not sound.has(verdict) { ids.push(id) }
+  }
+
+  ids
+}
+
+test "a change's consequences mention a circle just when it has put a verdict on one" (
+  steps: List<Step>,
+  more: List<Step>,
+) {
+  (before, after) = (played(1, steps), played(1, steps + more))
+  is_news = disputed(after).any(id => not disputed(before).has(id))
+  expect consequences(Web.of(before), Web.of(after)).contains("closes a circle") == is_news
+}
+
 test "a reconsidered exclusion may stand on other verdicts" {
   before = judged(1, 4, [(0, 2), (1, 2), (1, 3)])
   var after = copy before
