@@ -126,10 +126,7 @@ pub fn prefer(edit round: Round, caller: Caller, stronger: Int, weaker: Int) -> 
   })
 
   var said = "Recorded {verdict_label(round, id)}\n"
-  if Web.of(round).is_disputed(round.verdicts[id]) {
-    said += "That closes a circle, which goes to the editor.\n"
-  }
-
+  if Web.of(round).is_on_a_circle(id) { said += reports.new_circle }
   said
 }
 
@@ -211,9 +208,7 @@ pub fn strike(edit round: Round, caller: Caller, number: Int) -> Text {
   web = Web.of(before)
   verdict = before.verdicts[id]
   overrules = reader == editor and verdict.reader != editor and verdict.struck_by is none
-  if overrules and not (before.counts(verdict) and web.is_disputed(verdict)) {
-    fail Mistake.not_on_a_circle
-  }
+  if overrules and not web.is_on_a_circle(id) { fail Mistake.not_on_a_circle }
 
   round.strike(id, reader)
   "Struck {verdict_label(round, id)}\n" + reports.consequences(web, Web.of(round))

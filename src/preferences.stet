@@ -119,6 +119,11 @@ pub fn Web.is_disputed(self, verdict: Verdict) -> Bool {
   @levels[verdict.stronger] == @levels[verdict.weaker]
 }
 
+// Whether the round has such a verdict, which counts and is disputed.
+pub fn Web.is_on_a_circle(self, id: VerdictId) -> Bool {
+  @round.verdicts.get(id) is some(verdict) and @round.counts(verdict) and @is_disputed(verdict)
+}
+
 // Returns the verdicts that exclude a story, if any do. There's one for each place on the
 // shortlist. Each puts a different story above this one, or above the winner of an earlier verdict.
 pub fn Web.exclusion(self, story: StoryId) -> List<VerdictId>? {

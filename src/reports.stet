@@ -82,8 +82,10 @@ fn chains(round: Round, story: StoryId, grounds: [VerdictId]) -> Text {
   }
 }
 
-// What a change did to the exclusions. One is reconsidered if any verdict behind it has stopped
-// counting, and it may then stand on others.
+pub const new_circle = "That closes a circle, which goes to the editor.\n"
+
+// What a change did to the exclusions, and whether it closed a circle. An exclusion is reconsidered
+// if any verdict behind it has stopped counting, and it may then stand on others.
 pub fn consequences(before: Web, after: Web) -> Text {
   var text = ""
   for story, details in after.round.stories {
@@ -99,6 +101,10 @@ pub fn consequences(before: Web, after: Web) -> Text {
         text += "  {label} is still excluded, by other verdicts.\n"
       }
     }
+  }
+
+  for id in 0..after.round.verdicts.size {
+    if after.is_on_a_circle(id) and not before.is_on_a_circle(id) { return text + new_circle }
   }
 
   text
