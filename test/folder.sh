@@ -29,3 +29,9 @@ expect_exit 2 "$PROGRAM" spring add Birch.txt
 # A backup that holds flock(1) on the folder keeps changes out until it's done.
 expect_exit 124 flock --close spring timeout 1 "$PROGRAM" spring join Ann
 "$PROGRAM" spring join Ann
+
+# A manuscript's path opens as it's printed, even if the folder's name isn't UTF-8.
+latin1=$(printf 'et\351')
+"$PROGRAM" "$latin1" init --editor Eve --places 1
+"$PROGRAM" "$latin1" add Ash.txt Birch.txt
+cmp Ash.txt "$("$PROGRAM" "$latin1" next | LC_ALL=C awk 'NR == 2 { print $3 }')"
