@@ -186,7 +186,7 @@ fn complain(exit_code: u8, message: Str) -> u8 {
 
 fn main() -> u8 {
   options = cli.read<Options>("twostories") catch e { return cli.report(e) }
-  io.with_stdout(print => print(run(options))) catch failure {
+  io.with_stdout(print => print(system.raw_name_bytes(run(options)))) catch failure {
     return match failure {
       Refusal(refusal) => complain(1, describe_refusal(refusal))
       Mistake(mistake) => complain(1, describe_mistake(mistake))
