@@ -44,6 +44,13 @@ pub fn story_numbered(round: Round, number: Int) -> StoryId {
 }
 
 pub fn join(edit round: Round, caller: Caller, name: Name) -> Text {
+  // The only reader who's added is the one that was asked for, on the caller's own account.
+  claim if succeeds {
+    joined = Reader { name, account: caller.account }
+    round.readers.has(joined)
+      and every reader in round.readers { reader == joined or (old round).readers.has(reader) }
+  }
+
   round.join(Reader { name, account: caller.account })
   "{name} is a reader.\n"
 }
@@ -83,6 +90,13 @@ pub fn next(
   accepts_risk: Bool,
   folder: Str,
 ) -> Text {
+  // The caller ends with a pair, and nobody else gains or loses a running claim.
+  claim if succeeds {
+    reader = caller.reader_in(old round)
+    any hold in round.holds { hold.reader == reader }
+      and terms.leaves_others_their_pairs(old round, round, reader, now)
+  }
+
   reader = caller.reader_in(round)
   if round.hold_of(reader) is some(hold) and hold.is_live(now) {
     return reports.assignment(round, hold, folder) + reports.staleness(Web.of(round), hold.pair)
@@ -160,6 +174,8 @@ pub fn withdraw(edit round: Round, caller: Caller, number: Int) -> Text {
     caller.reader_in(old round) == editor and round.stories[number - 1].is_withdrawn
   }
 
+  claim terms.changes_no_other_story(old round, round, number - 1)
+
   caller.check_is_editor(round)
   story = story_numbered(round, number)
   before = copy round
@@ -172,6 +188,8 @@ pub fn reinstate(edit round: Round, caller: Caller, number: Int) -> Text {
   claim if succeeds {
     caller.reader_in(old round) == editor and not round.stories[number - 1].is_withdrawn
   }
+
+  claim terms.changes_no_other_story(old round, round, number - 1)
 
   caller.check_is_editor(round)
   story = story_numbered(round, number)

@@ -1,5 +1,6 @@
 // The command line, and the messages and exit codes for what goes wrong.
 import cli
+import file_details
 import io
 import system
 import unix { Process }
@@ -20,6 +21,23 @@ claim before Office.save(_, now) inside Office.change, office.start {
 
 claim never uses Office.is_free_for except [office.start]
 claim never uses io.Folder.save except [Office.save, Office.shelve]
+
+// Nothing else writes, renames or removes a file, so the round can't change by another route.
+claim never uses files except [
+  files.read,
+  io.Folder.open_or_create,
+  io.Folder.open_to_edit,
+  io.Folder.lock,
+  file_details.set_metadata,
+  Office.save,
+  Office.make_room,
+  Office.shelve,
+]
+
+// Only the editor's commands change the stories.
+claim never uses Round.add_story except [commands.add]
+claim never uses Round.withdraw except [commands.withdraw]
+claim never uses Round.reinstate except [commands.reinstate]
 
 // The caller's account is the one that the kernel reports.
 claim before Caller.reader_in(caller, _) {

@@ -177,6 +177,21 @@ pub spec fn deals_each_pair_once(was: Round, now: Round) -> Bool {
   }
 }
 
+// No other reader has gained a pair, or lost one that was still theirs at that moment.
+pub spec fn leaves_others_their_pairs(was: Round, now: Round, reader: Int, at: Moment) -> Bool {
+  every hold in now.holds {
+    hold.reader == reader or was.holds.has(hold) or hold.until <= long_ago
+  }
+    and every hold in was.holds {
+      hold.reader == reader or hold.until <= at or now.holds.has(hold)
+    }
+}
+
+pub spec fn changes_no_other_story(was: Round, now: Round, story: Int) -> Bool {
+  was.stories.size == now.stories.size
+    and every id, details in was.stories { id == story or now.stories[id] == details }
+}
+
 // The rules for what one command may do to a round.
 pub spec fn is_fair_change(was: Round, now: Round) -> Bool {
   loses_nothing(was, now)
