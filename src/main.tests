@@ -183,6 +183,38 @@ test "nobody can act as a reader on another account" with scenarios {
   })
 }
 
+// The program saved this, and it has every part of the format. Only the digests were shortened.
+const saved_round = `{"places":1,"lease":0.000001,"stories":[`
+  + `{"title":"Ash","file":"stories/1.txt","digest":"5315","is_withdrawn":false},`
+  + `{"title":"Birch","file":"stories/2.txt","digest":"99aa","is_withdrawn":false},`
+  + `{"title":"Cedar","file":"stories/3.txt","digest":"4712","is_withdrawn":false},`
+  + `{"title":"Damson","file":"stories/4.txt","digest":"dcd3","is_withdrawn":true}],`
+  + `"readers":[{"name":"Eve","account":0},{"name":"Ann","account":0},{"name":"Bo","account":0}],`
+  + `"connections":[{"reader":2,"story":2}],`
+  + `"holds":[{"reader":1,"pair":{"first":0,"second":2},"until":"2027-01-09T08:31:12.217083Z"}],`
+  + `"verdicts":[{"reader":1,"stronger":0,"weaker":1},`
+  + `{"reader":2,"stronger":1,"weaker":0,"struck_by":0}]}`
+
+// `stet test --thorough` also runs this on damaged copies of the file.
+test "a round that was saved earlier can be read to its end" with scenarios {
+  scenarios.run(main, autostart: false, files: [("spring/round.json", saved_round)], () => {
+    expect said("shortlist").starts_with("Still in contention: 2 stories for 1 place\n")
+    expect said("--as Ann next").contains("`prefer 1 3`")
+    run_all(["--as Ann prefer 3 1", "reinstate 4", "withdraw 4"])
+    expect said("shortlist") == """
+      The shortlist is settled: 1 story for 1 place
+        3 "Cedar"
+
+      1 "Ash" is excluded:
+        3 "Cedar" over 1 "Ash" (verdict 3, Ann)
+
+      2 "Birch" is excluded:
+        1 "Ash" over 2 "Birch" (verdict 1, Ann)
+
+      """
+  })
+}
+
 test "a damaged round is reported, and isn't written over" with scenarios {
   with_round(() => {
     edit_saved(
