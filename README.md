@@ -75,7 +75,8 @@ connection to either. Chains and circles are made only of verdicts that count.
 - No pair comes to have two readers' claims running on it, even if the clock is later set back (to
   any time since 1970).
 - Nobody holds a story, or gives or strikes a verdict on it, while it's withdrawn or after they've
-  declared a connection to it.
+  declared a connection to it. A connected editor can still sway its fate, by striking another verdict
+  on its circle (see NOTES.md).
 - A verdict is struck only by its own reader, or by the editor while it lies on a circle.
 - No declaration, verdict, reader or story is dropped or altered, except that a verdict may be struck,
   for good, and a story withdrawn or reinstated.
@@ -84,13 +85,18 @@ connection to either. Chains and circles are made only of verdicts that count.
 tested.
 
 **Commands**
-- A caller acts only as a reader of the account that the kernel reports, and `add`, `withdraw` and
-  `reinstate` succeed only for the editor.
+- A caller joins, and acts, only as a reader of the account that the kernel reports. Readers who share
+  an account can act as each other, and so as the editor.
+- Only `add`, `withdraw` and `reinstate` change the stories, and they succeed only for the editor. The
+  last two change just the story that's named.
+- When `next` succeeds, its caller has a pair, and no other reader has gained one or lost a running
+  claim.
 - `prefer`, `declare`, `strike`, `release`, `withdraw` and `reinstate` record what was asked for.
 - A reader can always declare a connection, and answer the pair that they hold. The editor can always
   strike a verdict on a circle, unless they're connected to one of its stories. The disk may still fail.
 - The choice of a pair ends in "settled" if, and only if, the contenders fit in the shortlist.
 - A change takes the folder's lock before it reads the round, and succeeds only after a durable save.
+  That it keeps the lock in between is only tested.
 
 ## What's checked on every run
 
@@ -103,10 +109,13 @@ tested.
 ## What's only tested
 
 - That a reader gets a pair whenever a useful one is free, that it has the least risk, and the reason
-  that's given when there's none (against a slow model). That it favors stories that the reader knows,
-  and that readers who agree finish, with little effort.
-- Reading the command line, joining, copying manuscripts, waiting, and all that's printed. The printed
+  that's given when there's none (against a slow model). So too that a reader is told when the pair
+  they hold is no longer needed, and gets a lapsed one back only while it is.
+- That the pair favors stories that the reader knows, and that readers who agree finish, with little
+  effort.
+- Reading the command line, who may join under which name, waiting, and all that's printed. The printed
   shortlist is read back and compared with the model.
+- Copying manuscripts, and that clearing up after a failed `add` removes no story's own copy.
 - That a round reads back as it was saved, and that saved changes survive kills, power cuts and
   commands that run at once (in simulation, and with eight real processes). The files' modes are
   tested, but no test runs under a second real account.
