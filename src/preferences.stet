@@ -261,6 +261,7 @@ pub fn Web.is_needed(self, pair: Pair) -> Bool {
 
 // Too few contenders could still pass this one to fill the shortlist.
 fn Web.is_sure_of_place(self, story: StoryId) -> Bool {
+  // allow(slow-guard): the list that it checks has one story.
   is_at_or_below = graph_of(@round, @losses).reached([story])
   @contenders().count(other => not is_at_or_below[other]) < @round.places
 }
