@@ -6,24 +6,10 @@
   With 2 places and the circle 1 > 2 > 3 > 4 > 1, striking 3 > 4 shortlists story 1, and striking
   2 > 3 excludes it. The alternative is to leave the circle to its readers, who can each strike their
   own verdict. That's so already if every verdict on it is barred, and the round waits until one does.
-- **What of a strike that the editor made before declaring a connection?** Here it stands, so an
-  exclusion may rest on it. The alternative is to restore the verdict, and with it the circle.
 - **Should readers who share the editor's account always have to say who they are?** Here one who
   forgets `--as` acts as the editor, and may be dealt a story that they've declared. Anyone on that
   account can also join under a new name, which has no connections. Requiring `--as` there would stop
   the first, and only separate accounts stop the second.
-- **Is a revised manuscript a new story?** Here it is, even with the same title. Its connections have
-  to be declared again, and both versions may take a place unless the editor withdraws the old one.
-  The alternative is a command that replaces a manuscript and keeps its connections.
-- **Does a round ever close?** Here it doesn't, so a late answer, strike or declaration can unsettle a
-  shortlist that has been announced.
-- **Does a chain still hold when a story in the middle of it is withdrawn?** Here it doesn't: every
-  verdict on a withdrawn story stops counting, even if readers then have more pairs to compare.
-- **How far does a contradiction reach?** Here a verdict that lies on a circle supports no exclusion.
-  Other verdicts on the same stories still do, since they hold however the editor breaks the circle.
-- **What of a verdict that was given before its reader declared a connection?** Here it stops counting.
-- **What if every reader is connected to one story or the other of a pair that's needed?** The round
-  stays unsettled until another reader joins, and `shortlist` doesn't tell the editor why.
 
 ## Rules that must always hold
 1. No story is excluded unless enough others to fill the shortlist stand above it, each by a chain of
@@ -36,6 +22,15 @@
 
 ## Other rules
 - The shortlist has no order, so two stories that are both sure of a place aren't compared.
+- A round never closes, so a late answer, strike or declaration can unsettle a shortlist that has been
+  announced.
+- A verdict that lies on a circle supports no exclusion. Other verdicts on the same stories still do.
+- Every verdict on a withdrawn story stops counting, so no chain runs through that story.
+- A verdict that was given before its reader declared a connection stops counting. A strike that was
+  made before a declaration stands, so an exclusion may rest on it.
+- If some pair is needed, and no reader who has joined may judge any that is, the round stays
+  unsettled. `shortlist` says so, and names the first such pair, by its lower number and then its
+  higher.
 - A reader holds one pair at a time, for 72 hours unless `init --lease` says otherwise. After that
   others may be dealt it, but a late answer is taken until its reader moves on. A pair that has gone
   to another reader stays theirs even if the clock is set back.
@@ -48,6 +43,8 @@
 - Two readers' names have to differ by more than case, spaces at the ends or how an accent was typed.
 - A reader may strike their own verdict. The editor may strike another's only if it's on a circle.
 - Only the editor adds, withdraws and reinstates stories. Adding one may unsettle the shortlist.
+- A revised manuscript is a new story, even with the same title. Its connections have to be declared
+  again, and both versions may take a place unless the editor withdraws the old one.
 - A manuscript with the same bytes as an earlier one isn't added, even if that one was withdrawn.
 - An `add` that's refused copies nothing. One that's cut short, by a crash or a failing disk, may leave
   copies in stories/, and a later `add` removes those whose numbers it may need.
