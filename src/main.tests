@@ -1,8 +1,11 @@
 // These tests run the real main on a simulated machine.
+import json
 import server/scenarios {
   CommandResult, check_all_or_nothing, check_concurrent, read_file, run_command, start_command,
   write_file,
 }
+import ./round { Story, StoryId }
+import ./samples { judge }
 
 fn with_inbox(scene: fn()) {
   scenarios.run(
@@ -511,6 +514,77 @@ test "the editor can't rule on a story that they're connected to" with scenarios
     disagree()
     _ = said("declare 1")
     expect_failure("strike {each(1, 2)}", 1, "you've declared a connection to story 1")
+  })
+}
+
+// Eve, Ann and Bob share an account, and Ann and Bob gave these verdicts in turn. A connection is
+// a reader's name and a story, and stories have the numbers that people see.
+fn with_saved_round(
+  places: Places,
+  stories: Size,
+  connections: [(Str, StoryId)],
+  verdicts: [(StoryId, StoryId)],
+  scene: fn(),
+) {
+  var round = Round(places, 72h, Reader { name: "Eve", account: 0 })
+  for name in ["Ann", "Bob"] { round.join(Reader { name, account: 0 }) }
+  for title in ["Ash", "Birch", "Cedar", "Dogwood", "Elm", "Fir", "Gum", "Hazel"][..stories] {
+    _ = round.add_story(Story { title, file: "stories/{title}", digest: title })
+  }
+
+  for at, (stronger, weaker) in verdicts {
+    judge(edit round, stronger - 1, weaker - 1, reader: 1 + at % 2)
+  }
+
+  for (name, story) in connections {
+    round.declare(Caller { account: 0, name }.reader_in(round), story - 1)
+  }
+
+  scenarios.run(main, autostart: false, files: [("spring/round.json", json.encode(round))], scene)
+}
+
+const left_to_readers =
+  "you've declared a connection to story 1, so that circle is left to its readers"
+
+test "the editor leaves a circle to its readers if she's connected to one of its stories"
+    with scenarios {
+  with_saved_round(2, 4, [("Eve", 1)], [(1, 2), (2, 3), (3, 4), (4, 1)], () => {
+    expect_failure("--as Eve strike {each(3, 2)}", 1, left_to_readers)
+    expect_failure("--as Eve strike 4", 1, "you've declared a connection to story 1")
+    expect said("--as Ann strike 3") == """
+      Struck 3 "Cedar" over 4 "Dogwood" (verdict 3, Ann)
+        2 "Birch" is now excluded.
+        3 "Cedar" is now excluded.
+
+      """
+  })
+}
+
+// Two circles share story 3, and a third lies below them.
+fn with_two_tangles(scene: fn()) {
+  verdicts: List<(StoryId, StoryId)> = [
+    (1, 2),
+    (2, 3),
+    (3, 1),
+    (3, 4),
+    (4, 5),
+    (5, 3),
+    (5, 6),
+    (6, 7),
+    (7, 8),
+    (8, 6),
+  ]
+  with_saved_round(3, 8, [("Eve", 1)], verdicts, scene)
+}
+
+test "the editor's connection bars her from its whole tangle, and from no other" with scenarios {
+  with_two_tangles(() => {
+    expect_failure("--as Eve strike 5", 1, left_to_readers)
+    expect said("--as Eve strike 10") == """
+      Struck 8 "Hazel" over 6 "Fir" (verdict 10, Bob)
+        8 "Hazel" is now excluded.
+
+      """
   })
 }
 
