@@ -37,6 +37,10 @@ pub spec fn is_contradicted(round: Round, verdict: Verdict) -> Bool {
   leads_to(round, verdict.weaker, verdict.stronger)
 }
 
+pub spec fn are_tangled(round: Round, a: Int, b: Int) -> Bool {
+  leads_to(round, a, b) and leads_to(round, b, a)
+}
+
 pub spec fn is_sound_chain(round: Round, chain: [Verdict], top: Int, bottom: Int) -> Bool {
   is_chain(round, chain, top, bottom) and every link in chain { not is_contradicted(round, link) }
 }
@@ -158,6 +162,22 @@ pub spec fn overrules_only_on_circles(was: Round, now: Round) -> Bool {
   }
 }
 
+// The reader has no connection to any story of this one's tangle.
+pub spec fn is_clear_of_tangle(round: Round, reader: Int, story: Int) -> Bool {
+  every tie in round.connections {
+    tie.reader != reader or not are_tangled(round, tie.story, story)
+  }
+}
+
+// Whoever struck another reader's verdict in between had no connection to its tangle.
+pub spec fn overrules_impartially(was: Round, now: Round) -> Bool {
+  was.verdicts.size <= now.verdicts.size and every id, verdict in was.verdicts {
+    if now.verdicts[id].struck_by is some(striker) and verdict.struck_by is none {
+      striker == verdict.reader or is_clear_of_tangle(was, striker, verdict.stronger)
+    }
+  }
+}
+
 // Any pair that was dealt in between was an open question.
 pub spec fn deals_only_open_questions(was: Round, now: Round) -> Bool {
   every hold in now.holds { was.holds.has(hold) or is_open_question(was, hold.pair) }
@@ -198,6 +218,7 @@ pub spec fn is_fair_change(was: Round, now: Round) -> Bool {
     and is_judged_impartially(was, now)
     and judges_only_submissions(was, now)
     and overrules_only_on_circles(was, now)
+    and overrules_impartially(was, now)
     and deals_only_open_questions(was, now)
     and deals_each_pair_once(was, now)
 }
