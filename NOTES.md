@@ -1,11 +1,6 @@
 # Notes
 
 ## Open questions
-- **May the editor break a circle that runs through a story they're connected to?** Here they can't
-  strike a verdict on that story, but can strike the circle's others, and that may decide its fate.
-  With 2 places and the circle 1 > 2 > 3 > 4 > 1, striking 3 > 4 shortlists story 1, and striking
-  2 > 3 excludes it. The alternative is to leave the circle to its readers, who can each strike their
-  own verdict. That's so already if every verdict on it is barred, and the round waits until one does.
 - **Should readers who share the editor's account always have to say who they are?** Here one who
   forgets `--as` acts as the editor, and may be dealt a story that they've declared. Anyone on that
   account can also join under a new name, which has no connections. Requiring `--as` there would stop
@@ -19,6 +14,7 @@
 4. No exclusion rests on a story that has been withdrawn.
 5. No two readers hold the same pair at once, and nobody is dealt a pair whose answer is known.
 6. No verdict or declaration is lost once it's acknowledged, whatever crashes or runs at the same time.
+7. An editor never overrules a reader within a tangle that has a story she has declared a connection to.
 
 ## Other rules
 - The shortlist has no order, so two stories that are both sure of a place aren't compared.
@@ -41,7 +37,9 @@
 - A declaration can't be taken back. It belongs to a reader, and an account gets only one reader,
   apart from the editor's, which may have more for people who have no account.
 - Two readers' names have to differ by more than case, spaces at the ends or how an accent was typed.
-- A reader may strike their own verdict. The editor may strike another's only if it's on a circle.
+- A reader may strike their own verdict. The editor may strike another's only if it's on a circle. If
+  she's connected to a story of its tangle, the circle waits for its readers, however long that takes.
+  The refusal names the lowest such story, unless she's connected to one of the verdict's own.
 - Only the editor adds, withdraws and reinstates stories. Adding one may unsettle the shortlist.
 - A revised manuscript is a new story, even with the same title. Its connections have to be declared
   again, and both versions may take a place unless the editor withdraws the old one.

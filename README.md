@@ -57,7 +57,8 @@ since commands take turns by `flock` and wait by `inotify`.
 ## What's proved
 
 A verdict *counts* unless it's struck, one of its stories is withdrawn, or its reader has declared a
-connection to either. Chains and circles are made only of verdicts that count.
+connection to either. Chains and circles are made only of verdicts that count. Two stories are *tangled*
+if a chain leads from each down to the other, so circles that share a story make one tangle.
 
 **Exclusions**
 - A story that hasn't been withdrawn is left out if, and only if, enough different stories to fill
@@ -75,9 +76,9 @@ connection to either. Chains and circles are made only of verdicts that count.
 - No pair comes to have two readers' claims running on it, even if the clock is later set back (to
   any time since 1970).
 - Nobody holds a story, or gives or strikes a verdict on it, while it's withdrawn or after they've
-  declared a connection to it. A connected editor can still sway its fate, by striking another verdict
-  on its circle (see NOTES.md).
-- A verdict is struck only by its own reader, or by the editor while it lies on a circle.
+  declared a connection to it.
+- A verdict is struck only by its own reader, or by the editor while it lies on a circle and they've
+  declared no connection to any story of its tangle.
 - No declaration, verdict, reader or story is dropped or altered, except that a verdict may be struck,
   for good, and a story withdrawn or reinstated.
 
@@ -93,7 +94,8 @@ tested.
   claim.
 - `prefer`, `declare`, `strike`, `release`, `withdraw` and `reinstate` record what was asked for.
 - A reader can always declare a connection, and answer the pair that they hold. The editor can always
-  strike a verdict on a circle, unless they're connected to one of its stories. The disk may still fail.
+  strike a verdict on a circle, unless they're connected to a story of its tangle. The disk may still
+  fail.
 - The choice of a pair ends in "settled" if, and only if, the contenders fit in the shortlist.
 - A change takes the folder's lock before it reads the round, and succeeds only after a durable save.
   That it keeps the lock in between is only tested.

@@ -1,26 +1,33 @@
-// Facts about chains of verdicts, and a check that some verdicts really lie on circles.
+// Facts about chains of verdicts, and a check that some stories really are tangled.
 import graph
 import ./round { Round, StoryId, Verdict }
-import ./terms { Chain, is_chain, is_contradicted, is_link, leads_to }
+import ./terms { Chain, is_chain, is_link, leads_to }
 
-// Whether these verdicts form one knot, in which they lead from each of their stories to every
-// other. It's enough that each story can reach one of them, and be reached from it.
-pub fn is_knot(round: Round, verdicts: [Verdict]) -> Bool {
+// Whether these verdicts lead from each of the stories to every other. It's enough that each story
+// can reach the first, and be reached from it.
+pub fn is_tangle(round: Round, stories: [StoryId], verdicts: [Verdict]) -> Bool {
   proved require every verdict in verdicts { is_link(round, verdict) }
   claim if result {
-    every verdict in verdicts { is_contradicted(round, verdict) }
+    every top in stories {
+      every bottom in stories { leads_to(round, top, bottom) }
+    }
   }
 
-  first = verdicts.first() else return true
-  above = reached(round, verdicts, first.weaker, :up)
-  below = reached(round, verdicts, first.weaker, :down)
-  prove every verdict in verdicts {
-    if above.has(verdict.weaker) and below.has(verdict.stronger) { is_contradicted(round, verdict) }
+  prove every story in stories { leads_to(round, story, story) } by { no_links(round, story) }
+  if stories.size <= 1 { return true }
+
+  first = stories[0]
+  above = reached(round, verdicts, first, :up)
+  below = reached(round, verdicts, first, :down)
+  prove every top in stories {
+    every bottom in stories {
+      if above.has(top) and below.has(bottom) { leads_to(round, top, bottom) }
+    }
   } by {
-    join_chains(round, verdict.weaker, first.weaker, verdict.stronger)
+    join_chains(round, top, first, bottom)
   }
 
-  verdicts.all(verdict => above.has(verdict.weaker) and below.has(verdict.stronger))
+  stories.all(story => above.has(story) and below.has(story))
 }
 
 type Direction = up | down

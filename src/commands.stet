@@ -18,6 +18,7 @@ pub type Mistake =
   | same_story
   | no_such_verdict(Int)
   | not_on_a_circle
+  | left_to_readers(StoryId)
 
 // The account comes from the kernel, and the name from `--as`.
 pub data Caller { account: Account, name: Name? }
@@ -199,9 +200,11 @@ pub fn reinstate(edit round: Round, caller: Caller, number: Int) -> Text {
     + reports.consequences(Web.of(before), Web.of(round))
 }
 
-// The editor overrules a reader only to break a circle.
+// The editor overrules a reader only to break a circle, in a tangle that they have no connection
+// to.
 pub fn strike(edit round: Round, caller: Caller, number: Int) -> Text {
   claim terms.overrules_only_on_circles(old round, round)
+  claim terms.overrules_impartially(old round, round)
 
   // The verdict is struck, and in the caller's own name if it wasn't before.
   claim if succeeds {
@@ -209,14 +212,13 @@ pub fn strike(edit round: Round, caller: Caller, number: Int) -> Text {
       == ((old round).verdicts[number - 1].struck_by else caller.reader_in(old round))
   }
 
-  // An editor who has no connection to its stories can always strike a verdict that's on a circle.
+  // An editor who has no connection to its tangle can always strike a verdict that's on a circle.
   claim if caller.reader_in(old round) returns reader
       and reader == editor
       and (old round).verdicts.get(number - 1) is some(verdict)
       and terms.is_valid(old round, verdict)
       and terms.is_contradicted(old round, verdict)
-      and not (old round).is_connected(editor, verdict.stronger)
-      and not (old round).is_connected(editor, verdict.weaker) {
+      and terms.is_clear_of_tangle(old round, editor, verdict.stronger) {
     succeeds
   }
 
@@ -226,7 +228,16 @@ pub fn strike(edit round: Round, caller: Caller, number: Int) -> Text {
   web = Web.of(before)
   verdict = before.verdicts[id]
   overrules = reader == editor and verdict.reader != editor and verdict.struck_by is none
-  if overrules and not web.is_on_a_circle(id) { fail Mistake.not_on_a_circle }
+  if overrules {
+    if not web.is_on_a_circle(id) { fail Mistake.not_on_a_circle }
+
+    // A connection to one of the verdict's own stories is the reason to give first.
+    round.check_may_judge(editor, verdict.stronger)
+    round.check_may_judge(editor, verdict.weaker)
+    if web.editors_connection(verdict.stronger) is some(story) {
+      fail Mistake.left_to_readers(story)
+    }
+  }
 
   round.strike(id, reader)
   "Struck {verdict_label(round, id)}\n" + reports.consequences(web, Web.of(round))

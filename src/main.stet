@@ -179,6 +179,8 @@ fn describe_mistake(mistake: Mistake) -> Text {
     :same_story => "name two different stories"
     :no_such_verdict(number) => "there's no verdict {number}"
     :not_on_a_circle => "that verdict isn't on a circle, so only its reader can strike it"
+    :left_to_readers(story) =>
+      "you've declared a connection to story {story + 1}, so that circle is left to its readers"
   }
 }
 

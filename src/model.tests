@@ -60,3 +60,11 @@ pub fn useful_pairs(round: Round) -> List<Pair> {
 
   pairs
 }
+
+// The stories that the editor is connected to, which lead down to this one and it to them.
+pub fn editors_stories_in_tangle(round: Round, story: Size) -> List<Size> {
+  leads = chains(round.stories.size, valid_verdicts(round))
+  round.connections
+    .filter(tie => tie.reader == 0 and leads[tie.story][story] and leads[story][tie.story])
+    .map(tie => tie.story)
+}

@@ -4,15 +4,16 @@ part preferences_proofs
 
 import graph { Graph }
 import ./chains
-import ./round { Pair, Round, StoryId, Verdict, VerdictId }
+import ./round { Pair, Round, StoryId, Verdict, VerdictId, editor }
 import ./terms {
-  Chain, Crowd, better_stories, crowd_out, follows_merit, is_chain, is_contradicted, is_crowded_out,
-  is_sound, is_sound_chain, is_submitted, is_in_contention, is_known, is_link, is_open_question,
-  leads_to, is_valid, lead_up_from, stands_above,
+  Chain, Crowd, are_tangled, better_stories, crowd_out, follows_merit, is_chain, is_clear_of_tangle,
+  is_contradicted, is_crowded_out, is_sound, is_sound_chain, is_submitted, is_in_contention,
+  is_known, is_link, is_open_question, leads_to, is_valid, lead_up_from, stands_above,
 }
 
 // `losses` has, for each story, the verdicts that count and call it the weaker. No such verdict
-// leads to a higher level, and two stories share a level only if a circle joins them.
+// leads to a higher level, and two stories share a level only if they're tangled: each leads down
+// to the other.
 pub type Web {
   pub readonly round: read Round,
   pub readonly losses: List<List<VerdictId>>,
@@ -20,7 +21,7 @@ pub type Web {
 }
   claim are_losses(@round, @losses)
   claim are_levels(@round, @levels)
-  claim are_circles(@round, @levels)
+  claim are_tangles(@round, @levels)
 
 spec fn are_losses(round: Round, losses: [List<VerdictId>]) -> Bool {
   losses.size == round.stories.size
@@ -42,10 +43,10 @@ spec fn are_levels(round: Round, levels: [u32]) -> Bool {
   }
 }
 
-spec fn are_circles(round: Round, levels: [u32]) -> Bool {
-  levels.size == round.stories.size and every verdict in round.verdicts {
-    if is_valid(round, verdict) and levels[verdict.stronger] == levels[verdict.weaker] {
-      is_contradicted(round, verdict)
+spec fn are_tangles(round: Round, levels: [u32]) -> Bool {
+  levels.size == round.stories.size and every top in 0..levels.size {
+    every bottom in 0..levels.size {
+      if levels[top] == levels[bottom] { leads_to(round, top, bottom) }
     }
   }
 }
@@ -61,7 +62,7 @@ pub fn Web.of(round: Round) -> Web {
 
 // The library's components aren't proved, so this checks what the proofs need of them.
 fn confirms_levels(round: Round, levels: [u32]) -> Bool {
-  claim if result { are_levels(round, levels) and are_circles(round, levels) }
+  claim if result { are_levels(round, levels) and are_tangles(round, levels) }
 
   if levels.size != round.stories.size { return false }
   var knots = Map<u32, List<Verdict>>()
@@ -71,12 +72,7 @@ fn confirms_levels(round: Round, levels: [u32]) -> Bool {
     }
 
     invariant every done in round.verdicts[..at] {
-      if is_valid(round, done) {
-        levels[done.stronger] > levels[done.weaker]
-          or (levels[done.stronger] == levels[done.weaker]
-            and knots.get(levels[done.weaker]) is some(knot)
-            and knot.has(done))
-      }
+      if is_valid(round, done) { levels[done.stronger] >= levels[done.weaker] }
     }
 
     level = levels[verdict.weaker]
@@ -85,8 +81,17 @@ fn confirms_levels(round: Round, levels: [u32]) -> Bool {
     knots.get_or_insert(level, []).push(verdict)
   }
 
-  for _, knot in knots {
-    if not chains.is_knot(round, knot) { return false }
+  var tangles = Map<u32, List<StoryId>>()
+  for story, level in levels {
+    invariant every done in 0..story {
+      tangles.get(levels[done]) is some(tangle) and tangle.has(done)
+    }
+
+    tangles.get_or_insert(level, []).push(story)
+  }
+
+  for level, tangle in tangles {
+    if not chains.is_tangle(round, tangle, knots.get(level) else []) { return false }
   }
 
   true
@@ -117,6 +122,31 @@ pub fn Web.is_disputed(self, verdict: Verdict) -> Bool {
   }
 
   @levels[verdict.stronger] == @levels[verdict.weaker]
+}
+
+// The lowest story in this one's tangle that the editor is connected to. If there is one, the
+// tangle's circles are left to their readers.
+pub fn Web.editors_connection(self, story: StoryId) -> StoryId? {
+  require story < @losses.size
+  claim (result is none) == is_clear_of_tangle(@round, editor, story)
+  claim if result is some(lowest) {
+    @round.is_connected(editor, lowest)
+      and are_tangled(@round, lowest, story)
+      and every tie in @round.connections {
+        if tie.reader == editor and are_tangled(@round, tie.story, story) { lowest <= tie.story }
+      }
+  }
+
+  @round.connections
+    .filter(tie => tie.reader == editor and @are_tangled(tie.story, story))
+    .map(tie => tie.story)
+    .min()
+}
+
+fn Web.are_tangled(self, a: StoryId, b: StoryId) -> Bool {
+  claim result == are_tangled(@round, a, b) by { tangle_is_level(@round, @levels, a, b) }
+
+  @levels[a] == @levels[b]
 }
 
 // Whether the round has such a verdict, which counts and is disputed.

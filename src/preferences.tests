@@ -31,6 +31,11 @@ test "levels that hide a circle, invent one or run uphill aren't accepted" {
   expect not confirms_levels(round, [1, 1])
 }
 
+test "levels that put a story in a tangle that no verdict joins it to aren't accepted" {
+  expect not confirms_levels(judged(1, 3, [(0, 1), (1, 0)]), [0, 0, 0])
+  expect not confirms_levels(judged(1, 2, []), [0, 0])
+}
+
 test "the contenders are the model's, and can fill the shortlist" (
   places: FewPlaces,
   steps: List<Step>,

@@ -73,6 +73,22 @@ proof fn no_way_back(round: Round, levels: [u32], link: Verdict) {
   }
 }
 
+proof fn tangle_is_level(round: Round, levels: [u32], a: Int, b: Int) {
+  require are_levels(round, levels), 0 <= a < levels.size, 0 <= b < levels.size
+  claim if are_tangled(round, a, b) { levels[a] == levels[b] }
+
+  prove every down: Chain {
+    every back: Chain {
+      if is_chain(round, down.links, a, b) and is_chain(round, back.links, b, a) {
+        levels[a] == levels[b]
+      }
+    }
+  } by {
+    chain_descends(round, levels, down.links, a, b)
+    chain_descends(round, levels, back.links, b, a)
+  }
+}
+
 proof fn extend_chain(round: Round, link: Verdict, story: Int) {
   require is_link(round, link), not is_contradicted(round, link)
   require link.weaker == story or stands_above(round, link.weaker, story)

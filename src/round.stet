@@ -212,7 +212,7 @@ pub fn Round.hold(edit self, wanted: Hold, now: Moment) {
   @holds.push(wanted)
 }
 
-fn Round.check_may_judge(self, reader: ReaderId, story: StoryId) {
+pub fn Round.check_may_judge(self, reader: ReaderId, story: StoryId) {
   if @is_connected(reader, story) { fail Refusal.connected(story) }
   if @stories[story].is_withdrawn { fail Refusal.withdrawn(story) }
 }
@@ -244,7 +244,8 @@ pub fn Round.answer(edit self, verdict: Verdict) -> VerdictId {
 }
 
 // A reader may strike their own verdict, and the editor anyone's. Striking one is a judgment too.
-// It's for the caller to see that another's is on a circle, and main's rule holds it to that.
+// It's for the caller to see that another's is on a circle, in a tangle that the editor has no
+// connection to, and main's rule holds it to that.
 pub fn Round.strike(edit self, id: VerdictId, reader: ReaderId) {
   require id < @verdicts.size
 

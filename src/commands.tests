@@ -1,0 +1,52 @@
+import ./model
+import ./round { Refusal }
+import ./samples { SomeStory, Step, judge, played }
+
+type FewStories = List<SomeStory> where it.size <= 3
+
+// Random steps seldom make a long circle, so the three readers then take turns along a walk.
+test "a strike is refused just when the rules say, and for the first reason that applies" (
+  steps: List<Step>,
+  walk: List<SomeStory>,
+  declared: FewStories,
+) {
+  var round = played(2, steps)
+  for at in 1..walk.size {
+    if walk[at - 1] != walk[at] {
+      judge(edit round, walk[at - 1], walk[at], at % 3) catch _ {}
+    }
+  }
+
+  for story in declared { round.declare(editor, story) }
+
+  (valid, sound) = (model.valid_verdicts(round), model.uncontradicted_verdicts(round))
+  for id, verdict in round.verdicts {
+    for reader in 0..3 {
+      var after = copy round
+      caller = Caller { account: reader, name: none }
+      overrules = reader == editor and verdict.reader != editor and verdict.struck_by is none
+      barred = [verdict.stronger, verdict.weaker].first_where(story => {
+        round.connections.has(Connection { reader, story }) or round.stories[story].is_withdrawn
+      })
+
+      if overrules and (sound.has(verdict) or not valid.has(verdict)) {
+        expect strike(edit after, caller, id + 1) fails Mistake.not_on_a_circle
+      } else if reader != editor and reader != verdict.reader {
+        expect strike(edit after, caller, id + 1) fails Refusal.not_yours
+      } else if barred is some(story) and round.connections.has(Connection { reader, story }) {
+        expect strike(edit after, caller, id + 1) fails Refusal.connected(story)
+      } else if barred is some(story) {
+        expect strike(edit after, caller, id + 1) fails Refusal.withdrawn(story)
+      } else if overrules
+          and model.editors_stories_in_tangle(round, verdict.weaker).min() is some(story) {
+        expect strike(edit after, caller, id + 1) fails Mistake.left_to_readers(story)
+      } else {
+        _ = strike(edit after, caller, id + 1)
+        expect after.verdicts[id].struck_by == (verdict.struck_by else reader)
+        continue
+      }
+
+      expect after == round
+    }
+  }
+}
