@@ -42,6 +42,8 @@ The shortlist is settled: 1 story for 1 place
 
 `next --wait` sleeps until there's a useful pair, and `release` gives one back. `circles` shows the
 editor any verdicts that contradict each other (it takes `--wait` too), and `strike` breaks a circle.
+If the editor is connected to one of its stories, or to one on a circle that's tangled with it, the
+circle is left to its readers, who can each strike their own verdict.
 `--help` lists the rest. The exit code is 1 for a refusal, 2 for trouble with the command line or a
 file, and 3 if there's no pair for you.
 

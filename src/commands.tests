@@ -1,8 +1,17 @@
 import ./model
 import ./round { Refusal }
-import ./samples { SomeStory, Step, judge, played }
+import ./samples { SomeStory, Step, judge, new_round, played }
 
 type FewStories = List<SomeStory> where it.size <= 3
+
+test "the editor may take back her own verdict in a tangle that she's connected to" {
+  var round = new_round(1, 3)
+  judge(edit round, 0, 1, reader: 1)
+  judge(edit round, 1, 2, reader: editor)
+  judge(edit round, 2, 0, reader: 2)
+  round.declare(editor, 0)
+  expect strike(edit round, Caller { account: 0, name: none }, 2).starts_with("Struck")
+}
 
 // Random steps seldom make a long circle, so the three readers then take turns along a walk.
 test "a strike is refused just when the rules say, and for the first reason that applies" (

@@ -65,7 +65,7 @@ type Command =
   | withdraw(story: Int)  // (editor) withdraw a story, and reconsider the exclusions
   | reinstate(story: Int)  // (editor) undo a withdrawal
   | circles(Circles)  // show the verdicts that contradict each other
-  | strike(verdict: Int)  // take back your verdict, or (editor) anyone's that's on a circle
+  | strike(verdict: Int)  // take back your verdict, or (editor) anyone's on a circle for the editor
 
 data Init {
   editor: Name,           // your name

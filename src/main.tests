@@ -560,6 +560,25 @@ test "the editor leaves a circle to its readers if she's connected to one of its
   })
 }
 
+test "a circle that's left to its readers is headed so, by the editor's lowest story"
+    with scenarios {
+  ties: List<(Str, StoryId)> = each([("Eve", 1)], [("Eve", 2), ("Eve", 1)])
+  with_saved_round(2, 4, ties, [(1, 2), (2, 3), (3, 4), (4, 1)], () => {
+    circles = said("circles")
+    expect circles == """
+      A circle for its readers, since the editor is connected to 1 "Ash":
+        4 "Dogwood" over 1 "Ash" (verdict 4, Bob)
+        1 "Ash" over 2 "Birch" (verdict 1, Ann)
+        2 "Birch" over 3 "Cedar" (verdict 2, Bob)
+        3 "Cedar" over 4 "Dogwood" (verdict 3, Ann)
+      `strike VERDICT` breaks a circle.
+
+      """
+    expect said("shortlist").ends_with(circles)
+    expect_failure("--as Eve strike 3", 1, left_to_readers)
+  })
+}
+
 // Two circles share story 3, and a third lies below them.
 fn with_two_tangles(scene: fn()) {
   verdicts: List<(StoryId, StoryId)> = [
@@ -579,12 +598,21 @@ fn with_two_tangles(scene: fn()) {
 
 test "the editor's connection bars her from its whole tangle, and from no other" with scenarios {
   with_two_tangles(() => {
+    for_readers = "A circle for its readers, since the editor is connected to 1 \"Ash\":"
+    expect said("circles").lines().filter(line => line.starts_with("A circle"))
+      == ["A circle for the editor:", for_readers, for_readers]
     expect_failure("--as Eve strike 5", 1, left_to_readers)
     expect said("--as Eve strike 10") == """
       Struck 8 "Hazel" over 6 "Fir" (verdict 10, Bob)
         8 "Hazel" is now excluded.
 
       """
+  })
+}
+
+test "the editor's strike takes its turn with her declaration in the same tangle" with scenarios {
+  with_saved_round(2, 4, [], [(1, 2), (2, 3), (3, 4), (4, 1)], () => {
+    check_concurrent("spring --as Eve strike 3", "spring --as Eve declare 1")
   })
 }
 

@@ -113,7 +113,7 @@ pub fn consequences(before: Web, after: Web) -> Text {
 pub fn circles(web: Web) -> Text {
   var text = ""
   for circle in web.circles() {
-    text += "A circle for the editor:\n"
+    text += heading(web, circle)
     for id in circle { text += "  {verdict_label(web.round, id)}\n" }
   }
 
@@ -122,4 +122,10 @@ pub fn circles(web: Web) -> Text {
   } else {
     text + "`strike VERDICT` breaks a circle.\n"
   }
+}
+
+fn heading(web: Web, circle: [VerdictId]) -> Text {
+  on_circle = web.round.verdicts[circle[0]].stronger
+  story = web.editors_connection(on_circle) else return "A circle for the editor:\n"
+  "A circle for its readers, since the editor is connected to {story_label(web.round, story)}:\n"
 }
