@@ -312,6 +312,16 @@ test "a reader can't leave their connections behind by spelling their name anoth
   })
 }
 
+const who_are_you = "several readers share your account; say who you are with --as NAME"
+
+test "a reader who forgets `--as` is asked who she is, and isn't taken for the editor"
+    with scenarios {
+  with_round(() => {
+    _ = said("--as Ann declare 1")
+    expect_failure(each("next", "declare 2"), 1, who_are_you)
+  })
+}
+
 table Concurrent | arguments: Str {
   answer         | "spring --as Ann prefer 1 2"
   declare        | "spring --as Ann declare 1"
