@@ -92,6 +92,12 @@ Init is cli.Cli { editor as "--editor NAME" }
 
 // Returns what to print. Nothing is printed until the change is durable and the lock is released.
 fn run(options: Options) -> Text {
+  // On a shared account, nothing is done in a reader's name unless the command gave that name.
+  claim before Office.save(_, now) {
+    options.command is :init(_)
+      or (last office.load returned was and terms.acts_only_as_named(was, now, options.reader))
+  }
+
   folder = options.folder.path()
   caller = Caller { account: Process.identity().real_user, name: options.reader }
   match options.command {
@@ -127,6 +133,9 @@ fn run(options: Options) -> Text {
 
 fn claim_pair(folder: Path, folder_name: Str, caller: Caller, next: Next) -> Text {
   claim before Caller.reader_in(asker, _) { asker.account == caller.account }
+  claim before Office.save(_, now) {
+    last office.load returned was and terms.acts_only_as_named(was, now, caller.name)
+  }
 
   if not next.wait {
     // The clock is read once the lock is held, since the wait for it may be long.

@@ -1,5 +1,5 @@
 // The spec's terms, for claims to use. None of this is built, and it calls none of the program.
-import ./round { Pair, Round, Story, Verdict, VerdictId, editor, long_ago }
+import ./round { Name, Pair, Round, Story, Verdict, VerdictId, editor, long_ago }
 
 pub spec fn is_submitted(round: Round, story: Int) -> Bool {
   0 <= story < round.stories.size and not round.stories[story].is_withdrawn
@@ -210,6 +210,32 @@ pub spec fn leaves_others_their_pairs(was: Round, now: Round, reader: Int, at: M
 pub spec fn changes_no_other_story(was: Round, now: Round, story: Int) -> Bool {
   was.stories.size == now.stories.size
     and every id, details in was.stories { id == story or now.stories[id] == details }
+}
+
+pub spec fn is_shared(round: Round, account: Int) -> Bool {
+  round.readers.count(reader => reader.account == account) > 1
+}
+
+// Nothing was dealt, judged, struck or declared in this reader's name in between.
+spec fn does_nothing_as(was: Round, now: Round, reader: Int) -> Bool {
+  every hold in now.holds {
+    hold.reader != reader or was.holds.has(hold) or hold.until <= long_ago
+  }
+    and every tie in now.connections { tie.reader != reader or was.connections.has(tie) }
+    and every id, verdict in now.verdicts {
+      if id < was.verdicts.size {
+        verdict == was.verdicts[id] or verdict.struck_by != reader
+      } else {
+        verdict.reader != reader
+      }
+    }
+}
+
+// Of the readers who share an account, only the one with this name has acted, if any has.
+pub spec fn acts_only_as_named(was: Round, now: Round, name: Name?) -> Bool {
+  every id, reader in was.readers {
+    if is_shared(was, reader.account) and name != reader.name { does_nothing_as(was, now, id) }
+  }
 }
 
 // The rules for what one command may do to a round.
