@@ -1,10 +1,7 @@
 # Notes
 
 ## Open questions
-- **Should readers who share the editor's account always have to say who they are?** Here one who
-  forgets `--as` acts as the editor, and may be dealt a story that they've declared. Anyone on that
-  account can also join under a new name, which has no connections. Requiring `--as` there would stop
-  the first, and only separate accounts stop the second.
+None.
 
 ## Rules that must always hold
 1. No story is excluded unless enough others to fill the shortlist stand above it, each by a chain of
@@ -15,6 +12,8 @@
 5. No two readers hold the same pair at once, and nobody is dealt a pair whose answer is known.
 6. No verdict or declaration is lost once it's acknowledged, whatever crashes or runs at the same time.
 7. An editor never overrules a reader within a tangle that has a story she has declared a connection to.
+8. On a shared account, nothing is dealt, judged or declared in a reader's name unless the command gave
+   that name.
 
 ## Other rules
 - The shortlist has no order, so two stories that are both sure of a place aren't compared.
@@ -36,6 +35,8 @@
   being needless. `next --anyway` takes it. Past six pending pairs, that chance is an estimate.
 - A declaration can't be taken back. It belongs to a reader, and an account gets only one reader,
   apart from the editor's, which may have more for people who have no account.
+- On a shared account, a missing `--as` is refused before anything else is. A `next --wait` that was
+  started without it is refused as soon as a second reader joins from its account.
 - Two readers' names have to differ by more than case, spaces at the ends or how an accent was typed.
 - A reader may strike their own verdict. The editor may strike another's only if it's on a circle. If
   she's connected to a story of its tangle, the circle waits for its readers, however long that takes.

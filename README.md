@@ -21,8 +21,8 @@ twostories spring join Ann
 twostories spring --as Ann declare 3     # Ann knows Cedar's author
 twostories spring --as Ann next          # so she gets 1 and 2
 twostories spring --as Ann prefer 2 1
-twostories spring next                   # Eve gets 2 and 3
-twostories spring prefer 3 2
+twostories spring --as Eve next          # Eve gets 2 and 3
+twostories spring --as Eve prefer 3 2
 twostories spring shortlist
 twostories spring withdraw 2             # 1 "Ash" is back in contention.
 ```
@@ -51,7 +51,10 @@ file, and 3 if there's no pair for you.
 
 Before `init`, give the folder to the readers' Unix group, with `mkdir` and `chgrp`. `init` opens it
 to that group and closes it to others. Each reader joins once from their own account, and is known by
-their user ID from then on. `--as` is only needed for readers who share the editor's account.
+their user ID from then on. Readers who have no account may join from the editor's. Once one has,
+`declare`, `next`, `prefer`, `release` and `strike` from that account need `--as NAME`, from the editor
+too. That stops a slip, but someone on the editor's account can still pose as another reader on
+purpose, or join under a new name that has no connections. Only separate accounts stop that.
 
 The group is trusted: a member could edit round.json by hand. The folder has to be on a local disk,
 since commands take turns by `flock` and wait by `inotify`.
@@ -81,6 +84,8 @@ if a chain leads from each down to the other, so circles that share a story make
   declared a connection to it.
 - A verdict is struck only by its own reader, or by the editor while it lies on a circle and they've
   declared no connection to any story of its tangle.
+- On a shared account, nothing is dealt, judged, struck or declared in a reader's name unless the
+  command gave that name.
 - No declaration, verdict, reader or story is dropped or altered, except that a verdict may be struck,
   for good, and a story withdrawn or reinstated.
 
@@ -89,15 +94,16 @@ tested.
 
 **Commands**
 - A caller joins, and acts, only as a reader of the account that the kernel reports. Readers who share
-  an account can act as each other, and so as the editor.
+  an account can give each other's names, and `add`, `withdraw` and `reinstate` take one who gives
+  none for the editor.
 - Only `add`, `withdraw` and `reinstate` change the stories, and they succeed only for the editor. The
   last two change just the story that's named.
 - When `next` succeeds, its caller has a pair, and no other reader has gained one or lost a running
   claim.
 - `prefer`, `declare`, `strike`, `release`, `withdraw` and `reinstate` record what was asked for.
 - A reader can always declare a connection, and answer the pair that they hold. The editor can always
-  strike a verdict on a circle, unless they're connected to a story of its tangle. The disk may still
-  fail.
+  strike a verdict on a circle, unless they're connected to a story of its tangle. On a shared account
+  they have to give their name, and the disk may still fail.
 - The choice of a pair ends in "settled" if, and only if, the contenders fit in the shortlist.
 - A change takes the folder's lock before it reads the round, and succeeds only after a durable save.
   That it keeps the lock in between is only tested.
@@ -117,6 +123,7 @@ tested.
   they hold is no longer needed, and gets a lapsed one back only while it is.
 - That the pair favors stories that the reader knows, and that readers who agree finish, with little
   effort.
+- That `release` needs `--as` on a shared account, and which refusal is given when several apply.
 - Reading the command line, who may join under which name, waiting, and all that's printed. The printed
   shortlist is read back and compared with the model.
 - Copying manuscripts, and that clearing up after a failed `add` removes no story's own copy.

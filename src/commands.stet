@@ -11,6 +11,7 @@ import ./round {
 import ./terms
 
 pub type Mistake =
+  | unnamed
   | not_joined
   | not_your_name
   | not_the_editor
@@ -32,6 +33,20 @@ pub fn Caller.reader_in(self, round: Round) -> ReaderId {
     round.readers.find(Reader { name, account: @account }) else fail Mistake.not_your_name
   } else {
     round.readers.find_where(reader => reader.account == @account) else fail Mistake.not_joined
+  }
+}
+
+spec fn Caller.is_anonymous_in(self, round: Round) -> Bool {
+  @name is none and terms.is_shared(round, @account)
+}
+
+// What a reader does in their own name starts with this, so that it's the first refusal. Otherwise
+// one who shares an account and forgets `--as` would act as its first reader.
+fn Caller.check_is_identified(self, round: Round) {
+  claim fails == @is_anonymous_in(round)
+
+  if @name is none and round.readers.count(reader => reader.account == @account) > 1 {
+    fail Mistake.unnamed
   }
 }
 
@@ -98,6 +113,7 @@ pub fn next(
       and terms.leaves_others_their_pairs(old round, round, reader, now)
   }
 
+  caller.check_is_identified(round)
   reader = caller.reader_in(round)
   if round.hold_of(reader) is some(hold) and hold.is_live(now) {
     return reports.assignment(round, hold, folder) + reports.staleness(Web.of(round), hold.pair)
@@ -117,6 +133,7 @@ fn assign(edit round: Round, reader: ReaderId, pair: Pair, now: Moment, folder: 
 pub fn prefer(edit round: Round, caller: Caller, stronger: Int, weaker: Int) -> Text {
   // A reader can always answer the pair that they hold.
   claim if caller.reader_in(old round) returns reader
+      and not caller.is_anonymous_in(old round)
       and (old round).hold_of(reader) is some(hold)
       and min(stronger, weaker) == hold.pair.first + 1
       and max(stronger, weaker) == hold.pair.second + 1 {
@@ -133,6 +150,7 @@ pub fn prefer(edit round: Round, caller: Caller, stronger: Int, weaker: Int) -> 
     }
   }
 
+  caller.check_is_identified(round)
   if stronger == weaker { fail Mistake.same_story }
   id = round.answer(Verdict {
     reader: caller.reader_in(round),
@@ -151,19 +169,23 @@ pub fn release(edit round: Round, caller: Caller) -> Text {
     round.holds == (old round).holds.filter(hold => hold.reader != reader)
   }
 
+  caller.check_is_identified(round)
   round.release(caller.reader_in(round))
   "You hold no pair now.\n"
 }
 
 pub fn declare(edit round: Round, caller: Caller, number: Int) -> Text {
   // Any reader can declare a connection to any story, and that's the only one that's added.
-  claim if caller.reader_in(old round) returns reader and 1 <= number <= (old round).stories.size {
+  claim if caller.reader_in(old round) returns reader
+      and not caller.is_anonymous_in(old round)
+      and 1 <= number <= (old round).stories.size {
     declared = Connection { reader, story: number - 1 }
     succeeds
       and round.connections.has(declared)
       and every tie in round.connections { tie == declared or (old round).connections.has(tie) }
   }
 
+  caller.check_is_identified(round)
   reader = caller.reader_in(round)
   story = story_numbered(round, number)
   round.declare(reader, story)
@@ -214,6 +236,7 @@ pub fn strike(edit round: Round, caller: Caller, number: Int) -> Text {
 
   // An editor who has no connection to its tangle can always strike a verdict that's on a circle.
   claim if caller.reader_in(old round) returns reader
+      and not caller.is_anonymous_in(old round)
       and reader == editor
       and (old round).verdicts.get(number - 1) is some(verdict)
       and terms.is_valid(old round, verdict)
@@ -222,6 +245,7 @@ pub fn strike(edit round: Round, caller: Caller, number: Int) -> Text {
     succeeds
   }
 
+  caller.check_is_identified(round)
   if not 1 <= number <= round.verdicts.size { fail Mistake.no_such_verdict(number) }
   (id, reader) = (number - 1, caller.reader_in(round))
   before = copy round

@@ -47,7 +47,8 @@ claim before Caller.reader_in(caller, _) {
 // Picks a shortlist by asking readers which of two stories is stronger.
 data Options {
   folder: cli.File,  // the folder that the readers share
-  reader: Name?,     // act as another reader who joined from the editor's account
+  // who you are; declare, next, prefer, release and strike need it on a shared account
+  reader: Name?,
   command: Command,
 }
 
@@ -181,6 +182,7 @@ fn describe_refusal(refusal: Refusal) -> Text {
 
 fn describe_mistake(mistake: Mistake) -> Text {
   match mistake {
+    :unnamed => "several readers share your account; say who you are with --as NAME"
     :not_joined => "you aren't a reader here yet; `join NAME` makes you one"
     :not_your_name => "your account has no reader of that name"
     :not_the_editor => "only the editor can do that"

@@ -322,12 +322,52 @@ test "a reader who forgets `--as` is asked who she is, and isn't taken for the e
   })
 }
 
+test "on a shared account, being asked who you are comes before any other refusal" with scenarios {
+  with_round(() => {
+    if each(true, false) { _ = said("--as Eve next") } else { settle() }
+    command = each(
+      "declare 9",
+      "next",
+      "next --anyway",
+      "next --wait",
+      "prefer 1 2",
+      "prefer 1 1",
+      "prefer 1 9",
+      "release",
+      "strike 1",
+      "strike 9",
+    )
+
+    expect_failure(command, 1, who_are_you)
+  })
+}
+
+test "a reader who has an account to herself needs no `--as`, though others share one"
+    with scenarios {
+  with_round(() => {
+    edit_saved(`"account":0`, `"account":1001`)
+    expect_failure("prefer 1 1", 1, "name two different stories")
+    expect_failure("strike 1", 1, "there's no verdict 1")
+    run_all(["join Cy", "declare 4", "next", "release", "next"])
+    expect said("prefer 1 2").ends_with("(verdict 1, Cy)\n")
+    expect said("strike 1").starts_with("Struck")
+  })
+}
+
+test "a command without `--as` takes its turn with the join that makes the account shared"
+    with scenarios {
+  with_inbox(() => {
+    run_all(["init --editor Eve --places 1", "add in/Ash.txt in/Birch.txt"])
+    check_concurrent("spring join Ann", "spring {each("next", "declare 1")}")
+  })
+}
+
 table Concurrent | arguments: Str {
   answer         | "spring --as Ann prefer 1 2"
   declare        | "spring --as Ann declare 1"
   release        | "spring --as Ann release"
   deal_to_bo     | "spring --as Bo next"
-  deal_to_eve    | "spring next"
+  deal_to_eve    | "spring --as Eve next"
   add            | "spring add in/Elm.pdf"
   withdraw       | "spring withdraw 1"
   look           | "spring shortlist"
@@ -368,7 +408,7 @@ test "the shortlist comes with the chains behind every exclusion" with scenarios
   with_round(() => {
     expect said("shortlist").starts_with("Still in contention: 4 stories for 2 places\n")
     settle()
-    expect_failure("next", 3, "there's nothing to compare: the shortlist is settled")
+    expect_failure("--as Eve next", 3, "there's nothing to compare: the shortlist is settled")
     expect said("shortlist") == """
       The shortlist is settled: 2 stories for 2 places
         1 "Ash"
@@ -459,11 +499,12 @@ test "a circle goes to the editor, who breaks it" with scenarios {
       """
     expect said("shortlist").ends_with(circles)
     expect_failure("--as Ann strike 1", 1, "that's another reader's verdict")
-    expect_failure("strike 3", 1, "there's no verdict 3")
-    expect said(each("strike 1", "--as Bo strike 1")).starts_with("Struck 2 \"Birch\" over 1")
+    expect_failure("--as Eve strike 3", 1, "there's no verdict 3")
+    expect said(each("--as Eve strike 1", "--as Bo strike 1"))
+      .starts_with("Struck 2 \"Birch\" over 1")
     expect said("circles") == "There are no circles.\n"
     expect_failure(
-      "strike 2",
+      "--as Eve strike 2",
       1,
       "that verdict isn't on a circle, so only its reader can strike it",
     )
@@ -495,15 +536,15 @@ test "the editor is told when reinstating a story closes a circle" with scenario
 test "whatever fails, a strike or a withdrawal is kept once it's acknowledged" with scenarios {
   with_round(() => {
     disagree()
-    check_all_or_nothing("spring {each("strike 1", "withdraw 1")}")
+    check_all_or_nothing("spring {each("--as Eve strike 1", "withdraw 1")}")
   })
 }
 
 test "the editor's strike takes its turn with whatever else breaks the circle" with scenarios {
   with_round(() => {
     disagree()
-    other = each("--as Ann strike 2", "--as Ann declare 1", "declare 1", "withdraw 2")
-    check_concurrent("spring strike 1", "spring {other}")
+    other = each("--as Ann strike 2", "--as Ann declare 1", "--as Eve declare 1", "withdraw 2")
+    check_concurrent("spring --as Eve strike 1", "spring {other}")
   })
 }
 
@@ -512,7 +553,7 @@ test "the editor can't strike another's verdict once its circle has gone" with s
     disagree()
     _ = said(each("--as Ann strike 2", "--as Ann declare 1", "--as Bo declare 2", "withdraw 1"))
     expect_failure(
-      "strike 1",
+      "--as Eve strike 1",
       1,
       "that verdict isn't on a circle, so only its reader can strike it",
     )
@@ -522,8 +563,8 @@ test "the editor can't strike another's verdict once its circle has gone" with s
 test "the editor can't rule on a story that they're connected to" with scenarios {
   with_round(() => {
     disagree()
-    _ = said("declare 1")
-    expect_failure("strike {each(1, 2)}", 1, "you've declared a connection to story 1")
+    _ = said("--as Eve declare 1")
+    expect_failure("--as Eve strike {each(1, 2)}", 1, "you've declared a connection to story 1")
   })
 }
 
@@ -643,15 +684,15 @@ test "a reader is told why there's no pair, and may take a risky one anyway" wit
   with_last_pair(() => {
     _ = said("add in/Cedar.txt")
     expect_failure(
-      "next",
+      "--as Eve next",
       3,
       "no pair for now: others' answers may well settle the ones that are left; --anyway takes one",
     )
-    expect said("next --anyway").contains("`prefer 1 3`")
+    expect said("--as Eve next --anyway").contains("`prefer 1 3`")
 
-    run_all(["withdraw 3", "declare 1"])
+    run_all(["withdraw 3", "--as Eve declare 1"])
     expect_failure(
-      "next",
+      "--as Eve next",
       3,
       "no pair for now: the ones that are left have stories that you're connected to",
     )
@@ -664,8 +705,8 @@ test "a reader is told why there's no pair, and may take a risky one anyway" wit
 
 test "a waiting reader gets a pair as soon as it's released or lapses" with scenarios {
   with_last_pair(() => {
-    expect_failure("next", 3, "no pair for now: other readers hold the ones that are left")
-    waiter = start_command("spring next --wait")
+    expect_failure("--as Eve next", 3, "no pair for now: other readers hold the ones that are left")
+    waiter = start_command("spring --as Eve next --wait")
     scenarios.wait(24m)
     expect waiter.exit_code() is none
     if each(true, false) { _ = said("--as Ann release") } else { scenarios.wait(1m) }
@@ -676,10 +717,22 @@ test "a waiting reader gets a pair as soon as it's released or lapses" with scen
 
 test "a waiting reader is let go when the shortlist is settled" with scenarios {
   with_last_pair(() => {
-    waiter = start_command("spring next --wait")
+    waiter = start_command("spring --as Eve next --wait")
     scenarios.wait(1m)
     _ = said("--as Ann prefer 1 2")
     expect waiter.wait_for_exit(2s) == 3
+  })
+}
+
+test "a reader who waits without `--as` is asked who she is once her account is shared"
+    with scenarios {
+  with_inbox(() => {
+    run_all(["init --editor Eve --places 1", "add in/Ash.txt in/Birch.txt", "declare 1"])
+    waiter = start_command("spring next --wait")
+    scenarios.wait(1m)
+    _ = said("join Ann")
+    expect waiter.wait_for_exit(2s) == 1
+    expect waiter.stderr() == "twostories: {who_are_you}\n"
   })
 }
 
