@@ -44,6 +44,7 @@ The shortlist is settled: 1 story for 1 place
 editor any verdicts that contradict each other (it takes `--wait` too), and `strike` breaks a circle.
 If the editor is connected to one of its stories, or to one on a circle that's tangled with it, the
 circle is left to its readers, who can each strike their own verdict.
+If no reader may judge any pair that's still needed, `shortlist` says so, and a new reader can help.
 `--help` lists the rest. The exit code is 1 for a refusal, 2 for trouble with the command line or a
 file, and 3 if there's no pair for you.
 
@@ -121,6 +122,7 @@ tested.
 - That a reader gets a pair whenever a useful one is free, that it has the least risk, and the reason
   that's given when there's none (against a slow model). So too that a reader is told when the pair
   they hold is no longer needed, and gets a lapsed one back only while it is.
+- That `shortlist` calls a round stuck just when it is, and which pair it names (against the model).
 - That the pair favors stories that the reader knows, and that readers who agree finish, with little
   effort.
 - That `release` needs `--as` on a shared account, and which refusal is given when several apply.

@@ -667,6 +667,43 @@ test "the editor's strike takes its turn with her declaration in the same tangle
   })
 }
 
+test "the shortlist says when no reader may judge the pairs that are left" with scenarios {
+  with_inbox(() => {
+    run_all([
+      "init --editor Eve --places 1",
+      "add in/Ash.txt in/Birch.txt in/Cedar.txt",
+      "join Ann",
+      "--as Eve declare 1",
+      "--as Ann declare 2",
+    ])
+    expect_failure("declare 2", 1, who_are_you)
+    expect said("shortlist") == """
+      Still in contention: 3 stories for 1 place
+        1 "Ash"
+        2 "Birch"
+        3 "Cedar"
+
+      """
+
+    run_all(["--as Ann next", "--as Ann prefer 1 3"])
+    expect said("shortlist") == """
+      Still in contention: 2 stories for 1 place
+        1 "Ash"
+        2 "Birch"
+
+      No reader may judge the pairs that are left, such as 1 "Ash" and 2 "Birch". A new reader could.
+
+      3 "Cedar" is excluded:
+        1 "Ash" over 3 "Cedar" (verdict 1, Ann)
+
+      """
+
+    _ = said("join Bo")
+    expect not said("shortlist").contains("No reader")
+    expect said("--as Bo next").contains("`prefer 1 2`")
+  })
+}
+
 // Ann holds the only useful pair.
 fn with_last_pair(scene: fn()) {
   with_inbox(() => {

@@ -68,3 +68,19 @@ pub fn editors_stories_in_tangle(round: Round, story: Size) -> List<Size> {
     .filter(tie => tie.reader == 0 and leads[tie.story][story] and leads[story][tie.story])
     .map(tie => tie.story)
 }
+
+// The least of the useful pairs, if every reader is connected to one story or the other of each.
+pub fn stuck_pair(round: Round) -> Pair? {
+  useful = useful_pairs(round)
+  for pair in useful {
+    for reader in 0..round.readers.size {
+      if not round.connections.any(
+        tie => tie.reader == reader and [pair.first, pair.second].has(tie.story)
+      ) {
+        return none
+      }
+    }
+  }
+
+  useful.min_by(pair => (pair.first, pair.second))
+}

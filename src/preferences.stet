@@ -4,7 +4,7 @@ part preferences_proofs
 
 import graph { Graph }
 import ./chains
-import ./round { Pair, Round, StoryId, Verdict, VerdictId, editor }
+import ./round { Connection, Pair, ReaderId, Round, StoryId, Verdict, VerdictId, editor, pair_of }
 import ./terms {
   Chain, Crowd, are_tangled, better_stories, crowd_out, follows_merit, is_chain, is_clear_of_tangle,
   is_contradicted, is_crowded_out, is_sound, is_sound_chain, is_submitted, is_in_contention,
@@ -233,8 +233,6 @@ pub proof fn deserving_story_stays(web: Web, merit: [Int], story: StoryId) {
   too_few_are_better(web.round, merit, story)
 }
 
-pub fn Web.is_settled(self) -> Bool { @contenders().size <= @round.places }
-
 // The story itself, and every story from which a chain leads down to it, disputed or not.
 pub fn Web.at_or_above(self, story: StoryId) -> Set<StoryId> {
   require story < @losses.size
@@ -291,9 +289,49 @@ pub fn Web.is_needed(self, pair: Pair) -> Bool {
 
 // Too few contenders could still pass this one to fill the shortlist.
 fn Web.is_sure_of_place(self, story: StoryId) -> Bool {
+  out_of_reach(graph_of(@round, @losses), story, @contenders()).size < @round.places
+}
+
+// Those of the stories that the graph doesn't lead to from this one.
+fn out_of_reach(edges: Graph, from: StoryId, stories: [StoryId]) -> List<StoryId> {
   // allow(slow-guard): the list that it checks has one story.
-  is_at_or_below = graph_of(@round, @losses).reached([story])
-  @contenders().count(other => not is_at_or_below[other]) < @round.places
+  is_reached = edges.reached([from])
+  stories.filter(story => not is_reached[story])
+}
+
+// The first pair that's needed, if there is one and no reader may judge any. It takes the list from
+// `contenders`, which is too slow to work out twice.
+pub fn Web.stuck_pair(self, contenders: [StoryId]) -> Pair? {
+  // Most rounds are settled, or have a reader who may judge anything, and so need no search.
+  if contenders.size <= @round.places { return none }
+  if Set.of(@round.connections.map(tie => tie.reader)).size < @round.readers.size { return none }
+
+  beats = graph_of(@round, @losses)
+  (loses_to, ties) = (beats.reversed(), Set.of(@round.connections))
+  var firsts = List<Pair>(), searched = Set<u32>()
+
+  // A needed pair has a story that isn't sure of a place, and a rival that no chain joins it to.
+  // Stories in one tangle are joined to the same others, so one search does for them all.
+  for story in contenders {
+    if not searched.add(@levels[story]) { continue }
+    could_pass = out_of_reach(beats, story, contenders)
+    if could_pass.size < @round.places { continue }
+
+    rivals = out_of_reach(loses_to, story, could_pass)
+    rival = rivals.first() else continue
+    tangle = contenders.filter(other => @are_tangled(story, other))
+    for reader in 0..@round.readers.size {
+      if may_judge_any(ties, reader, tangle) and may_judge_any(ties, reader, rivals) { return none }
+    }
+
+    firsts.push(pair_of(story, rival))
+  }
+
+  firsts.min_by(pair => (pair.first, pair.second))
+}
+
+fn may_judge_any(ties: Set<Connection>, reader: ReaderId, stories: [StoryId]) -> Bool {
+  stories.any(story => not ties.has(Connection { reader, story }))
 }
 
 // Short circles, the newest first, that between them have every disputed verdict. In each, a

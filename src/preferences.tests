@@ -1,3 +1,4 @@
+import random
 import ./model
 import ./samples { FewPlaces, Step, judge, judged, played }
 
@@ -88,4 +89,31 @@ test "breaking a circle never lifts an exclusion" (places: FewPlaces, steps: Lis
     after.strike(id, round.verdicts[id].reader)
     expect Web.of(after).contenders().all(story => contenders.has(story))
   }
+}
+
+// Random steps seldom leave a round stuck. So each reader then declares one story after another,
+// which ends with nobody able to judge anything.
+test "a round is stuck just when the model says so, and on the same pair" (
+  places: FewPlaces,
+  steps: List<Step>,
+  seed: u64,
+) {
+  var round = played(places, steps), rng = random.new(seed)
+  var ties = List.filled_by(21, at => (at % 3, at / 3))
+  rng.shuffle(edit ties)
+  for (reader, story) in ties {
+    round.declare(reader, story)
+    web = Web.of(round)
+    expect web.stuck_pair(web.contenders()) == model.stuck_pair(round)
+  }
+}
+
+test "a round isn't stuck while any story of a tangle can meet a rival" {
+  var round = judged(2, 3, [(0, 1), (1, 0)])
+  round.declare(0, 2)
+  round.declare(1, 2)
+  round.declare(2, 0)
+  expect Web.of(round).stuck_pair([0, 1, 2]) is none
+  round.declare(2, 1)
+  expect Web.of(round).stuck_pair([0, 1, 2]) == pair_of(0, 2)
 }

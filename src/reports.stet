@@ -45,13 +45,18 @@ pub fn stories(round: Round) -> Text {
 pub fn shortlist(web: Web) -> Text {
   contenders = web.contenders()
   tally = "{contenders.size.with_noun("story", "stories")} for {web.round.places.with_noun("place", "places")}"
-  var text = if web.is_settled() {
+  var text = if contenders.size <= web.round.places {
     "The shortlist is settled: {tally}\n"
   } else {
     "Still in contention: {tally}\n"
   }
 
   for story in contenders { text += "  {story_label(web.round, story)}\n" }
+  if web.stuck_pair(contenders) is some(Pair { first, second }) {
+    text += "\nNo reader may judge the pairs that are left, such as "
+      + "{story_label(web.round, first)} and {story_label(web.round, second)}. A new reader could.\n"
+  }
+
   for story in 0..web.round.stories.size {
     if web.exclusion(story) is not none { text += "\n" + why(web, story) }
   }

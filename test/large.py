@@ -41,3 +41,19 @@ with open("spring/round.json", "w") as file:
 assert run("circles").count("(verdict") == STORIES
 assert run("shortlist").startswith(f"Still in contention: {STORIES:,} stories")
 assert run("strike", STORIES).count("now excluded") == STORIES - PLACES
+
+# The last story is left out of that circle, and the only reader is connected to it.
+saved["verdicts"] = [{"reader": 0, "stronger": n, "weaker": (n + 1) % (STORIES - 1)} for n in range(STORIES - 1)]
+saved["connections"] = [{"reader": 0, "story": STORIES - 1}]
+with open("spring/round.json", "w") as file:
+    json.dump(saved, file)
+
+assert f'such as 1 "s1" and {STORIES} "s{STORIES}". A new reader could.' in run("shortlist")
+
+# Every pair is needed, and the reader may judge just one story.
+saved["verdicts"] = []
+saved["connections"] = [{"reader": 0, "story": n} for n in range(1, STORIES)]
+with open("spring/round.json", "w") as file:
+    json.dump(saved, file)
+
+assert 'such as 1 "s1" and 2 "s2". A new reader could.' in run("shortlist")
