@@ -13,10 +13,7 @@ pub fn is_tangle(round: Round, stories: [StoryId], verdicts: [Verdict]) -> Bool 
     }
   }
 
-  prove every story in stories { leads_to(round, story, story) } by { no_links(round, story) }
-  if stories.size <= 1 { return true }
-
-  first = stories[0]
+  first = stories.first() else return true
   above = reached(round, verdicts, first, :up)
   below = reached(round, verdicts, first, :down)
   prove every top in stories {

@@ -81,13 +81,30 @@ fn confirms_levels(round: Round, levels: [u32]) -> Bool {
     knots.get_or_insert(level, []).push(verdict)
   }
 
+  // Most stories have a level to themselves, and a list for each would slow every command.
+  var firsts: List<StoryId?> = List.filled(levels.size, none)
   var tangles = Map<u32, List<StoryId>>()
   for story, level in levels {
-    invariant every done in 0..story {
-      tangles.get(levels[done]) is some(tangle) and tangle.has(done)
+    invariant every at, tangle in tangles {
+      firsts.get(at) is some(some(first)) and tangle.has(first)
     }
 
-    tangles.get_or_insert(level, []).push(story)
+    invariant firsts.size == levels.size and every done in 0..story {
+      levels[done] < firsts.size
+        and firsts[levels[done]] is some(first)
+        and (first == done or (tangles.get(levels[done]) is some(tangle) and tangle.has(done)))
+    }
+
+    if level >= firsts.size { return false }
+    if firsts[level] is some(first) {
+      tangles.get_or_insert_by(level, () => [first]).push(story)
+    } else {
+      firsts[level] = story
+    }
+  }
+
+  prove every story in 0..levels.size { leads_to(round, story, story) } by {
+    chains.no_links(round, story)
   }
 
   for level, tangle in tangles {
