@@ -1,7 +1,16 @@
 # Notes
 
 ## Open questions
-None.
+- **May the editor break a circle that stands above a story she's connected to?** Here she may, since
+  it's another tangle, and that can decide her story's fate. With 2 places, the circle 2 > 3 > 4 > 2
+  and 4 > 1, striking 2 > 3 excludes story 1, and striking 3 > 4 keeps it in contention. The
+  alternative is to leave every circle that leads down to her story to its readers.
+- **Should a withdrawn story still count toward a tangle?** Here it doesn't, since its verdicts don't.
+  So the editor can withdraw the story that she's connected to, strike a verdict on a circle that
+  was tangled with it, and reinstate it. The strike stands. The alternative is to refuse that strike.
+- **Should `prefer`, `reinstate` and `next` say when a circle is left to its readers?** Here they still
+  say that it goes to the editor, or that she has one to break, so its readers learn that it's theirs
+  only from `circles` or `shortlist`.
 
 ## Rules that must always hold
 1. No story is excluded unless enough others to fill the shortlist stand above it, each by a chain of
@@ -35,8 +44,8 @@ None.
   being needless. `next --anyway` takes it. Past six pending pairs, that chance is an estimate.
 - A declaration can't be taken back. It belongs to a reader, and an account gets only one reader,
   apart from the editor's, which may have more for people who have no account.
-- On a shared account, a missing `--as` is refused before anything else is. A `next --wait` that was
-  started without it is refused as soon as a second reader joins from its account.
+- Where a command needs `--as`, leaving it out is the first reason for a refusal. A `next --wait` that
+  was started without it is refused as soon as a second reader joins from its account.
 - Two readers' names have to differ by more than case, spaces at the ends or how an accent was typed.
 - A reader may strike their own verdict. The editor may strike another's only if it's on a circle. If
   she's connected to a story of its tangle, the circle waits for its readers, however long that takes.

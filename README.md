@@ -43,8 +43,9 @@ The shortlist is settled: 1 story for 1 place
 `next --wait` sleeps until there's a useful pair, and `release` gives one back. `circles` shows the
 editor any verdicts that contradict each other (it takes `--wait` too), and `strike` breaks a circle.
 If the editor is connected to one of its stories, or to one on a circle that's tangled with it, the
-circle is left to its readers, who can each strike their own verdict.
-If no reader may judge any pair that's still needed, `shortlist` says so, and a new reader can help.
+circle is left to its readers, who can each strike their own verdict. If no reader may judge any pair
+that's still needed, `shortlist` says so.
+
 `--help` lists the rest. The exit code is 1 for a refusal, 2 for trouble with the command line or a
 file, and 3 if there's no pair for you.
 
@@ -84,7 +85,8 @@ if a chain leads from each down to the other, so circles that share a story make
 - Nobody holds a story, or gives or strikes a verdict on it, while it's withdrawn or after they've
   declared a connection to it.
 - A verdict is struck only by its own reader, or by the editor while it lies on a circle and they've
-  declared no connection to any story of its tangle.
+  declared no connection to any story of its tangle. They can still sway such a story's fate from
+  outside its tangle (see NOTES.md).
 - On a shared account, nothing is dealt, judged, struck or declared in a reader's name unless the
   command gave that name.
 - No declaration, verdict, reader or story is dropped or altered, except that a verdict may be struck,
@@ -95,8 +97,8 @@ tested.
 
 **Commands**
 - A caller joins, and acts, only as a reader of the account that the kernel reports. Readers who share
-  an account can give each other's names, and `add`, `withdraw` and `reinstate` take one who gives
-  none for the editor.
+  the editor's account can give each other's names, and can run `add`, `withdraw` and `reinstate` as
+  the editor without giving any.
 - Only `add`, `withdraw` and `reinstate` change the stories, and they succeed only for the editor. The
   last two change just the story that's named.
 - When `next` succeeds, its caller has a pair, and no other reader has gained one or lost a running
