@@ -1,16 +1,13 @@
 # Notes
 
 ## Open questions
-- **May the editor break a circle that stands above a story she's connected to?** Here she may, since
-  it's another tangle, and that can decide her story's fate. With 2 places, the circle 2 > 3 > 4 > 2
-  and 4 > 1, striking 2 > 3 excludes story 1, and striking 3 > 4 keeps it in contention. The
-  alternative is to leave every circle that leads down to her story to its readers.
-- **Should a withdrawn story still count toward a tangle?** Here it doesn't, since its verdicts don't.
-  So the editor can withdraw the story that she's connected to, strike a verdict on a circle that
-  was tangled with it, and reinstate it. The strike stands. The alternative is to refuse that strike.
-- **Should `prefer`, `reinstate` and `next` say when a circle is left to its readers?** Here they still
-  say that it goes to the editor, or that she has one to break, so its readers learn that it's theirs
-  only from `circles` or `shortlist`.
+- **Is it all right that a reader can work out another's opinion from `That pair is undecided.`?** With
+  a quorum of 2, one who knows that hers is a pair's second opinion learns from that line that the
+  first went the other way. She could then strike hers and be dealt the pair again. Here the line is
+  printed as the ticket asks. The alternative is not to deal a pair again to a reader who struck hers.
+- **May the editor raise the quorum while she's connected to a story?** Here she may, and that can bring
+  her story back into contention, or undo a circle that was left to its readers. The alternative is to
+  refuse her once the round has a verdict.
 
 ## Rules that must always hold
 1. No story is excluded unless enough others to fill the shortlist stand above it, each by a chain of
@@ -23,6 +20,9 @@
 7. An editor never overrules a reader within a tangle that has a story she has declared a connection to.
 8. On a shared account, nothing is dealt, judged or declared in a reader's name unless the command gave
    that name.
+9. Every link behind an exclusion has a quorum of different readers for it, and more for it than against.
+10. Nobody is dealt a pair on which they already have an opinion.
+11. While a pair is undecided, no command shows a reader which way another's opinion on it went.
 
 ## Other rules
 - The shortlist has no order, so two stories that are both sure of a place aren't compared.
@@ -50,6 +50,12 @@
 - A reader may strike their own verdict. The editor may strike another's only if it's on a circle. If
   she's connected to a story of its tangle, the circle waits for its readers, however long that takes.
   The refusal names the lowest such story, unless she's connected to one of the verdict's own.
+- The editor may break a circle that stands above a story she's connected to, since it's another
+  tangle, even if that decides her story's fate.
+- A withdrawn story doesn't count toward a tangle. A strike that the editor makes while her story is
+  withdrawn stands if it's reinstated.
+- A message says that a circle is left to its readers if all that it's about are. For a change, those
+  are the circles that it closed. For `next`, they're all that stand.
 - Only the editor adds, withdraws and reinstates stories. Adding one may unsettle the shortlist.
 - A revised manuscript is a new story, even with the same title. Its connections have to be declared
   again, and both versions may take a place unless the editor withdraws the old one.
@@ -58,3 +64,23 @@
   copies in stories/, and a later `add` removes those whose numbers it may need.
 - A withdrawn story's manuscript stays in the folder. If it's reinstated, its verdicts count again.
 - `next` and `stories` show no standings, but any reader may run `shortlist`.
+
+### The quorum
+It starts at 1, where none of the rules after the first applies.
+- Only the editor sets it. It can't be lowered, or be more than the number of readers who have joined.
+- An opinion is a verdict that isn't struck, on stories that aren't withdrawn, by a reader who's connected
+  to neither. A pair is decided for a story when a quorum of different readers prefer it, and they
+  outnumber those who prefer the other. A strike, a declaration or a late answer can make or undo that.
+- Only the winning opinions of a decided pair count. So disagreement over one pair is no circle, and the
+  editor can't strike a losing opinion, or one on an undecided pair.
+- A reader whose verdict is struck has no opinion on that pair, and may be dealt it again.
+- A needed pair that has an opinion awaits another if some reader may judge it, whether or not it's held.
+  `shortlist` counts those pairs. One that nobody may judge is passed over, and may leave the round stuck.
+- After a reader's own lapsed pair, awaiting pairs are dealt first, whatever their risk, beginning with
+  the one that has the oldest opinion. Each is one coin toss in the risk of others, even if it's also held.
+- A reader who has an opinion on a needed pair is told that another reader's is needed, where they'd
+  otherwise be told of their connections or a circle.
+- `prefer` says whether its pair is decided, and for which story. A link is shown with all of its pair's
+  opinions. "Recorded" and "Struck" lines show just the one verdict.
+- A story is "still excluded, by other verdicts" if any winning opinion that was shown behind its
+  exclusion has stopped counting, even if that pair is still decided.
