@@ -158,8 +158,9 @@ pub fn prefer(edit round: Round, caller: Caller, stronger: Int, weaker: Int) -> 
     weaker: story_numbered(round, weaker),
   })
 
+  web = Web.of(round)
   var said = "Recorded {verdict_label(round, id)}\n"
-  if Web.of(round).is_on_a_circle(id) { said += reports.new_circle }
+  if web.is_on_a_circle(id) { said += reports.new_circles(web, [id]) }
   said
 }
 

@@ -630,6 +630,28 @@ test "a circle that's left to its readers is headed so, by the editor's lowest s
   })
 }
 
+test "`prefer`, `reinstate` and `next` say whose a circle is" with scenarios {
+  is_connected = each(true, false)
+  ties: List<(Str, StoryId)> = if is_connected { [("Eve", 2)] } else { [] }
+  (closes, no_pair) = if is_connected {
+    ("which is left to its readers", "a circle is left to its readers")
+  } else {
+    ("which goes to the editor", "the editor has a circle to break")
+  }
+
+  with_saved_round(1, 3, ties, [(1, 2), (2, 3)], () => {
+    run_all(["withdraw 2", "--as Ann next", "reinstate 2"])
+    expect said("--as Ann prefer 3 1") == """
+      Recorded 3 "Cedar" over 1 "Ash" (verdict 3, Ann)
+      That closes a circle, {closes}.
+
+      """
+    expect_failure("--as Bob next", 3, "no pair for now: {no_pair}")
+    _ = said("withdraw 3")
+    expect said("reinstate 3").ends_with("That closes a circle, {closes}.\n")
+  })
+}
+
 // Two circles share story 3, and a third lies below them.
 fn with_two_tangles(scene: fn()) {
   verdicts: List<(StoryId, StoryId)> = [
@@ -736,7 +758,7 @@ test "a reader is told why there's no pair, and may take a risky one anyway" wit
 
     scenarios.move_clock(25m)
     run_all(["join Bo", "--as Bo next", "--as Bo prefer 2 1", "--as Ann prefer 1 2"])
-    expect_failure("--as Bo next", 3, "no pair for now: the editor has a circle to break")
+    expect_failure("--as Bo next", 3, "no pair for now: a circle is left to its readers")
   })
 }
 

@@ -69,6 +69,20 @@ pub fn editors_stories_in_tangle(round: Round, story: Size) -> List<Size> {
     .map(tie => tie.story)
 }
 
+pub fn disputed_verdicts(round: Round) -> List<Size> {
+  (valid, sound) = (valid_verdicts(round), uncontradicted_verdicts(round))
+  var ids = List<Size>()
+  for id, verdict in round.verdicts {
+    if valid.has(verdict) and not sound.has(verdict) { ids.push(id) }
+  }
+
+  ids
+}
+
+pub fn are_left_to_readers(round: Round, disputed: [Size]) -> Bool {
+  disputed.all(id => not editors_stories_in_tangle(round, round.verdicts[id].weaker).is_empty())
+}
+
 // The least of the useful pairs, if every reader is connected to one story or the other of each.
 pub fn stuck_pair(round: Round) -> Pair? {
   useful = useful_pairs(round)

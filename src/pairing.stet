@@ -7,11 +7,12 @@ import ./round { Pair, ReaderId, Round, StoryId, pair_of }
 import ./terms { is_in_contention, is_open_question, leads_to }
 
 pub type NoPair =
-  | settled      // the contenders fit in the shortlist
-  | in_progress  // what's left for this reader is in other hands
-  | too_risky    // what's left is likely to be settled by pairs that are in other hands
-  | connected    // what's left has stories that this reader may not judge
-  | with_editor  // what's left is on circles
+  | settled       // the contenders fit in the shortlist
+  | in_progress   // what's left for this reader is in other hands
+  | too_risky     // what's left is likely to be settled by pairs that are in other hands
+  | connected     // what's left has stories that this reader may not judge
+  | with_editor   // what's left is on circles, and the editor may break one
+  | with_readers  // what's left is on circles, which are all left to their readers
 
 // The costs lean toward a knockout tournament, in which unbeaten stories with few wins meet first.
 // That leaves few stories directly below each winner, so the later places take few comparisons.
@@ -63,6 +64,7 @@ pub fn choose(web: Web, reader: ReaderId, now: Moment, accepts_risk: Bool = fals
   best = best_candidate(allowed, pending) else {
     if best_candidate(allowed, []) is not none { fail NoPair.in_progress }
     if best_candidate(field, []) is not none { fail NoPair.connected }
+    if web.are_left_to_readers(web.disputed_verdicts()) { fail NoPair.with_readers }
     fail NoPair.with_editor
   }
 

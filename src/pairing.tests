@@ -61,6 +61,18 @@ test "a reader is told why there's no pair" {
   expect choose(Web.of(round), 0, noon) fails :in_progress
 }
 
+test "a reader is told that a circle is left to its readers only if every circle is" {
+  var round = new_round(1, 4)
+  for (stronger, weaker) in [(0, 1), (1, 0), (2, 3), (3, 2), (1, 2)] {
+    judge(edit round, stronger, weaker, reader: 1)
+  }
+
+  round.declare(0, 0)
+  expect choose(Web.of(round), 2, noon) fails :with_editor
+  round.declare(0, 3)
+  expect choose(Web.of(round), 2, noon) fails :with_readers
+}
+
 test "a pair is free, unanswered, in contention and the reader's to judge" (
   places: FewPlaces,
   steps: List<Step>,
@@ -70,7 +82,7 @@ test "a pair is free, unanswered, in contention and the reader's to judge" (
   round.release(reader)
   pair = choose(Web.of(round), reader, noon, accepts_risk: true) catch reason {
     expect (reason is :settled) == (model.contenders(round).size <= places)
-    if reason is :with_editor {
+    if reason is :with_editor | :with_readers {
       expect model.uncontradicted_verdicts(round) != model.valid_verdicts(round)
     }
 
@@ -116,7 +128,11 @@ test "a reader gets a useful pair of the least risk, or else the true reason why
   expected: NoPair? = if model.contenders(round).size <= places {
     :settled
   } else if useful.is_empty() {
-    :with_editor
+    if model.are_left_to_readers(round, model.disputed_verdicts(round)) {
+      :with_readers
+    } else {
+      :with_editor
+    }
   } else if allowed.is_empty() {
     :connected
   } else if free.is_empty() {

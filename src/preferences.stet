@@ -160,6 +160,14 @@ pub fn Web.editors_connection(self, story: StoryId) -> StoryId? {
     .min()
 }
 
+// Whether the editor has to leave the circles through all of these verdicts to their readers.
+pub fn Web.are_left_to_readers(self, disputed: [VerdictId]) -> Bool {
+  // Searching for her connections once for each verdict would be slow on a long circle.
+  barred =
+    Set.of(@round.connections.filter(tie => tie.reader == editor).map(tie => @levels[tie.story]))
+  disputed.all(id => barred.has(@levels[@round.verdicts[id].stronger]))
+}
+
 fn Web.are_tangled(self, a: StoryId, b: StoryId) -> Bool {
   claim result == are_tangled(@round, a, b) by { tangle_is_level(@round, @levels, a, b) }
 
@@ -169,6 +177,15 @@ fn Web.are_tangled(self, a: StoryId, b: StoryId) -> Bool {
 // Whether the round has such a verdict, which counts and is disputed.
 pub fn Web.is_on_a_circle(self, id: VerdictId) -> Bool {
   @round.verdicts.get(id) is some(verdict) and @round.counts(verdict) and @is_disputed(verdict)
+}
+
+pub fn Web.disputed_verdicts(self) -> List<VerdictId> {
+  var ids = List<VerdictId>()
+  for id in 0..@round.verdicts.size {
+    if @is_on_a_circle(id) { ids.push(id) }
+  }
+
+  ids
 }
 
 // Returns the verdicts that exclude a story, if any do. There's one for each place on the

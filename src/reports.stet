@@ -87,7 +87,16 @@ fn chains(round: Round, story: StoryId, grounds: [VerdictId]) -> Text {
   }
 }
 
-pub const new_circle = "That closes a circle, which goes to the editor.\n"
+// What to say of a change that has put these verdicts on circles.
+pub fn new_circles(web: Web, disputed: [VerdictId]) -> Str {
+  if disputed.is_empty() {
+    ""
+  } else if web.are_left_to_readers(disputed) {
+    "That closes a circle, which is left to its readers.\n"
+  } else {
+    "That closes a circle, which goes to the editor.\n"
+  }
+}
 
 // What a change did to the exclusions, and whether it closed a circle. An exclusion is reconsidered
 // if any verdict behind it has stopped counting, and it may then stand on others.
@@ -108,11 +117,7 @@ pub fn consequences(before: Web, after: Web) -> Text {
     }
   }
 
-  for id in 0..after.round.verdicts.size {
-    if after.is_on_a_circle(id) and not before.is_on_a_circle(id) { return text + new_circle }
-  }
-
-  text
+  text + new_circles(after, after.disputed_verdicts().filter(id => not before.is_on_a_circle(id)))
 }
 
 pub fn circles(web: Web) -> Text {

@@ -1,6 +1,6 @@
 import ./model
 import ./round { pair_of }
-import ./samples { FewPlaces, Step, judged, played }
+import ./samples { FewPlaces, Step, judge, judged, new_round, played }
 
 test "an exclusion is shown as chains that lead up from the story" {
   round = judged(4, 5, [(2, 4), (3, 4), (1, 2), (0, 1)])
@@ -78,23 +78,29 @@ test "a held pair is stale once both of its stories are sure of a place" {
   expect staleness(Web.of(round), pair_of(0, 1)).contains("doesn't need")
 }
 
-fn disputed(round: Round) -> List<VerdictId> {
-  (valid, sound) = (model.valid_verdicts(round), model.uncontradicted_verdicts(round))
-  var ids = List<VerdictId>()
-  for id, verdict in round.verdicts {
-    if valid.has(verdict) and not sound.has(verdict) { ids.push(id) }
-  }
-
-  ids
-}
-
 test "a change's consequences mention a circle just when it has put a verdict on one" (
   steps: List<Step>,
   more: List<Step>,
 ) {
   (before, after) = (played(1, steps), played(1, steps + more))
-  is_news = disputed(after).any(id => not disputed(before).has(id))
-  expect consequences(Web.of(before), Web.of(after)).contains("closes a circle") == is_news
+  news = model.disputed_verdicts(after).filter(id => not model.disputed_verdicts(before).has(id))
+  said = consequences(Web.of(before), Web.of(after))
+  expect said.contains("closes a circle") == not news.is_empty()
+  expect said.contains("left to its readers")
+    == (not news.is_empty() and model.are_left_to_readers(after, news))
+}
+
+test "a change's circles are left to their readers only if all that it closed are" {
+  var after = new_round(1, 4)
+  for (stronger, weaker) in [(0, 1), (2, 3), (3, 2), (1, 0)] {
+    judge(edit after, stronger, weaker, reader: 1)
+  }
+
+  after.declare(0, 0)
+  expect consequences(Web.of(judged(1, 4, [(0, 1), (2, 3), (3, 2)])), Web.of(after))
+    .ends_with("That closes a circle, which is left to its readers.\n")
+  expect consequences(Web.of(judged(1, 4, [(0, 1), (2, 3)])), Web.of(after))
+    .ends_with("That closes a circle, which goes to the editor.\n")
 }
 
 test "a reconsidered exclusion may stand on other verdicts" {
