@@ -1,6 +1,6 @@
 import ./model
 import ./round { Refusal }
-import ./samples { SomeStory, Step, judge, new_round, played }
+import ./samples { SomeStory, Step, decide, judge, new_round, played }
 
 type FewStories = List<SomeStory> where it.size <= 3
 
@@ -19,10 +19,11 @@ test "a strike is refused just when the rules say, and for the first reason that
   walk: List<SomeStory>,
   declared: FewStories,
 ) {
-  var round = played(2, steps)
+  quorum = each(1, 2)
+  var round = played(2, steps, quorum)
   for at in 1..walk.size {
     if walk[at - 1] != walk[at] {
-      judge(edit round, walk[at - 1], walk[at], at % 3) catch _ {}
+      decide(edit round, walk[at - 1], walk[at], at % 3) catch _ {}
     }
   }
 

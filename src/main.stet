@@ -177,6 +177,8 @@ fn describe_refusal(refusal: Refusal) -> Text {
     :held_by_another => "another reader holds that pair"
     :not_held => "you don't hold that pair; `next` shows yours"
     :not_yours => "that's another reader's verdict"
+    :lower_quorum => "the quorum can't be lowered"
+    :too_few_readers => "there aren't that many readers"
   }
 }
 

@@ -1,13 +1,29 @@
 // A slow model of the spec's words, which calls none of the program's rules.
 import ./round { Pair, Round, Verdict }
 
-pub fn valid_verdicts(round: Round) -> List<Verdict> {
+pub fn opinions(round: Round) -> List<Verdict> {
   round.verdicts.filter(
     verdict => verdict.struck_by is none and [verdict.stronger, verdict.weaker].all(story => {
       not round.stories[story].is_withdrawn
         and not round.connections.any(tie => tie.reader == verdict.reader and tie.story == story)
     })
   )
+}
+
+fn supporters(round: Round, stronger: Size, weaker: Size) -> Int {
+  given = opinions(round)
+  List
+    .filled_by(round.readers.size, reader => Verdict { reader, stronger, weaker })
+    .count(verdict => given.has(verdict))
+}
+
+pub fn valid_verdicts(round: Round) -> List<Verdict> {
+  if round.quorum == 1 { return opinions(round) }
+
+  opinions(round).filter(verdict => {
+    in_favor = supporters(round, verdict.stronger, verdict.weaker)
+    in_favor >= round.quorum and in_favor > supporters(round, verdict.weaker, verdict.stronger)
+  })
 }
 
 // `result[a][b]` is true if a chain of these verdicts leads from a down to b.

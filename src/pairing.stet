@@ -91,7 +91,7 @@ fn size_up(web: Web, stories: [StoryId], reader: ReaderId, pending: [Pair]) -> L
   forecast = Forecast.of(web, pending.filter(pair => not web.is_answered(pair)))
   var wins = List.filled(web.losses.size, 0), is_known = List.filled(web.losses.size, false)
   for verdict in web.round.verdicts {
-    if web.round.counts(verdict) { wins[verdict.stronger] += 1 }
+    if web.tally.counts(verdict) { wins[verdict.stronger] += 1 }
     if verdict.reader == reader {
       is_known[verdict.stronger] = true
       is_known[verdict.weaker] = true

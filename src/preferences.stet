@@ -5,6 +5,7 @@ part preferences_proofs
 import graph { Graph }
 import ./chains
 import ./round { Connection, Pair, ReaderId, Round, StoryId, Verdict, VerdictId, editor, pair_of }
+import ./tally { Tally }
 import ./terms {
   Chain, Crowd, are_tangled, better_stories, crowd_out, follows_merit, is_chain, is_clear_of_tangle,
   is_contradicted, is_crowded_out, is_sound, is_sound_chain, is_submitted, is_in_contention,
@@ -16,9 +17,11 @@ import ./terms {
 // to the other.
 pub type Web {
   pub readonly round: read Round,
+  pub readonly tally: Tally,
   pub readonly losses: List<List<VerdictId>>,
   levels: List<u32>,
 }
+  claim identical(@tally.round, @round)
   claim are_losses(@round, @losses)
   claim are_levels(@round, @levels)
   claim are_tangles(@round, @levels)
@@ -54,16 +57,20 @@ spec fn are_tangles(round: Round, levels: [u32]) -> Bool {
 pub fn Web.of(round: Round) -> Web {
   claim identical(result.round, round)
 
-  losses = losses_in(round)
+  tally = Tally.of(round)
+  losses = losses_in(tally)
   levels = graph_of(round, losses).strongly_connected_components().labels
-  if not confirms_levels(round, levels) { panic("the levels are the graph's components") }
-  Web { round, losses, levels }
+  if not confirms_levels(tally, levels) { panic("the levels are the graph's components") }
+  Web { round, tally, losses, levels }
 }
 
 // The library's components aren't proved, so this checks what the proofs need of them.
-fn confirms_levels(round: Round, levels: [u32]) -> Bool {
-  claim if result { are_levels(round, levels) and are_tangles(round, levels) }
+fn confirms_levels(tally: Tally, levels: [u32]) -> Bool {
+  claim if result {
+    are_levels(tally.round, levels) and are_tangles(tally.round, levels)
+  }
 
+  round = tally.round
   if levels.size != round.stories.size { return false }
   var knots = Map<u32, List<Verdict>>()
   for at, verdict in round.verdicts {
@@ -76,7 +83,7 @@ fn confirms_levels(round: Round, levels: [u32]) -> Bool {
     }
 
     level = levels[verdict.weaker]
-    if levels[verdict.stronger] > level or not round.counts(verdict) { continue }
+    if levels[verdict.stronger] > level or not tally.counts(verdict) { continue }
     if levels[verdict.stronger] < level { return false }
     knots.get_or_insert(level, []).push(verdict)
   }
@@ -114,12 +121,12 @@ fn confirms_levels(round: Round, levels: [u32]) -> Bool {
   true
 }
 
-fn losses_in(round: Round) -> List<List<VerdictId>> {
-  claim are_losses(round, result)
+fn losses_in(tally: Tally) -> List<List<VerdictId>> {
+  claim are_losses(tally.round, result)
 
-  var losses = List.filled(round.stories.size, List<VerdictId>())
-  for id, verdict in round.verdicts {
-    if round.counts(verdict) { losses[verdict.weaker].push(id) }
+  var losses = List.filled(tally.round.stories.size, List<VerdictId>())
+  for id, verdict in tally.round.verdicts {
+    if tally.counts(verdict) { losses[verdict.weaker].push(id) }
   }
 
   losses
@@ -176,7 +183,7 @@ fn Web.are_tangled(self, a: StoryId, b: StoryId) -> Bool {
 
 // Whether the round has such a verdict, which counts and is disputed.
 pub fn Web.is_on_a_circle(self, id: VerdictId) -> Bool {
-  @round.verdicts.get(id) is some(verdict) and @round.counts(verdict) and @is_disputed(verdict)
+  @round.verdicts.get(id) is some(verdict) and @tally.counts(verdict) and @is_disputed(verdict)
 }
 
 pub fn Web.disputed_verdicts(self) -> List<VerdictId> {
@@ -389,7 +396,7 @@ pub fn Web.circles(self) -> List<List<VerdictId>> {
       any circle in circles { circle.has(shown) }
     }
 
-    if not @round.counts(verdict) or not @is_disputed(verdict) or covered.has(id) { continue }
+    if not @tally.counts(verdict) or not @is_disputed(verdict) or covered.has(id) { continue }
 
     way_back = beats.shortest_path(verdict.weaker, story => story == verdict.stronger)
       else panic("a disputed verdict lies on a circle")

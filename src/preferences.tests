@@ -25,30 +25,40 @@ test "a story on a circle can be excluded by verdicts that aren't" {
   expect Web.of(round).contenders() == [0, 2]
 }
 
+test "with a quorum, one reader's word excludes nobody, and disagreement is no circle" {
+  var round = judged(1, 2, [(0, 1)])
+  round.raise_quorum(2)
+  expect Web.of(round).contenders() == [0, 1]
+  judge(edit round, 1, 0, reader: 1)
+  expect Web.of(round).contenders() == [0, 1] and Web.of(round).circles().is_empty()
+  judge(edit round, 1, 0, reader: 2)
+  expect Web.of(round).contenders() == [1] and Web.of(round).circles().is_empty()
+}
+
 test "levels that hide a circle, invent one or run uphill aren't accepted" {
   round = judged(1, 3, [(0, 1), (1, 0), (1, 2)])
-  expect confirms_levels(round, [1, 1, 0])
-  expect not confirms_levels(round, each([2, 1, 0], [0, 0, 0], [0, 0, 1]))
-  expect not confirms_levels(round, [1, 1])
+  expect confirms_levels(Tally.of(round), [1, 1, 0])
+  expect not confirms_levels(Tally.of(round), each([2, 1, 0], [0, 0, 0], [0, 0, 1]))
+  expect not confirms_levels(Tally.of(round), [1, 1])
 }
 
 test "levels that put a story in a tangle that no verdict joins it to aren't accepted" {
-  expect not confirms_levels(judged(1, 3, [(0, 1), (1, 0)]), [0, 0, 0])
-  expect not confirms_levels(judged(1, 2, []), [0, 0])
+  expect not confirms_levels(Tally.of(judged(1, 3, [(0, 1), (1, 0)])), [0, 0, 0])
+  expect not confirms_levels(Tally.of(judged(1, 2, [])), [0, 0])
 }
 
 test "the contenders are the model's, and can fill the shortlist" (
   places: FewPlaces,
   steps: List<Step>,
 ) {
-  round = played(places, steps)
+  round = played(places, steps, each(1..=3))
   contenders = Web.of(round).contenders()
   expect contenders == model.contenders(round)
   expect contenders.size >= min(places, round.stories.count(story => not story.is_withdrawn))
 }
 
 test "each exclusion's grounds are unbroken chains" (places: FewPlaces, steps: List<Step>) {
-  round = played(places, steps)
+  round = played(places, steps, each(1..=3))
   sound = model.uncontradicted_verdicts(round)
   for story in 0..round.stories.size {
     grounds = Web.of(round).exclusion(story) else continue

@@ -110,7 +110,7 @@ pub fn consequences(before: Web, after: Web) -> Text {
       (none, some(_)) => text += "  {label} is now excluded.\n"
       (some(_), none) => text += "  {label} is back in contention.\n"
       (some(grounds), some(_)) => if grounds.any(
-        id => not after.round.counts(after.round.verdicts[id])
+        id => not after.tally.counts(after.round.verdicts[id])
       ) {
         text += "  {label} is still excluded, by other verdicts.\n"
       }

@@ -11,6 +11,7 @@ pub type ReaderId = Size
 pub type VerdictId = Size
 
 pub type Places = Int where it >= 1, "has to be 1 or more"
+pub type Quorum = Int where it >= 1
 pub type Lease = time.Seconds where it > 0s
 
 // Names and titles are printed on other people's terminals.
@@ -68,6 +69,8 @@ pub data Verdict {
   struck_by: ReaderId? = none,  // A verdict that's struck stays on the record.
 } where stronger != weaker
 
+pub fn Verdict.pair(self) -> Pair { pair_of(@stronger, @weaker) }
+
 pub type Refusal =
   | name_taken
   | already_joined(name: Text)
@@ -76,10 +79,13 @@ pub type Refusal =
   | held_by_another
   | not_held
   | not_yours
+  | lower_quorum
+  | too_few_readers
 
 pub type Round {
   pub readonly places: Places,
-  pub readonly lease: Lease,  // how long a hold lasts
+  pub readonly lease: Lease,        // how long a hold lasts
+  pub readonly quorum: Quorum = 1,  // how many readers have to agree on a pair
   pub readonly stories: List<Story> = [],
   pub readonly readers: List<Reader>,
   pub readonly connections: List<Connection> = [],
@@ -132,6 +138,15 @@ pub fn Round.reinstate(edit self, story: StoryId) {
   claim not @stories[story].is_withdrawn
 
   @stories[story].is_withdrawn = false
+}
+
+pub fn Round.raise_quorum(edit self, quorum: Int) {
+  claim succeeds == (old @quorum <= quorum <= @readers.size)
+  claim @quorum == if succeeds { quorum } else { old @quorum }
+
+  if quorum < @quorum { fail Refusal.lower_quorum }
+  if quorum > @readers.size { fail Refusal.too_few_readers }
+  @quorum = quorum
 }
 
 // An account gets one name, or a reader could shed their connections by joining again. Only the
@@ -234,7 +249,7 @@ pub fn Round.answer(edit self, verdict: Verdict) -> VerdictId {
 
   @check_may_judge(verdict.reader, verdict.stronger)
   @check_may_judge(verdict.reader, verdict.weaker)
-  if @hold_of(verdict.reader)?.pair != pair_of(verdict.stronger, verdict.weaker) {
+  if @hold_of(verdict.reader)?.pair != verdict.pair() {
     return @verdicts.find(verdict) else fail Refusal.not_held
   }
 
@@ -256,9 +271,9 @@ pub fn Round.strike(edit self, id: VerdictId, reader: ReaderId) {
   if verdict.struck_by is none { @verdicts[id].struck_by = reader }
 }
 
-// Whether a verdict is part of the web of preferences.
-pub fn Round.counts(self, verdict: Verdict) -> Bool {
-  claim result == terms.is_valid(self, verdict)
+// Whether a verdict has a say in how its pair is decided.
+pub fn Round.is_opinion(self, verdict: Verdict) -> Bool {
+  claim result == terms.is_opinion(self, verdict)
 
   verdict.struck_by is none and [verdict.stronger, verdict.weaker].all(story => {
     not @stories[story].is_withdrawn and not @is_connected(verdict.reader, story)

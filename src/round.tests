@@ -42,7 +42,7 @@ test "a declaration ends the reader's hold, and voids their verdicts on that sto
 
   round.declare(1, 1)
   expect round.holds.is_empty()
-  expect round.verdicts.map(verdict => round.counts(verdict)) == [false, false, true, true]
+  expect round.verdicts.map(verdict => round.is_opinion(verdict)) == [false, false, true, true]
   expect round.hold(hold_on(1, 1, each(0, 2)), noon) fails :connected(1)
   expect round.answer(Verdict { reader: 1, stronger: 1, weaker: 2 }) fails :connected(1)
 }
@@ -62,7 +62,15 @@ test "a withdrawn story can't be held or judged until it's reinstated" {
 
   round.reinstate(1)
   judge(edit round, 1, other, reader: 1)
-  expect round.verdicts.map(verdict => round.counts(verdict)) == [true, true]
+  expect round.verdicts.map(verdict => round.is_opinion(verdict)) == [true, true]
+}
+
+test "the quorum can be raised or repeated, as far as the number of readers" {
+  var round = new_round(1, 0, readers: 3)
+  for quorum in [1, 2, 2, 3] { round.raise_quorum(quorum) }
+  expect round.raise_quorum(each(2, 0, -1)) fails :lower_quorum
+  expect round.raise_quorum(4) fails :too_few_readers
+  expect round.quorum == 3
 }
 
 expect Name.of("Zoë O'Neill") is not none

@@ -24,6 +24,13 @@ pub fn judge(edit sample: Round, stronger: StoryId, weaker: StoryId, reader: Rea
   _ = sample.answer(Verdict { reader, stronger, weaker })
 }
 
+// A quorum of readers give the same verdict, beginning with this one.
+pub fn decide(edit sample: Round, stronger: StoryId, weaker: StoryId, reader: ReaderId = 0) {
+  for turn in 0..sample.quorum {
+    judge(edit sample, stronger, weaker, (reader + turn) % sample.readers.size)
+  }
+}
+
 // A round in which the editor has given these verdicts, each as (stronger, weaker).
 pub fn judged(places: Places, stories: Size, verdicts: [(StoryId, StoryId)]) -> Round {
   var sample = new_round(places, stories)
@@ -38,7 +45,9 @@ pub type SomeReader = Int where 0 <= it < 3
 
 pub type Step =
   | judge(SomeReader, SomeStory, SomeStory)
+  | decide(SomeReader, SomeStory, SomeStory)
   | agree(SomeReader, SomeStory, SomeStory)  // The lower id wins, which makes long chains likelier.
+  | respond(SomeReader, u8, agrees: Bool)    // to an earlier verdict, with one on the same pair
   | hold(SomeReader, SomeStory, SomeStory)
   | declare(SomeReader, SomeStory)
   | withdraw(SomeStory)
@@ -46,8 +55,9 @@ pub type Step =
   | strike(SomeReader, u8)
 
 // A round of seven stories after these steps, apart from those that it refuses.
-pub fn played(places: Places, steps: [Step]) -> Round {
+pub fn played(places: Places, steps: [Step], quorum: Int = 1) -> Round {
   var sample = new_round(places, 7)
+  sample.raise_quorum(quorum)
   for step in steps {
     play(edit sample, step) catch _ {}
   }
@@ -58,7 +68,13 @@ pub fn played(places: Places, steps: [Step]) -> Round {
 fn play(edit sample: Round, step: Step) {
   match step {
     :judge(reader, a, b) => if a != b { judge(edit sample, a, b, reader) }
-    :agree(reader, a, b) => if a != b { judge(edit sample, min(a, b), max(a, b), reader) }
+    :decide(reader, a, b) => if a != b { decide(edit sample, a, b, reader) }
+    :agree(reader, a, b) => if a != b { decide(edit sample, min(a, b), max(a, b), reader) }
+    :respond(reader, id, agrees) => if not sample.verdicts.is_empty() {
+      Verdict { stronger, weaker, .. } = sample.verdicts[id % sample.verdicts.size]
+      (a, b) = if agrees { (stronger, weaker) } else { (weaker, stronger) }
+      judge(edit sample, a, b, reader)
+    }
     :hold(reader, a, b) => if a != b { sample.hold(hold_on(reader, a, b), noon) }
     :declare(reader, story) => sample.declare(reader, story)
     :withdraw(story) => sample.withdraw(story)

@@ -6,7 +6,7 @@ pub spec fn is_submitted(round: Round, story: Int) -> Bool {
 }
 
 // Nobody has struck it, neither story is withdrawn, and its reader is connected to neither.
-pub spec fn is_valid(round: Round, verdict: Verdict) -> Bool {
+pub spec fn is_opinion(round: Round, verdict: Verdict) -> Bool {
   verdict.struck_by is none
     and is_submitted(round, verdict.stronger)
     and is_submitted(round, verdict.weaker)
@@ -14,6 +14,37 @@ pub spec fn is_valid(round: Round, verdict: Verdict) -> Bool {
       tie.reader != verdict.reader
         or (tie.story != verdict.stronger and tie.story != verdict.weaker)
     }
+}
+
+pub spec fn is_opinion_on(round: Round, verdict: Verdict, pair: Pair) -> Bool {
+  is_opinion(round, verdict)
+    and min(verdict.stronger, verdict.weaker) == pair.first
+    and max(verdict.stronger, verdict.weaker) == pair.second
+}
+
+pub spec fn prefers(round: Round, reader: Int, stronger: Int, weaker: Int) -> Bool {
+  any verdict in round.verdicts {
+    is_opinion(round, verdict)
+      and verdict.reader == reader
+      and verdict.stronger == stronger
+      and verdict.weaker == weaker
+  }
+}
+
+pub spec fn supporters(round: Round, stronger: Int, weaker: Int) -> [Int] {
+  range_list(0, round.readers.size).filter(reader => prefers(round, reader, stronger, weaker))
+}
+
+// A quorum of different readers prefer the winner, and they outnumber those who prefer the loser.
+pub spec fn is_decided_for(round: Round, winner: Int, loser: Int) -> Bool {
+  support = supporters(round, winner, loser).size
+  support >= round.quorum and support > supporters(round, loser, winner).size
+}
+
+// The verdict counts. Above a quorum of 1, only the winning opinions of a decided pair do.
+pub spec fn is_valid(round: Round, verdict: Verdict) -> Bool {
+  is_opinion(round, verdict)
+    and (round.quorum == 1 or is_decided_for(round, verdict.stronger, verdict.weaker))
 }
 
 pub spec fn is_link(round: Round, verdict: Verdict) -> Bool {
@@ -113,9 +144,10 @@ pub spec fn lead_up_from(round: Round, ids: [VerdictId], story: Int) -> Bool {
 }
 
 // Every declaration and verdict is still on the record, and names the same reader and stories. A
-// verdict may have been struck since, but one that was struck stays so.
+// verdict may have been struck since, but one that was struck stays so. The quorum is no lower.
 pub spec fn loses_nothing(was: Round, now: Round) -> Bool {
-  was.connections.is_prefix_of(now.connections)
+  was.quorum <= now.quorum
+    and was.connections.is_prefix_of(now.connections)
     and was.readers.is_prefix_of(now.readers)
     and was.stories.size <= now.stories.size
     and every id, story in was.stories {

@@ -1,0 +1,71 @@
+// Adds up the opinions on each pair, to say which verdicts count toward the web of preferences.
+import ./round { Pair, ReaderId, Round, StoryId, Verdict, VerdictId, pair_of }
+import ./terms
+
+// `opinions` has each pair's in order of number, and the pairs in order of their oldest. With a
+// quorum of 1 every opinion counts by itself, so none is listed.
+pub type Tally { pub readonly round: read Round, opinions: Map<Pair, List<VerdictId>> }
+  claim lists_only_opinions(@round, @opinions)
+  claim @round.quorum == 1 or lists_every_opinion(@round, @opinions)
+
+spec fn lists_only_opinions(round: Round, opinions: Map<Pair, List<VerdictId>>) -> Bool {
+  every pair, ids in opinions {
+    ids.size > 0 and every id in ids {
+      id < round.verdicts.size and terms.is_opinion_on(round, round.verdicts[id], pair)
+    }
+  }
+}
+
+spec fn lists_every_opinion(round: Round, opinions: Map<Pair, List<VerdictId>>) -> Bool {
+  every id, verdict in round.verdicts {
+    if terms.is_opinion(round, verdict) {
+      opinions.get(verdict.pair()) is some(ids) and ids.has(id)
+    }
+  }
+}
+
+pub fn Tally.of(round: Round) -> Tally {
+  claim identical(result.round, round)
+
+  var opinions = Map<Pair, List<VerdictId>>()
+  if round.quorum == 1 { return Tally { round, opinions } }
+
+  for id, verdict in round.verdicts {
+    if round.is_opinion(verdict) { opinions.get_or_insert(verdict.pair(), []).push(id) }
+  }
+
+  Tally { round, opinions }
+}
+
+// Whether a verdict is part of the web of preferences.
+pub fn Tally.counts(self, verdict: Verdict) -> Bool {
+  claim result == terms.is_valid(@round, verdict)
+
+  @round.is_opinion(verdict)
+    and (@round.quorum == 1 or @is_decided_for(verdict.stronger, verdict.weaker))
+}
+
+fn Tally.is_decided_for(self, winner: StoryId, loser: StoryId) -> Bool {
+  require @round.quorum > 1, winner != loser
+  claim result == terms.is_decided_for(@round, winner, loser)
+
+  support = @support(winner, loser)
+  support >= @round.quorum and support > @support(loser, winner)
+}
+
+// How many different readers prefer the one story to the other.
+fn Tally.support(self, stronger: StoryId, weaker: StoryId) -> Int {
+  require @round.quorum > 1, stronger != weaker
+  claim result == terms.supporters(@round, stronger, weaker).size
+
+  readers: List<ReaderId> = @preferring(stronger, weaker).map(id => @round.verdicts[id].reader)
+  Set.of(readers).size
+}
+
+// The opinions that prefer the one story to the other, in order of number.
+fn Tally.preferring(self, stronger: StoryId, weaker: StoryId) -> List<VerdictId> {
+  require stronger != weaker
+
+  ids = @opinions.get(pair_of(stronger, weaker)) else return []
+  ids.filter(id => @round.verdicts[id].stronger == stronger)
+}
