@@ -209,6 +209,7 @@ table describe_no_pair(reason: NoPair) -> Str {
   :settled      => "there's nothing to compare: the shortlist is settled"
   :in_progress  => "no pair for now: other readers hold the ones that are left"
   :too_risky    => "no pair for now: others' answers may well settle the ones that are left; --anyway takes one"
+  :has_spoken   => "no pair for now: the ones that are left need another reader's opinion"
   :connected    => "no pair for now: the ones that are left have stories that you're connected to"
   :with_editor  => "no pair for now: the editor has a circle to break"
   :with_readers => "no pair for now: a circle is left to its readers"

@@ -77,6 +77,37 @@ pub fn useful_pairs(round: Round) -> List<Pair> {
   pairs
 }
 
+pub fn has_opinion(round: Round, reader: Size, pair: Pair) -> Bool {
+  opinions(round).any(verdict => verdict.reader == reader and is_on(verdict, pair))
+}
+
+pub fn is_on(verdict: Verdict, pair: Pair) -> Bool {
+  [pair.first, pair.second] == [verdict.stronger, verdict.weaker].sorted()
+}
+
+pub fn may_judge(round: Round, reader: Size, pair: Pair) -> Bool {
+  not has_opinion(round, reader, pair)
+    and not round.connections.any(
+      tie => tie.reader == reader and [pair.first, pair.second].has(tie.story)
+    )
+}
+
+fn may_anyone_judge(round: Round, pair: Pair) -> Bool {
+  List.filled_by(round.readers.size, reader => may_judge(round, reader, pair)).has(true)
+}
+
+// The useful pairs that have an opinion and that some reader may judge, by their oldest opinions.
+pub fn awaiting_pairs(round: Round) -> List<Pair> {
+  useful = useful_pairs(round)
+  var pairs = List<Pair>()
+  for verdict in opinions(round) {
+    pair = useful.first_where(pair => is_on(verdict, pair)) else continue
+    if may_anyone_judge(round, pair) { pairs.push_unique(pair) }
+  }
+
+  pairs
+}
+
 // The stories that the editor is connected to, which lead down to this one and it to them.
 pub fn editors_stories_in_tangle(round: Round, story: Size) -> List<Size> {
   leads = chains(round.stories.size, valid_verdicts(round))

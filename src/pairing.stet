@@ -1,15 +1,17 @@
-// Chooses a reader's next pair. The question that others' answers are least likely to settle comes
-// first, and among those, the one that costs least.
+// Chooses a reader's next pair. One that awaits another opinion comes first. Then comes the
+// question that others' answers are least likely to settle, and among those, the one that costs
+// least.
 import bitset { BitSet }
 import ./forecast { Forecast, Outlook, future_count, needless_futures }
 import ./preferences { Web }
 import ./round { Pair, ReaderId, Round, StoryId, pair_of }
-import ./terms { is_in_contention, is_open_question, leads_to }
+import ./terms { has_opinion, is_in_contention, is_open_question, leads_to }
 
 pub type NoPair =
   | settled       // the contenders fit in the shortlist
   | in_progress   // what's left for this reader is in other hands
   | too_risky     // what's left is likely to be settled by pairs that are in other hands
+  | has_spoken    // what's left has pairs on which this reader has an opinion
   | connected     // what's left has stories that this reader may not judge
   | with_editor   // what's left is on circles, and the editor may break one
   | with_readers  // what's left is on circles, which are all left to their readers
@@ -17,6 +19,7 @@ pub type NoPair =
 // The costs lean toward a knockout tournament, in which unbeaten stories with few wins meet first.
 // That leaves few stories directly below each winner, so the later places take few comparisons.
 // Reading a new story costs as much as several wins, so a reader keeps a winner for a few pairs.
+// A win takes a quorum of verdicts.
 const cost_of_reading = 5
 const cost_per_win = 2
 const cost_per_story_above = 12
@@ -44,25 +47,35 @@ pub fn choose(web: Web, reader: ReaderId, now: Moment, accepts_risk: Bool = fals
       and every hold in web.round.holds { hold.pair != result or hold.until <= now }
   }
 
+  // The reader has no opinion on it yet.
+  claim if succeeds { not has_opinion(web.round, reader, result) }
+
   // Readers are sent home just when the contenders fit in the shortlist.
   claim (fails :settled) == (web.contenders().size <= web.round.places)
 
   stories = web.contenders()
   if stories.size <= web.round.places { fail NoPair.settled }
 
-  pending = web.round.holds.filter(hold => hold.is_live(now)).map(hold => hold.pair)
+  held = web.round.holds.filter(hold => hold.is_live(now)).map(hold => hold.pair)
 
   // A reader whose hold has lapsed may be halfway through it.
   if web.round.hold_of(reader) is some(own)
       and web.is_needed(own.pair)
-      and not pending.has(own.pair) {
+      and not held.has(own.pair)
+      and not web.tally.has_heard_from(reader, own.pair) {
     return own.pair
   }
 
-  field = size_up(web, stories, reader, pending)
+  unfinished = web.unfinished_pairs(stories)
+  awaiting = unfinished.filter(pair => not held.has(pair) and web.tally.may_anyone_judge(pair))
+  if awaiting.first_where(pair => web.tally.may_judge(reader, pair)) is some(pair) { return pair }
+
+  field = size_up(web, stories, reader, held + awaiting)
   allowed = field.filter(contender => not web.round.is_connected(reader, contender.story))
-  best = best_candidate(allowed, pending) else {
-    if best_candidate(allowed, []) is not none { fail NoPair.in_progress }
+  judged = web.tally.undecided_pairs().filter(pair => web.tally.has_heard_from(reader, pair))
+  best = best_candidate(allowed, held + judged) else {
+    if best_candidate(allowed, judged) is not none { fail NoPair.in_progress }
+    if unfinished.any(pair => web.tally.has_heard_from(reader, pair)) { fail NoPair.has_spoken }
     if best_candidate(field, []) is not none { fail NoPair.connected }
     if web.are_left_to_readers(web.disputed_verdicts()) { fail NoPair.with_readers }
     fail NoPair.with_editor
@@ -116,7 +129,7 @@ fn size_up(web: Web, stories: [StoryId], reader: ReaderId, pending: [Pair]) -> L
     invariant every contender in field { is_sized_up(web.round, contender) }
 
     cost = (if is_known[story] { 0 } else { cost_of_reading })
-      + cost_per_win * wins[story]
+      + cost_per_win * wins[story] / web.round.quorum
       + cost_per_story_above * (uppers[at].count() - 1)
       + cost_per_other_reader * pending.count(pair => pair.has(story))
     field.push(Contender {

@@ -73,12 +73,56 @@ test "a reader is told that a circle is left to its readers only if every circle
   expect choose(Web.of(round), 2, noon) fails :with_readers
 }
 
+test "awaiting pairs come after a reader's lapsed one, the oldest first, whatever their risk" {
+  var round = new_round(1, 8, readers: 4)
+  round.raise_quorum(2)
+  for (stronger, weaker) in [(5, 4), (3, 4), (0, 1)] { judge(edit round, stronger, weaker) }
+  expect choose(Web.of(round), 1, noon) == pair_of(4, 5)
+  round.hold(hold_on(1, 4, 5), noon)
+  expect choose(Web.of(round), 2, noon) == pair_of(3, 4)
+  round.hold(hold_on(2, 6, 7), noon)
+  expect choose(Web.of(round), 2, noon + 1h) == pair_of(6, 7)
+  expect choose(Web.of(round), 3, noon + 1h) == pair_of(4, 5)
+}
+
+test "an awaiting pair is one coin toss, whether or not it's held" {
+  var round = new_round(2, 4, readers: 4)
+  round.raise_quorum(2)
+  for story in [1, 2] {
+    round.declare(0, story)
+    judge(edit round, 0, story, reader: 3)
+    if each(true, false) { round.hold(hold_on(story, 0, story), noon) }
+  }
+
+  // Story 0 loses both in a quarter of the futures. With two tosses each, it would in over half.
+  expect choose(Web.of(round), 0, noon) == pair_of(0, 3)
+}
+
+test "a pair that nobody may judge puts no other at risk" {
+  var round = new_round(1, 3, readers: 2)
+  round.raise_quorum(2)
+  judge(edit round, 0, 1)
+  expect choose(Web.of(round), 0, noon) fails :too_risky
+  judge(edit round, 1, 0, reader: 1)
+  expect choose(Web.of(round), 0, noon) == pair_of(0, 2)
+}
+
+test "a reader isn't dealt a pair again until they strike their opinion on it" {
+  var round = new_round(1, 2)
+  round.raise_quorum(2)
+  judge(edit round, 0, 1)
+  if each(true, false) { round.hold(hold_on(each(0, 1), 0, 1), noon) }
+  expect choose(Web.of(round), 0, noon + each(0h, 1h), accepts_risk: true) fails :has_spoken
+  round.strike(0, 0)
+  expect choose(Web.of(round), 0, noon + 1h) == pair_of(0, 1)
+}
+
 test "a pair is free, unanswered, in contention and the reader's to judge" (
   places: FewPlaces,
   steps: List<Step>,
   reader: SomeReader,
 ) {
-  var round = played(places, steps)
+  var round = played(places, steps, each(1..=3))
   round.release(reader)
   pair = choose(Web.of(round), reader, noon, accepts_risk: true) catch reason {
     expect (reason is :settled) == (model.contenders(round).size <= places)
@@ -95,27 +139,31 @@ test "a pair is free, unanswered, in contention and the reader's to judge" (
   expect not leads[pair.first][pair.second] and not leads[pair.second][pair.first]
   expect model.contenders(round).count(story => pair.has(story)) == 2
   expect not round.holds.any(hold => hold.pair == pair)
+  expect not model.has_opinion(round, reader, pair)
   expect not round.connections.any(tie => tie.reader == reader and pair.has(tie.story))
 }
 
-test "a reader gets a useful pair of the least risk, or else the true reason why not" (
+test "a reader gets the oldest awaiting pair, or one of the least risk, or the true reason why not" (
   places: FewPlaces,
   steps: List<Step>,
   reader: SomeReader,
   accepts_risk: Bool,
 ) {
-  var round = played(places, steps)
+  var round = played(places, steps, each(1..=3))
   round.release(reader)
   web = Web.of(round)
-  pending = round.holds.map(hold => hold.pair)
-  useful = model.useful_pairs(round)
-  allowed = useful.filter(
-    pair => not round.connections.any(tie => tie.reader == reader and pair.has(tie.story))
-  )
-  free = allowed.filter(pair => not pending.has(pair))
+  held = round.holds.map(hold => hold.pair)
+  (useful, awaiting) = (model.useful_pairs(round), model.awaiting_pairs(round))
+  allowed = useful.filter(pair => model.may_judge(round, reader, pair))
+  free = allowed.filter(pair => not held.has(pair))
+  if awaiting.first_where(pair => free.has(pair)) is some(oldest) {
+    expect choose(web, reader, noon, accepts_risk) == oldest
+    return
+  }
 
   // The forecast has its own model, in forecast.tests.
   leads = model.chains(round.stories.size, model.valid_verdicts(round))
+  pending = held + awaiting.filter(pair => not held.has(pair))
   forecast = Forecast.of(
     web,
     pending.filter(
@@ -134,7 +182,11 @@ test "a reader gets a useful pair of the least risk, or else the true reason why
       :with_editor
     }
   } else if allowed.is_empty() {
-    :connected
+    if useful.any(pair => model.has_opinion(round, reader, pair)) {
+      :has_spoken
+    } else {
+      :connected
+    }
   } else if free.is_empty() {
     :in_progress
   } else if risks.all(risk => risk >= 32) and not accepts_risk {
@@ -190,10 +242,17 @@ test "whatever pair a reader holds, they're kept to it just when it's useful" (
 data Effort { comparisons: Int, readings: Int, needless: Int }
 
 // Readers who share one taste claim and answer in a random order, until the shortlist is settled.
-fn read_to_the_end(places: Places, stories: Size, readers: Size, seed: u64) -> Effort {
+fn read_to_the_end(
+  places: Places,
+  stories: Size,
+  readers: Size,
+  seed: u64,
+  quorum: Int = 1,
+) -> Effort {
   var rng = random.new(seed), rank = List.filled_by(stories, story => story)
   rng.shuffle(edit rank)
   var round = new_round(places, stories, readers), seen = Set<(Int, Int)>(), needless = 0
+  round.raise_quorum(quorum)
   loop {
     reader = rng.below(readers)
     if round.hold_of(reader) is some(Hold { pair, .. }) {
@@ -203,9 +262,10 @@ fn read_to_the_end(places: Places, stories: Size, readers: Size, seed: u64) -> E
       _ = round.answer(Verdict { reader, stronger, weaker })
       seen.extend([(reader, stronger), (reader, weaker)])
     } else {
-      pair = choose(Web.of(round), reader, noon) catch reason {
+      web = Web.of(round)
+      pair = choose(web, reader, noon) catch reason {
         if reason is :settled { break }
-        expect not round.holds.is_empty()
+        expect not round.holds.is_empty() or not web.unfinished_pairs(web.contenders()).is_empty()
         continue
       }
 
@@ -223,7 +283,7 @@ test "readers who agree always end with the strongest stories" (
   stories: u8,
   seed: u64,
 ) {
-  _ = read_to_the_end(places, stories % 12, 3, seed)
+  _ = read_to_the_end(places, stories % 12, 3, seed, each(1..=3))
 }
 
 // Sorting them all would take some 1,250 comparisons. Dealing pairs with no regard to what each
@@ -231,4 +291,11 @@ test "readers who agree always end with the strongest stories" (
 test "six readers pick 10 of 200 with little effort to spare" {
   effort = read_to_the_end(10, 200, 6, u64(each(0..3)))
   expect effort.comparisons <= 325 and effort.readings <= 295 and effort.needless <= 5
+}
+
+test "a quorum of 2 takes about twice the effort, and one of 3 about three times" {
+  quorum = each(2, 3)
+  effort = read_to_the_end(10, 200, 6, u64(each(0..2)), quorum)
+  expect effort.comparisons <= 325 * quorum and effort.readings <= 315 * quorum
+  expect effort.needless <= 5
 }

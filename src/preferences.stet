@@ -325,12 +325,26 @@ pub fn Web.is_open(self, pair: Pair) -> Bool {
 pub fn Web.is_needed(self, pair: Pair) -> Bool {
   claim if result { is_open_question(@round, pair) }
 
-  @is_open(pair) and not (@is_sure_of_place(pair.first) and @is_sure_of_place(pair.second))
+  @is_open(pair) and not @are_sure_of_places(pair, graph_of(@round, @losses), @contenders())
 }
 
-// Too few contenders could still pass this one to fill the shortlist.
-fn Web.is_sure_of_place(self, story: StoryId) -> Bool {
-  out_of_reach(graph_of(@round, @losses), story, @contenders()).size < @round.places
+// The needed pairs that have an opinion, beginning with the one that has the oldest. It takes the
+// list from `contenders`, which is too slow to work out twice.
+pub fn Web.unfinished_pairs(self, contenders: [StoryId]) -> List<Pair> {
+  claim every pair in result { is_open_question(@round, pair) }
+
+  open = @tally.undecided_pairs().filter(pair => @is_open(pair))
+  if open.is_empty() { return [] }
+
+  beats = graph_of(@round, @losses)
+  open.filter(pair => not @are_sure_of_places(pair, beats, contenders))
+}
+
+// Too few contenders could still pass either story to fill the shortlist.
+fn Web.are_sure_of_places(self, pair: Pair, beats: Graph, contenders: [StoryId]) -> Bool {
+  [pair.first, pair.second].all(
+    story => out_of_reach(beats, story, contenders).size < @round.places
+  )
 }
 
 // Those of the stories that the graph doesn't lead to from this one.

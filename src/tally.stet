@@ -45,6 +45,35 @@ pub fn Tally.counts(self, verdict: Verdict) -> Bool {
     and (@round.quorum == 1 or @is_decided_for(verdict.stronger, verdict.weaker))
 }
 
+// The pairs whose opinions don't count yet, beginning with the one that has the oldest.
+pub fn Tally.undecided_pairs(self) -> List<Pair> {
+  @opinions.keys().filter(pair => {
+    not @is_decided_for(pair.first, pair.second) and not @is_decided_for(pair.second, pair.first)
+  })
+}
+
+// Whether the reader's own opinion bars them from the pair. With a quorum of 1 there's no need,
+// since any opinion answers its pair for everyone.
+pub fn Tally.has_heard_from(self, reader: ReaderId, pair: Pair) -> Bool {
+  claim if @round.quorum > 1 { result == terms.has_opinion(@round, reader, pair) }
+
+  @opinions.get(pair) is some(ids) and ids.any(id => @round.verdicts[id].reader == reader)
+}
+
+pub fn Tally.may_judge(self, reader: ReaderId, pair: Pair) -> Bool {
+  not @has_heard_from(reader, pair)
+    and not @round.is_connected(reader, pair.first)
+    and not @round.is_connected(reader, pair.second)
+}
+
+pub fn Tally.may_anyone_judge(self, pair: Pair) -> Bool {
+  for reader in 0..@round.readers.size {
+    if @may_judge(reader, pair) { return true }
+  }
+
+  false
+}
+
 fn Tally.is_decided_for(self, winner: StoryId, loser: StoryId) -> Bool {
   require @round.quorum > 1, winner != loser
   claim result == terms.is_decided_for(@round, winner, loser)

@@ -22,6 +22,12 @@ pub spec fn is_opinion_on(round: Round, verdict: Verdict, pair: Pair) -> Bool {
     and max(verdict.stronger, verdict.weaker) == pair.second
 }
 
+pub spec fn has_opinion(round: Round, reader: Int, pair: Pair) -> Bool {
+  any verdict in round.verdicts {
+    verdict.reader == reader and is_opinion_on(round, verdict, pair)
+  }
+}
+
 pub spec fn prefers(round: Round, reader: Int, stronger: Int, weaker: Int) -> Bool {
   any verdict in round.verdicts {
     is_opinion(round, verdict)
@@ -215,6 +221,13 @@ pub spec fn deals_only_open_questions(was: Round, now: Round) -> Bool {
   every hold in now.holds { was.holds.has(hold) or is_open_question(was, hold.pair) }
 }
 
+// Whoever was dealt a pair in between had no opinion on it.
+pub spec fn asks_nobody_twice(was: Round, now: Round) -> Bool {
+  every hold in now.holds {
+    was.holds.has(hold) or hold.until <= long_ago or not has_opinion(was, hold.reader, hold.pair)
+  }
+}
+
 // No pair has come to have two holders, whatever the clock may say later.
 pub spec fn deals_each_pair_once(was: Round, now: Round) -> Bool {
   every one in now.holds {
@@ -278,5 +291,6 @@ pub spec fn is_fair_change(was: Round, now: Round) -> Bool {
     and overrules_only_on_circles(was, now)
     and overrules_impartially(was, now)
     and deals_only_open_questions(was, now)
+    and asks_nobody_twice(was, now)
     and deals_each_pair_once(was, now)
 }
