@@ -130,18 +130,9 @@ pub fn are_left_to_readers(round: Round, disputed: [Size]) -> Bool {
   disputed.all(id => not editors_stories_in_tangle(round, round.verdicts[id].weaker).is_empty())
 }
 
-// The least of the useful pairs, if every reader is connected to one story or the other of each.
+// The least of the useful pairs, if nobody may judge any.
 pub fn stuck_pair(round: Round) -> Pair? {
   useful = useful_pairs(round)
-  for pair in useful {
-    for reader in 0..round.readers.size {
-      if not round.connections.any(
-        tie => tie.reader == reader and [pair.first, pair.second].has(tie.story)
-      ) {
-        return none
-      }
-    }
-  }
-
+  if useful.any(pair => may_anyone_judge(round, pair)) { return none }
   useful.min_by(pair => (pair.first, pair.second))
 }

@@ -359,7 +359,8 @@ fn out_of_reach(edges: Graph, from: StoryId, stories: [StoryId]) -> List<StoryId
 pub fn Web.stuck_pair(self, contenders: [StoryId]) -> Pair? {
   // Most rounds are settled, or have a reader who may judge anything, and so need no search.
   if contenders.size <= @round.places { return none }
-  if Set.of(@round.connections.map(tie => tie.reader)).size < @round.readers.size { return none }
+  connected_readers = Set.of(@round.connections.map(tie => tie.reader))
+  if @round.quorum == 1 and connected_readers.size < @round.readers.size { return none }
 
   beats = graph_of(@round, @losses)
   (loses_to, ties) = (beats.reversed(), Set.of(@round.connections))
@@ -376,7 +377,7 @@ pub fn Web.stuck_pair(self, contenders: [StoryId]) -> Pair? {
     rival = rivals.first() else continue
     tangle = contenders.filter(other => @are_tangled(story, other))
     for reader in 0..@round.readers.size {
-      if may_judge_any(ties, reader, tangle) and may_judge_any(ties, reader, rivals) { return none }
+      if @may_compare_any(ties, reader, tangle, rivals) { return none }
     }
 
     firsts.push(pair_of(story, rival))
@@ -385,8 +386,20 @@ pub fn Web.stuck_pair(self, contenders: [StoryId]) -> Pair? {
   firsts.min_by(pair => (pair.first, pair.second))
 }
 
-fn may_judge_any(ties: Set<Connection>, reader: ReaderId, stories: [StoryId]) -> Bool {
-  stories.any(story => not ties.has(Connection { reader, story }))
+// Whether the reader may judge any of the stories against any of the rivals. Once their connections
+// are left out, each pair that's tried in vain is one of their own opinions, so few are.
+fn Web.may_compare_any(
+  self,
+  ties: Set<Connection>,
+  reader: ReaderId,
+  stories: [StoryId],
+  rivals: [StoryId],
+) -> Bool {
+  allowed = stories.filter(story => not ties.has(Connection { reader, story }))
+  not allowed.is_empty() and rivals.any(rival => {
+    not ties.has(Connection { reader, story: rival })
+      and allowed.any(story => not @tally.has_heard_from(reader, pair_of(story, rival)))
+  })
 }
 
 // Short circles, the newest first, that between them have every disputed verdict. In each, a
