@@ -160,6 +160,7 @@ pub fn prefer(edit round: Round, caller: Caller, stronger: Int, weaker: Int) -> 
 
   web = Web.of(round)
   var said = "Recorded {verdict_label(round, id)}\n"
+  said += reports.decision(web.tally, round.verdicts[id].pair())
   if web.is_on_a_circle(id) { said += reports.new_circles(web, [id]) }
   said
 }

@@ -1,6 +1,6 @@
 import ./model
 import ./round { Refusal }
-import ./samples { SomeStory, Step, decide, judge, new_round, played }
+import ./samples { SomeStory, Step, decide, hold_on, judge, new_round, noon, played }
 
 type FewStories = List<SomeStory> where it.size <= 3
 
@@ -59,4 +59,24 @@ test "a strike is refused just when the rules say, and for the first reason that
       expect after == round
     }
   }
+}
+
+test "`prefer` says where its pair stands, and then whether it closes a circle" {
+  var round = new_round(1, 3, readers: 4)
+  round.raise_quorum(2)
+  decide(edit round, 0, 1)
+  decide(edit round, 1, 2)
+  var said = List<Text>()
+  for reader, winner in [3, 3, 1, 1] {
+    round.hold(hold_on(reader, 0, 2), noon)
+    answer = prefer(edit round, Caller { account: reader, name: none }, winner, 4 - winner)
+    said.push(try answer.cut('\n').1)
+  }
+
+  expect said == [
+    "That pair is undecided.\n",
+    "That pair is decided for 3 \"s2\".\nThat closes a circle, which goes to the editor.\n",
+    "That pair is decided for 3 \"s2\".\n",
+    "That pair is undecided.\n",
+  ]
 }

@@ -7,9 +7,10 @@ import ./chains
 import ./round { Connection, Pair, ReaderId, Round, StoryId, Verdict, VerdictId, editor, pair_of }
 import ./tally { Tally }
 import ./terms {
-  Chain, Crowd, are_tangled, better_stories, crowd_out, follows_merit, is_chain, is_clear_of_tangle,
-  is_contradicted, is_crowded_out, is_sound, is_sound_chain, is_submitted, is_in_contention,
-  is_known, is_link, is_open_question, leads_to, is_valid, lead_up_from, stands_above,
+  Chain, Crowd, are_one_link, are_tangled, better_stories, crowd_out, follows_merit, is_chain,
+  is_clear_of_tangle, is_contradicted, is_crowded_out, is_sound, is_sound_chain, is_submitted,
+  is_in_contention, is_known, is_link, is_open_question, leads_to, is_valid, lead_up_from,
+  stands_above,
 }
 
 // `losses` has, for each story, the verdicts that count and call it the weaker. No such verdict
@@ -402,13 +403,13 @@ fn Web.may_compare_any(
   })
 }
 
-// Short circles, the newest first, that between them have every disputed verdict. In each, a
-// verdict's weaker story is the next one's stronger.
+// Short circles, the newest first, that between them have every disputed link. Each has one verdict
+// for each of its links, whose weaker story is the next one's stronger.
 pub fn Web.circles(self) -> List<List<VerdictId>> {
   // The editor is shown every verdict that's contradicted, and isn't called if there's none.
   claim every id, verdict in @round.verdicts {
     if is_valid(@round, verdict) and is_contradicted(@round, verdict) {
-      any circle in result { circle.has(id) }
+      any circle in result { shows(@round, circle, id) }
     }
   }
 
@@ -420,7 +421,7 @@ pub fn Web.circles(self) -> List<List<VerdictId>> {
   var circles = List<List<VerdictId>>(), covered = Set<VerdictId>()
   for id, verdict in reverse @round.verdicts {
     invariant every shown in covered {
-      any circle in circles { circle.has(shown) }
+      any circle in circles { shows(@round, circle, shown) }
     }
 
     if not @tally.counts(verdict) or not @is_disputed(verdict) or covered.has(id) { continue }
@@ -432,11 +433,15 @@ pub fn Web.circles(self) -> List<List<VerdictId>> {
       circle.push(@verdict_between(way_back[at - 1], way_back[at]))
     }
 
-    covered.extend(circle)
+    covered.extend(circle.flat_map(link => @tally.in_favor(link)))
     circles.push(circle)
   }
 
   circles
+}
+
+spec fn shows(round: Round, circle: [VerdictId], id: VerdictId) -> Bool {
+  any link in circle { are_one_link(round, link, id) }
 }
 
 fn Web.verdict_between(self, stronger: StoryId, weaker: StoryId) -> VerdictId {

@@ -77,10 +77,12 @@ test "each exclusion's grounds are unbroken chains" (places: FewPlaces, steps: L
 }
 
 test "the circles close, and have just the contradicted verdicts" (steps: List<Step>) {
-  round = played(1, steps)
+  round = played(1, steps, each(1..=3))
+  web = Web.of(round)
   var shown = Set<VerdictId>()
-  for circle in Web.of(round).circles() {
-    shown.extend(circle)
+  for circle in web.circles() {
+    expect not shown.has(circle[0])
+    shown.extend(circle.flat_map(id => web.tally.in_favor(id)))
     for at, id in circle {
       expect round.verdicts[id].weaker == round.verdicts[circle[(at + 1) % circle.size]].stronger
     }

@@ -2,6 +2,7 @@
 import time
 import ./preferences { Web }
 import ./round { Hold, Pair, Round, StoryId, VerdictId }
+import ./tally { Tally }
 
 pub fn story_label(round: Round, story: StoryId) -> Text {
   "{story + 1} \"{round.stories[story].title}\""
@@ -12,9 +13,33 @@ pub fn listing(round: Round, story: StoryId) -> Text {
 }
 
 pub fn verdict_label(round: Round, id: VerdictId) -> Text {
+  "{preference(round, id)} ({credit(round, id)})"
+}
+
+// A verdict that counts, with all the other opinions on its pair.
+fn link_label(tally: Tally, id: VerdictId) -> Text {
+  var text = "{preference(tally.round, id)} ({credits(tally.round, tally.in_favor(id))}"
+  against = tally.against(id)
+  if not against.is_empty() { text += "; against: {credits(tally.round, against)}" }
+  text + ")"
+}
+
+fn preference(round: Round, id: VerdictId) -> Text {
   verdict = round.verdicts[id]
   "{story_label(round, verdict.stronger)} over {story_label(round, verdict.weaker)}"
-    + " (verdict {id + 1}, {round.readers[verdict.reader].name})"
+}
+
+fn credit(round: Round, id: VerdictId) -> Text {
+  "verdict {id + 1}, {round.readers[round.verdicts[id].reader].name}"
+}
+
+fn credits(round: Round, ids: [VerdictId]) -> Text { ids.map(id => credit(round, id)).join("; ") }
+
+// Where a pair stands after an answer. With a quorum of 1 that goes without saying.
+pub fn decision(tally: Tally, pair: Pair) -> Text {
+  if tally.round.quorum == 1 { return "" }
+  winner = tally.winner(pair) else return "That pair is undecided.\n"
+  "That pair is decided for {story_label(tally.round, winner)}.\n"
 }
 
 // This shows nothing of how the stories have fared, so that the reader comes to them unswayed.
@@ -44,15 +69,18 @@ pub fn stories(round: Round) -> Text {
 
 pub fn shortlist(web: Web) -> Text {
   contenders = web.contenders()
-  tally = "{contenders.size.with_noun("story", "stories")} for {web.round.places.with_noun("place", "places")}"
+  count = "{contenders.size.with_noun("story", "stories")} for {web.round.places.with_noun("place", "places")}"
   var text = if contenders.size <= web.round.places {
-    "The shortlist is settled: {tally}\n"
+    "The shortlist is settled: {count}\n"
   } else {
-    "Still in contention: {tally}\n"
+    "Still in contention: {count}\n"
   }
 
   for story in contenders { text += "  {story_label(web.round, story)}\n" }
-  if web.stuck_pair(contenders) is some(Pair { first, second }) {
+  awaiting = web.unfinished_pairs(contenders).count(pair => web.tally.may_anyone_judge(pair))
+  if awaiting > 0 {
+    text += "\n{awaiting.with_noun("pair awaits", "pairs await")} another opinion.\n"
+  } else if web.stuck_pair(contenders) is some(Pair { first, second }) {
     text += "\nNo reader may judge the pairs that are left, such as "
       + "{story_label(web.round, first)} and {story_label(web.round, second)}. A new reader could.\n"
   }
@@ -69,11 +97,12 @@ pub fn why(web: Web, story: StoryId) -> Text {
   label = story_label(web.round, story)
   if web.round.stories[story].is_withdrawn { return "{label} is withdrawn.\n" }
   grounds = web.exclusion(story) else return "{label} isn't excluded.\n"
-  "{label} is excluded:\n" + chains(web.round, story, grounds)
+  "{label} is excluded:\n" + chains(web.tally, story, grounds)
 }
 
-// Lays an exclusion's verdicts out as a tree, with each indented below the one that it continues.
-fn chains(round: Round, story: StoryId, grounds: [VerdictId]) -> Text {
+// Lays an exclusion's links out as a tree, with each indented below the one that it continues.
+fn chains(tally: Tally, story: StoryId, grounds: [VerdictId]) -> Text {
+  round = tally.round
   by_weaker = grounds.group_by(id => round.verdicts[id].weaker)
   var text = "", to_show = List<(VerdictId, Int)>(), lower = story, depth = 0
   loop {
@@ -82,7 +111,7 @@ fn chains(round: Round, story: StoryId, grounds: [VerdictId]) -> Text {
     }
 
     (id, indent) = to_show.pop() else return text
-    text += "{"  ".repeat(indent)}{verdict_label(round, id)}\n"
+    text += "{"  ".repeat(indent)}{link_label(tally, id)}\n"
     (lower, depth) = (round.verdicts[id].stronger, indent)
   }
 }
@@ -109,9 +138,7 @@ pub fn consequences(before: Web, after: Web) -> Text {
       (none, none) => {}
       (none, some(_)) => text += "  {label} is now excluded.\n"
       (some(_), none) => text += "  {label} is back in contention.\n"
-      (some(grounds), some(_)) => if grounds.any(
-        id => not after.tally.counts(after.round.verdicts[id])
-      ) {
+      (some(grounds), some(_)) => if grounds.any(id => loses_support(before, after, id)) {
         text += "  {label} is still excluded, by other verdicts.\n"
       }
     }
@@ -120,11 +147,15 @@ pub fn consequences(before: Web, after: Web) -> Text {
   text + new_circles(after, after.disputed_verdicts().filter(id => not before.is_on_a_circle(id)))
 }
 
+fn loses_support(before: Web, after: Web, link: VerdictId) -> Bool {
+  before.tally.in_favor(link).any(id => not after.tally.counts(after.round.verdicts[id]))
+}
+
 pub fn circles(web: Web) -> Text {
   var text = ""
   for circle in web.circles() {
     text += heading(web, circle)
-    for id in circle { text += "  {verdict_label(web.round, id)}\n" }
+    for id in circle { text += "  {link_label(web.tally, id)}\n" }
   }
 
   if text.is_empty() {

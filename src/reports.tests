@@ -1,6 +1,6 @@
 import ./model
 import ./round { pair_of }
-import ./samples { FewPlaces, Step, judge, judged, new_round, played }
+import ./samples { FewPlaces, Step, decide, judge, judged, new_round, played }
 
 test "an exclusion is shown as chains that lead up from the story" {
   round = judged(4, 5, [(2, 4), (3, 4), (1, 2), (0, 1)])
@@ -15,10 +15,63 @@ test "an exclusion is shown as chains that lead up from the story" {
   expect why(Web.of(round), 2) == "3 \"s2\" isn't excluded.\n"
 }
 
+test "a link has all of its pair's opinions, and only those" {
+  var round = new_round(1, 2, readers: 6)
+  for reader, winner in [0, 1, 1, 1, 0, 1] { judge(edit round, winner, 1 - winner, reader) }
+  round.raise_quorum(2)
+  round.strike(2, 2)
+  expect why(Web.of(round), 0) == """
+    1 "s0" is excluded:
+      2 "s1" over 1 "s0" (verdict 2, r1; verdict 4, r3; verdict 6, r5; against: verdict 1, r0; verdict 5, r4)
+
+    """
+}
+
+test "a circle of decided pairs is shown once, with a line for each" {
+  var round = new_round(1, 3)
+  round.raise_quorum(2)
+  for story in 0..3 { decide(edit round, story, (story + 1) % 3) }
+  judge(edit round, 1, 0, reader: 2)
+  expect circles(Web.of(round)) == """
+    A circle for the editor:
+      3 "s2" over 1 "s0" (verdict 5, r0; verdict 6, r1)
+      1 "s0" over 2 "s1" (verdict 1, r0; verdict 2, r1; against: verdict 7, r2)
+      2 "s1" over 3 "s2" (verdict 3, r0; verdict 4, r1)
+    `strike VERDICT` breaks a circle.
+
+    """
+}
+
+test "the shortlist counts the pairs that await an opinion" (places: FewPlaces, steps: List<Step>) {
+  round = played(places, steps, each(1..=3))
+  expected = match model.awaiting_pairs(round).size {
+    0 => ""
+    1 => "1 pair awaits another opinion."
+    count => "{count} pairs await another opinion."
+  }
+
+  printed = shortlist(Web.of(round))
+  expect printed.lines().filter(line => line.contains("await")).join("") == expected
+  expect printed.contains("No reader may judge") == (model.stuck_pair(round) is not none)
+}
+
+// The opinions that prefer the one story to the other, as they're listed in a link.
+fn listed(round: Round, stronger: StoryId, weaker: StoryId) -> Text {
+  var entries = List<Text>()
+  for id, verdict in round.verdicts {
+    if (verdict.stronger, verdict.weaker) == (stronger, weaker)
+        and model.opinions(round).has(verdict) {
+      entries.push("verdict {id + 1}, r{verdict.reader}")
+    }
+  }
+
+  entries.join("; ")
+}
+
 // Reads the text as the editor would: each line continues the nearest one above it that's less
 // indented, or else the excluded story.
 test "every exclusion is printed with enough sound chains" (places: FewPlaces, steps: List<Step>) {
-  round = played(places, steps)
+  round = played(places, steps, each(1..=3))
   (sound, contenders) = (model.uncontradicted_verdicts(round), model.contenders(round))
   printed = shortlist(Web.of(round))
   for story, details in round.stories {
@@ -34,9 +87,17 @@ test "every exclusion is printed with enough sound chains" (places: FewPlaces, s
       verdict = round.verdicts[number - 1]
       depth = (line.size - line.trim_start().size) / 2
       expect sound.has(verdict) and path.get(depth - 1) == verdict.weaker
+      against = listed(round, verdict.weaker, verdict.stronger)
+      credited = if round.quorum == 1 {
+        "verdict {number}, r{verdict.reader}"
+      } else {
+        listed(round, verdict.stronger, verdict.weaker)
+          + if against.is_empty() { "" } else { "; against: {against}" }
+      }
+
       expect line.trim_start()
         == "{verdict.stronger + 1} \"s{verdict.stronger}\" over "
-          + "{verdict.weaker + 1} \"s{verdict.weaker}\" (verdict {number}, r{verdict.reader})"
+          + "{verdict.weaker + 1} \"s{verdict.weaker}\" ({credited})"
       path.truncate(depth)
       path.push(verdict.stronger)
       above.add(verdict.stronger)
@@ -82,7 +143,8 @@ test "a change's consequences mention a circle just when it has put a verdict on
   steps: List<Step>,
   more: List<Step>,
 ) {
-  (before, after) = (played(1, steps), played(1, steps + more))
+  quorum = each(1, 2)
+  (before, after) = (played(1, steps, quorum), played(1, steps + more, quorum))
   news = model.disputed_verdicts(after).filter(id => not model.disputed_verdicts(before).has(id))
   said = consequences(Web.of(before), Web.of(after))
   expect said.contains("closes a circle") == not news.is_empty()
@@ -109,4 +171,15 @@ test "a reconsidered exclusion may stand on other verdicts" {
   after.withdraw(0)
   expect consequences(Web.of(before), Web.of(after))
     == "  3 \"s2\" is still excluded, by other verdicts.\n"
+}
+
+test "an exclusion is reconsidered if it loses a winning opinion, and not a losing one" {
+  var before = new_round(1, 2, readers: 4)
+  for reader, winner in [0, 0, 0, 1] { judge(edit before, winner, 1 - winner, reader) }
+  before.raise_quorum(2)
+  var after = copy before
+  id = each(0..4)
+  after.strike(id, id)
+  expect consequences(Web.of(before), Web.of(after))
+    == if id == 3 { "" } else { "  2 \"s1\" is still excluded, by other verdicts.\n" }
 }

@@ -45,11 +45,31 @@ pub fn Tally.counts(self, verdict: Verdict) -> Bool {
     and (@round.quorum == 1 or @is_decided_for(verdict.stronger, verdict.weaker))
 }
 
+// The story that a pair is decided for.
+pub fn Tally.winner(self, pair: Pair) -> StoryId? {
+  require @round.quorum > 1
+
+  if @is_decided_for(pair.first, pair.second) { return pair.first }
+  if @is_decided_for(pair.second, pair.first) { return pair.second }
+  none
+}
+
+// The verdicts that make one link with this one, which counts. With a quorum of 1, each is a link
+// by itself.
+pub fn Tally.in_favor(self, id: VerdictId) -> List<VerdictId> {
+  verdict = @round.verdicts[id]
+  if @round.quorum == 1 { [id] } else { @preferring(verdict.stronger, verdict.weaker) }
+}
+
+// The opinions that this verdict's link has outvoted.
+pub fn Tally.against(self, id: VerdictId) -> List<VerdictId> {
+  verdict = @round.verdicts[id]
+  @preferring(verdict.weaker, verdict.stronger)
+}
+
 // The pairs whose opinions don't count yet, beginning with the one that has the oldest.
 pub fn Tally.undecided_pairs(self) -> List<Pair> {
-  @opinions.keys().filter(pair => {
-    not @is_decided_for(pair.first, pair.second) and not @is_decided_for(pair.second, pair.first)
-  })
+  @opinions.keys().filter(pair => @winner(pair) is none)
 }
 
 // Whether the reader's own opinion bars them from the pair. With a quorum of 1 there's no need,

@@ -57,6 +57,14 @@ pub spec fn is_link(round: Round, verdict: Verdict) -> Bool {
   round.verdicts.has(verdict) and is_valid(round, verdict)
 }
 
+// The two verdicts are shown on one line.
+pub spec fn are_one_link(round: Round, a: VerdictId, b: VerdictId) -> Bool {
+  a == b
+    or (round.quorum > 1
+      and round.verdicts.get(a)?.stronger == round.verdicts.get(b)?.stronger
+      and round.verdicts.get(a)?.weaker == round.verdicts.get(b)?.weaker)
+}
+
 // These are valid verdicts of the round's, and lead from `top` down to `bottom`.
 pub spec fn is_chain(round: Round, chain: [Verdict], top: Int, bottom: Int) -> Bool {
   link = chain.first() else return top == bottom
