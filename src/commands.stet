@@ -224,6 +224,24 @@ pub fn reinstate(edit round: Round, caller: Caller, number: Int) -> Text {
     + reports.consequences(Web.of(before), Web.of(round))
 }
 
+pub fn quorum(edit round: Round, caller: Caller, size: Int) -> Text {
+  claim if succeeds {
+    caller.reader_in(old round) == editor and round.quorum == size
+  }
+
+  // The editor can always ask for as many readers as there are.
+  claim if caller.reader_in(old round) returns reader
+      and reader == editor
+      and (old round).quorum <= size <= (old round).readers.size {
+    succeeds
+  }
+
+  caller.check_is_editor(round)
+  before = copy round
+  round.raise_quorum(size)
+  "The quorum is {size}.\n" + reports.consequences(Web.of(before), Web.of(round))
+}
+
 // The editor overrules a reader only to break a circle, in a tangle that they have no connection
 // to.
 pub fn strike(edit round: Round, caller: Caller, number: Int) -> Text {

@@ -34,10 +34,11 @@ claim never uses files except [
   Office.shelve,
 ]
 
-// Only the editor's commands change the stories.
+// Only the editor's commands change the stories or the quorum.
 claim never uses Round.add_story except [commands.add]
 claim never uses Round.withdraw except [commands.withdraw]
 claim never uses Round.reinstate except [commands.reinstate]
+claim never uses Round.raise_quorum except [commands.quorum]
 
 // The caller's account is the one that the kernel reports.
 claim before Caller.reader_in(caller, _) {
@@ -65,6 +66,7 @@ type Command =
   | why(story: Int)  // show the chains behind one exclusion
   | withdraw(story: Int)  // (editor) withdraw a story, and reconsider the exclusions
   | reinstate(story: Int)  // (editor) undo a withdrawal
+  | quorum(readers: Int)  // (editor) require this many readers to agree on each pair, for good
   | circles(Circles)  // show the verdicts that contradict each other
   | strike(verdict: Int)  // take back your verdict, or (editor) anyone's on a circle for the editor
 
@@ -121,6 +123,7 @@ fn run(options: Options) -> Text {
     :release => change(folder, round => commands.release(edit round, caller))
     :withdraw(story) => change(folder, round => commands.withdraw(edit round, caller, story))
     :reinstate(story) => change(folder, round => commands.reinstate(edit round, caller, story))
+    :quorum(size) => change(folder, round => commands.quorum(edit round, caller, size))
     :strike(verdict) => change(folder, round => commands.strike(edit round, caller, verdict))
     :circles(circles) => show_circles(folder, circles)
     :stories => reports.stories(office.look(folder))

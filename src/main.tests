@@ -370,6 +370,7 @@ table Concurrent | arguments: Str {
   deal_to_eve    | "spring --as Eve next"
   add            | "spring add in/Elm.pdf"
   withdraw       | "spring withdraw 1"
+  quorum         | "spring quorum 2"
   look           | "spring shortlist"
 }
 
@@ -591,7 +592,11 @@ fn with_saved_round(
     round.declare(Caller { account: 0, name }.reader_in(round), story - 1)
   }
 
-  scenarios.run(main, autostart: false, files: [("spring/round.json", json.encode(round))], scene)
+  with_round_file(json.encode(round), scene)
+}
+
+fn with_round_file(contents: Str, scene: fn()) {
+  scenarios.run(main, autostart: false, files: [("spring/round.json", contents)], scene)
 }
 
 const left_to_readers =
@@ -723,6 +728,117 @@ test "the shortlist says when no reader may judge the pairs that are left" with 
     _ = said("join Bo")
     expect not said("shortlist").contains("No reader")
     expect said("--as Bo next").contains("`prefer 1 2`")
+  })
+}
+
+// This was saved before there were quorums. Ann and Bob disagree on the pair that Eve holds.
+const round_before_quorums = `{"places":1,"lease":259200,"stories":[`
+  + `{"title":"Ash","file":"stories/1.txt","digest":"5315","is_withdrawn":false},`
+  + `{"title":"Birch","file":"stories/2.txt","digest":"99aa","is_withdrawn":false},`
+  + `{"title":"Cedar","file":"stories/3.txt","digest":"4712","is_withdrawn":false}],`
+  + `"readers":[{"name":"Eve","account":0},{"name":"Ann","account":0},{"name":"Bob","account":0}],`
+  + `"connections":[],`
+  + `"holds":[{"reader":0,"pair":{"first":0,"second":1},"until":"2099-01-01T00:00:00Z"}],`
+  + `"verdicts":[{"reader":1,"stronger":1,"weaker":0},{"reader":2,"stronger":0,"weaker":1},`
+  + `{"reader":1,"stronger":2,"weaker":1}]}`
+
+const needs_another = "no pair for now: the ones that are left need another reader's opinion"
+
+test "a quorum that's raised mid-round asks for second opinions" with scenarios {
+  with_round_file(round_before_quorums, () => {
+    expect said("quorum 2") == "The quorum is 2.\n  2 \"Birch\" is back in contention.\n"
+    expect_failure(
+      "--as Ann next",
+      3,
+      "no pair for now: others' answers may well settle the ones that are left; --anyway takes one",
+    )
+    expect said("--as Eve prefer 2 1") == """
+      Recorded 2 "Birch" over 1 "Ash" (verdict 4, Eve)
+      That pair is decided for 2 "Birch".
+
+      """
+    expect said("shortlist") == """
+      Still in contention: 2 stories for 1 place
+        2 "Birch"
+        3 "Cedar"
+
+      1 pair awaits another opinion.
+
+      1 "Ash" is excluded:
+        2 "Birch" over 1 "Ash" (verdict 1, Ann; verdict 4, Eve; against: verdict 2, Bob)
+
+      """
+    expect_failure("--as Ann next --anyway", 3, needs_another)
+    expect_failure("quorum 1", 1, "the quorum can't be lowered")
+    expect said("--as Ann strike 1") == """
+      Struck 2 "Birch" over 1 "Ash" (verdict 1, Ann)
+        1 "Ash" is back in contention.
+
+      """
+  })
+}
+
+test "only the editor sets the quorum, to no more than there are readers" with scenarios {
+  with_round(() => {
+    expect_failure("--as Ann quorum {each(0, 2, 9)}", 1, "only the editor can do that")
+    expect_failure("quorum {each(0, -1)}", 1, "the quorum can't be lowered")
+    expect_failure("quorum 4", 1, "there aren't that many readers")
+    for size in [1, 3, 3] { expect said("quorum {size}") == "The quorum is {size}.\n" }
+  })
+}
+
+test "whatever fails, a quorum is kept once it's acknowledged" with scenarios {
+  with_round(() => check_all_or_nothing("spring quorum 2"))
+}
+
+// The quorum is 2, and Ann has given the first opinion on the only pair.
+fn with_one_opinion(scene: fn()) {
+  with_saved_round(1, 2, [], [(1, 2)], () => {
+    _ = said("quorum 2")
+    scene()
+  })
+}
+
+test "an awaiting pair looks like any other, and has one holder at a time" with scenarios {
+  with_one_opinion(() => {
+    expect said("--as Bob next").starts_with("""
+      Which is stronger?
+        1 "Ash"  spring/stories/Ash
+        2 "Birch"  spring/stories/Birch
+      Answer `prefer 1 2` or `prefer 2 1`, stronger first. The pair is yours until 20
+      """)
+    expect_failure("--as Eve next", 3, "no pair for now: other readers hold the ones that are left")
+    expect_failure("--as Ann next", 3, needs_another)
+    expect_failure("--as Ann prefer 2 1", 1, "you don't hold that pair; `next` shows yours")
+    expect said("--as Ann prefer 1 2").ends_with("(verdict 1, Ann)\nThat pair is undecided.\n")
+  })
+}
+
+test "readers who want the same awaiting pair at once take turns" with scenarios {
+  with_one_opinion(() => {
+    other = each("--as Eve next", "--as Ann strike 1", "--as Ann declare 1", "quorum 3")
+    check_concurrent("spring --as Bob next", "spring {other}")
+  })
+}
+
+test "a late answer counts as an opinion, even at the same time as the holder's" with scenarios {
+  with_one_opinion(() => {
+    _ = said("--as Bob next")
+    scenarios.move_clock(72h)
+    _ = said("--as Eve next")
+    check_concurrent("spring --as Bob prefer 2 1", "spring --as Eve prefer {each("1 2", "2 1")}")
+  })
+}
+
+test "a reader who waits on another's opinion is let go when it settles the shortlist"
+    with scenarios {
+  with_one_opinion(() => {
+    waiter = start_command("spring --as Ann next --wait")
+    run_all(["--as Bob next", "--as Bob prefer 2 1", "--as Eve next"])
+    scenarios.wait(1m)
+    expect waiter.exit_code() is none
+    _ = said("--as Eve prefer 1 2")
+    expect waiter.wait_for_exit(2s) == 3
   })
 }
 
