@@ -1,6 +1,8 @@
 import ./model
-import ./round { Refusal }
-import ./samples { SomeStory, Step, decide, hold_on, judge, new_round, noon, played }
+import ./round { Refusal, pair_of }
+import ./samples {
+  FewPlaces, SomeReader, SomeStory, Step, decide, hold_on, judge, new_round, noon, played,
+}
 
 type FewStories = List<SomeStory> where it.size <= 3
 
@@ -19,8 +21,7 @@ test "a strike is refused just when the rules say, and for the first reason that
   walk: List<SomeStory>,
   declared: FewStories,
 ) {
-  quorum = each(1, 2)
-  var round = played(2, steps, quorum)
+  var round = played(2, steps, each(1, 2))
   for at in 1..walk.size {
     if walk[at - 1] != walk[at] {
       decide(edit round, walk[at - 1], walk[at], at % 3) catch _ {}
@@ -79,4 +80,67 @@ test "`prefer` says where its pair stands, and then whether it closes a circle" 
     "That pair is decided for 3 \"s2\".\n",
     "That pair is undecided.\n",
   ]
+}
+
+// What the reader is told by each command that they could run. One that decides the pair is left
+// out, since it may then be shown.
+fn seen_by(reader: ReaderId, round: Round, pair: Pair) -> List<Text?> {
+  web = Web.of(round)
+  var seen: List<Text?> = [reports.shortlist(web), reports.circles(web)]
+  for story in 0..round.stories.size { seen.push(reports.why(web, story)) }
+  for action in Action.all {
+    for number in 1..=max(round.stories.size, round.verdicts.size) {
+      var after = copy round
+      said = act(edit after, reader, action, number) catch refusal { "{refusal}" }
+      seen.push(if is_decided(after, pair) { none } else { said })
+    }
+  }
+
+  seen
+}
+
+type Action = next | prefer | declare | strike | withdraw | reinstate | quorum
+
+fn act(edit round: Round, reader: ReaderId, action: Action, number: Int) -> Text {
+  caller = Caller { account: reader, name: none }
+  match action {
+    :next => next(edit round, caller, noon + 1h * (number % 2), number > 2, "spring")
+    :prefer => {
+      _ = next(edit round, caller, noon, true, "spring")
+      Pair { first, second } = (round.hold_of(reader) else panic("`next` gave a pair")).pair
+      (stronger, weaker) = if number % 2 == 0 { (first, second) } else { (second, first) }
+      prefer(edit round, caller, stronger + 1, weaker + 1)
+    }
+    :declare => declare(edit round, caller, number)
+    :strike => strike(edit round, caller, number)
+    :withdraw => withdraw(edit round, caller, number)
+    :reinstate => reinstate(edit round, caller, number)
+    :quorum => quorum(edit round, caller, number)
+  }
+}
+
+fn is_decided(round: Round, pair: Pair) -> Bool {
+  model.valid_verdicts(round).any(verdict => model.is_on(verdict, pair))
+}
+
+type FewSteps = List<Step> where it.size <= 20
+
+test "while a pair is undecided, a reader sees the same whichever way another's opinion went" (
+  places: FewPlaces,
+  steps: FewSteps,
+  reader: SomeReader,
+  a: SomeStory,
+  b: SomeStory,
+) {
+  if a == b { return }
+  var one_way = played(places, steps, each(2, 3)), other_way = copy one_way
+  (another, pair) = ((reader + 1) % 3, pair_of(a, b))
+  judge(edit one_way, a, b, another) catch _ { return }
+  judge(edit other_way, b, a, another)
+  if is_decided(one_way, pair) or is_decided(other_way, pair) { return }
+
+  (seen, seen_instead) = (seen_by(reader, one_way, pair), seen_by(reader, other_way, pair))
+  for at, text in seen {
+    expect text is none or seen_instead[at] is none or text == seen_instead[at]
+  }
 }
