@@ -16,8 +16,10 @@ pub fn verdict_label(round: Round, id: VerdictId) -> Text {
   "{preference(round, id)} ({credit(round, id)})"
 }
 
-// A verdict that counts, with all the other opinions on its pair.
+// A verdict that counts. Above a quorum of 1, it comes with all the other opinions on its pair.
 fn link_label(tally: Tally, id: VerdictId) -> Text {
+  if tally.round.quorum == 1 { return verdict_label(tally.round, id) }
+
   var text = "{preference(tally.round, id)} ({credits(tally.round, tally.in_favor(id))}"
   against = tally.against(id)
   if not against.is_empty() { text += "; against: {credits(tally.round, against)}" }
