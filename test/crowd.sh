@@ -1,6 +1,6 @@
 #!/bin/sh
-# Eight real processes read at once until the shortlist is settled, and again after the best story
-# is withdrawn. They share one taste, so the right shortlist is known.
+# Eight real processes read at once until the shortlist is settled, again after the best story is
+# withdrawn, and again with a quorum. They share one taste, so the right shortlist is known.
 set -eu
 
 stories=150
@@ -54,6 +54,13 @@ if grep -s '"1"' A.log; then echo "A judged a story that they're connected to"; 
 "$PROGRAM" spring withdraw "$best" > /dev/null
 expect_shortlist "2 3 4 5 6"
 if grep '"1"' shortlist; then echo "an exclusion rests on a withdrawn story"; exit 1; fi
+
+"$PROGRAM" spring quorum 2 > /dev/null
+expect_shortlist "2 3 4 5 6"
+if grep verdict shortlist | grep -v '; verdict'; then echo "a link has only one reader"; exit 1; fi
+if sed -n 's/(verdict [0-9]*,//p' ./*.log | sort | uniq -d | grep .; then
+  echo "a reader judged a pair twice"; exit 1
+fi
 
 # Every verdict that was acknowledged is on the record.
 [ "$(cat ./*.log | grep -c Recorded)" = "$(grep -o '"stronger"' spring/round.json | wc -l)" ]

@@ -57,3 +57,35 @@ with open("spring/round.json", "w") as file:
     json.dump(saved, file)
 
 assert 'such as 1 "s1" and 2 "s2". A new reader could.' in run("shortlist")
+
+# One reader has judged a knockout, and then the editor asks for second opinions.
+saved["verdicts"] = [{"reader": 0, "stronger": n & (n - 1), "weaker": n} for n in range(1, STORIES)]
+saved["connections"] = []
+with open("spring/round.json", "w") as file:
+    json.dump(saved, file)
+
+run("join", "Ann")
+assert run("quorum", 2) == "The quorum is 2.\n"
+assert f"\n{STORIES - 1:,} pairs await another opinion.\n" in run("shortlist")
+assert "`prefer 1 2`" in run("--as", "Ann", "next")
+assert run("--as", "Ann", "prefer", 1, 2).endswith('That pair is decided for 1 "s1".\n')
+run("--as", "Eve", "next", "--anyway")
+
+# Both readers have judged a chain through every story. They agree on it, and then they don't.
+with open("spring/round.json") as file:
+    saved = json.load(file)
+
+chain = [{"reader": 0, "stronger": n, "weaker": n + 1} for n in range(STORIES - 1)]
+saved["verdicts"] = chain + [{**verdict, "reader": 1} for verdict in chain]
+with open("spring/round.json", "w") as file:
+    json.dump(saved, file)
+
+assert run("shortlist").count(", Eve; verdict") == (STORIES - PLACES) * PLACES
+assert run("--as", "Eve", "strike", 7000).count("back in contention") == PLACES
+
+saved["verdicts"] = chain + [{"reader": 1, "stronger": n + 1, "weaker": n} for n in range(STORIES - 1)]
+with open("spring/round.json", "w") as file:
+    json.dump(saved, file)
+
+assert run("shortlist").count("\n") == STORIES + 1
+assert run("circles") == "There are no circles.\n"
