@@ -48,7 +48,9 @@ pub fn choose(web: Web, reader: ReaderId, now: Moment, accepts_risk: Bool = fals
   }
 
   // The reader has no opinion on it yet.
-  claim if succeeds { not has_opinion(web.round, reader, result) }
+  claim if succeeds { not has_opinion(web.round, reader, result) } by {
+    preferences.unknown_is_undecided(web.round, result)
+  }
 
   // Readers are sent home just when the contenders fit in the shortlist.
   claim (fails :settled) == (web.contenders().size <= web.round.places)
@@ -72,7 +74,7 @@ pub fn choose(web: Web, reader: ReaderId, now: Moment, accepts_risk: Bool = fals
 
   field = size_up(web, stories, reader, held + awaiting)
   allowed = field.filter(contender => not web.round.is_connected(reader, contender.story))
-  judged = web.tally.undecided_pairs().filter(pair => web.tally.has_heard_from(reader, pair))
+  judged = web.tally.undecided_pairs_of(reader)
   best = best_candidate(allowed, held + judged) else {
     if best_candidate(allowed, judged) is not none { fail NoPair.in_progress }
     if unfinished.any(pair => web.tally.has_heard_from(reader, pair)) { fail NoPair.has_spoken }

@@ -8,9 +8,9 @@ import ./round { Connection, Pair, ReaderId, Round, StoryId, Verdict, VerdictId,
 import ./tally { Tally }
 import ./terms {
   Chain, Crowd, are_one_link, are_tangled, better_stories, crowd_out, follows_merit, is_chain,
-  is_clear_of_tangle, is_contradicted, is_crowded_out, is_sound, is_sound_chain, is_submitted,
-  is_in_contention, is_known, is_link, is_open_question, leads_to, is_valid, lead_up_from,
-  stands_above,
+  is_clear_of_tangle, is_contradicted, is_crowded_out, is_decided_for, is_opinion, is_opinion_on,
+  supporters, is_sound, is_sound_chain, is_submitted, is_in_contention, is_known, is_link,
+  is_open_question, leads_to, is_valid, lead_up_from, stands_above,
 }
 
 // `losses` has, for each story, the verdicts that count and call it the weaker. No such verdict
@@ -204,6 +204,15 @@ pub fn Web.exclusion(self, story: StoryId) -> List<VerdictId>? {
     ids.size == @round.places and lead_up_from(@round, ids, story)
   }
 
+  // Every link has a quorum of different readers for it, and more for it than against.
+  claim if result is some(ids) {
+    every id in ids {
+      is_decided_for(@round, @round.verdicts[id].stronger, @round.verdicts[id].weaker)
+    }
+  } by {
+    sound_link_is_decided(@round, @round.verdicts[id])
+  }
+
   claim if result is some(ids) { @outrank(winners(@round, ids), story) }
 
   var grounds = List<VerdictId>(), above = Set<StoryId>(), lower = story, climbed = 0
@@ -273,6 +282,18 @@ pub proof fn deserving_story_stays(web: Web, merit: [Int], story: StoryId) {
   claim if web.contenders() returns kept { kept.has(story) }
 
   too_few_are_better(web.round, merit, story)
+}
+
+// The harm that a quorum is for: no story goes out on one reader's word.
+pub proof fn one_reader_excludes_nobody(web: Web, critic: ReaderId, story: StoryId) {
+  require web.round.quorum > 1, is_submitted(web.round, story)
+  require every verdict in web.round.verdicts {
+    verdict.weaker != story or verdict.reader == critic
+  }
+
+  claim if web.contenders() returns kept { kept.has(story) }
+
+  one_critic_is_too_few(web.round, critic, story)
 }
 
 // The story itself, and every story from which a chain leads down to it, disputed or not.
@@ -433,11 +454,17 @@ pub fn Web.circles(self) -> List<List<VerdictId>> {
       circle.push(@verdict_between(way_back[at - 1], way_back[at]))
     }
 
-    covered.extend(circle.flat_map(link => @tally.in_favor(link)))
+    covered.extend(@verdicts_shown(circle))
     circles.push(circle)
   }
 
   circles
+}
+
+fn Web.verdicts_shown(self, circle: [VerdictId]) -> List<VerdictId> {
+  claim every id in result { shows(@round, circle, id) }
+
+  circle.flat_map(link => @tally.in_favor(link))
 }
 
 spec fn shows(round: Round, circle: [VerdictId], id: VerdictId) -> Bool {

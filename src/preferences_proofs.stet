@@ -278,3 +278,86 @@ proof fn chain_stays_inside(
     chain_stays_inside(round, stories, chain[1..], link.weaker, bottom)
   }
 }
+
+// With a quorum of 1, an opinion against a link would put it on a circle.
+proof fn sound_link_is_decided(round: Round, link: Verdict) {
+  require is_link(round, link), not is_contradicted(round, link)
+  claim is_decided_for(round, link.stronger, link.weaker)
+
+  tally.are_supporters(round, link.stronger, link.weaker)
+  tally.are_supporters(round, link.weaker, link.stronger)
+  decided_is_known(round, link.weaker, link.stronger)
+  if supporters(round, link.weaker, link.stronger).size > 0 {
+    prove terms.prefers(
+      round,
+      supporters(round, link.weaker, link.stronger)[0],
+      link.weaker,
+      link.stronger,
+    )
+  }
+}
+
+proof fn decided_is_known(round: Round, winner: Int, loser: Int) {
+  claim if is_decided_for(round, winner, loser) { leads_to(round, winner, loser) }
+  claim every verdict in round.verdicts {
+    if is_valid(round, verdict) { leads_to(round, verdict.stronger, verdict.weaker) }
+  }
+
+  prove every verdict in round.verdicts {
+    if is_valid(round, verdict) { leads_to(round, verdict.stronger, verdict.weaker) }
+  } by {
+    if is_valid(round, verdict) { chains.one_link(round, verdict) }
+  }
+
+  tally.are_supporters(round, winner, loser)
+  if is_decided_for(round, winner, loser) {
+    prove terms.prefers(round, supporters(round, winner, loser)[0], winner, loser)
+  }
+}
+
+// Any opinion on a pair that no chain joins is one that doesn't count yet.
+pub proof fn unknown_is_undecided(round: Round, pair: Pair) {
+  require not is_known(round, pair)
+  claim not is_decided_for(round, pair.first, pair.second)
+  claim not is_decided_for(round, pair.second, pair.first)
+  claim round.quorum > 1
+    or every verdict in round.verdicts { not is_opinion_on(round, verdict, pair) }
+
+  decided_is_known(round, pair.first, pair.second)
+  decided_is_known(round, pair.second, pair.first)
+}
+
+proof fn one_critic_is_too_few(round: Round, critic: Int, story: Int) {
+  require round.quorum > 1
+  require every verdict in round.verdicts { verdict.weaker != story or verdict.reader == critic }
+  claim not is_crowded_out(round, story)
+
+  prove every verdict in round.verdicts {
+    if verdict.weaker == story { not is_valid(round, verdict) }
+  } by {
+    tally.are_supporters(round, verdict.stronger, story)
+    if verdict.weaker == story {
+      pigeonhole(supporters(round, verdict.stronger, story), reader => reader, [critic])
+    }
+  }
+
+  prove every top: Int {
+    every chain: Chain { top == story or not is_chain(round, chain.links, top, story) }
+  } by {
+    no_chain_to_unbeaten(round, chain.links, top, story)
+  }
+
+  prove every crowd: Crowd { not crowd_out(round, crowd.stories, story) } by {
+    if crowd_out(round, crowd.stories, story) { prove stands_above(round, crowd.stories[0], story) }
+  }
+}
+
+proof fn no_chain_to_unbeaten(round: Round, chain: [Verdict], top: Int, story: Int) {
+  require every verdict in round.verdicts {
+    verdict.weaker != story or not is_valid(round, verdict)
+  }
+
+  claim top == story or not is_chain(round, chain, top, story)
+
+  if chain.first() is some(link) { no_chain_to_unbeaten(round, chain[1..], link.weaker, story) }
+}

@@ -48,6 +48,9 @@ pub fn Tally.counts(self, verdict: Verdict) -> Bool {
 // The story that a pair is decided for.
 pub fn Tally.winner(self, pair: Pair) -> StoryId? {
   require @round.quorum > 1
+  claim (result == pair.first) == terms.is_decided_for(@round, pair.first, pair.second)
+  claim (result == pair.second) == terms.is_decided_for(@round, pair.second, pair.first)
+  claim if result is some(story) { pair.has(story) }
 
   if @is_decided_for(pair.first, pair.second) { return pair.first }
   if @is_decided_for(pair.second, pair.first) { return pair.second }
@@ -57,6 +60,8 @@ pub fn Tally.winner(self, pair: Pair) -> StoryId? {
 // The verdicts that make one link with this one, which counts. With a quorum of 1, each is a link
 // by itself.
 pub fn Tally.in_favor(self, id: VerdictId) -> List<VerdictId> {
+  claim every other in result { terms.are_one_link(@round, id, other) }
+
   verdict = @round.verdicts[id]
   if @round.quorum == 1 { [id] } else { @preferring(verdict.stronger, verdict.weaker) }
 }
@@ -70,6 +75,19 @@ pub fn Tally.against(self, id: VerdictId) -> List<VerdictId> {
 // The pairs whose opinions don't count yet, beginning with the one that has the oldest.
 pub fn Tally.undecided_pairs(self) -> List<Pair> {
   @opinions.keys().filter(pair => @winner(pair) is none)
+}
+
+// Those of them on which the reader has an opinion.
+pub fn Tally.undecided_pairs_of(self, reader: ReaderId) -> List<Pair> {
+  claim every pair: Pair {
+    if @round.quorum > 1 and terms.has_opinion(@round, reader, pair) {
+      result.has(pair)
+        or terms.is_decided_for(@round, pair.first, pair.second)
+        or terms.is_decided_for(@round, pair.second, pair.first)
+    }
+  }
+
+  @undecided_pairs().filter(pair => @has_heard_from(reader, pair))
 }
 
 // Whether the reader's own opinion bars them from the pair. With a quorum of 1 there's no need,
@@ -107,14 +125,61 @@ fn Tally.support(self, stronger: StoryId, weaker: StoryId) -> Int {
   require @round.quorum > 1, stronger != weaker
   claim result == terms.supporters(@round, stronger, weaker).size
 
-  readers: List<ReaderId> = @preferring(stronger, weaker).map(id => @round.verdicts[id].reader)
-  Set.of(readers).size
+  readers = Set.of(@preferring(stronger, weaker).map(id => @round.verdicts[id].reader))
+  proof are_all_supporters(@round, stronger, weaker, readers.keys().map(reader => Int(reader)))
+  readers.size
+}
+
+pub proof fn are_supporters(round: Round, stronger: Int, weaker: Int) {
+  claim every reader in terms.supporters(round, stronger, weaker) {
+    terms.prefers(round, reader, stronger, weaker)
+  }
+
+  claim terms.supporters(round, stronger, weaker).all_distinct(reader => reader)
+  claim every verdict in round.verdicts {
+    if terms.is_opinion(round, verdict)
+        and verdict.stronger == stronger
+        and verdict.weaker == weaker {
+      terms.supporters(round, stronger, weaker).has(verdict.reader)
+    }
+  } by {
+    prove range_list(0, round.readers.size)[verdict.reader] == verdict.reader
+  }
+}
+
+proof fn are_all_supporters(round: Round, stronger: Int, weaker: Int, readers: [Int]) {
+  require readers.all_distinct(reader => reader)
+  require every reader in readers { terms.prefers(round, reader, stronger, weaker) }
+  require every reader in 0..round.readers.size {
+    if terms.prefers(round, reader, stronger, weaker) { readers.has(reader) }
+  }
+
+  claim readers.size == terms.supporters(round, stronger, weaker).size
+
+  supporters = terms.supporters(round, stronger, weaker)
+  are_supporters(round, stronger, weaker)
+  pigeonhole(readers, reader => reader, supporters)
+  pigeonhole(supporters, reader => reader, readers)
 }
 
 // The opinions that prefer the one story to the other, in order of number.
 fn Tally.preferring(self, stronger: StoryId, weaker: StoryId) -> List<VerdictId> {
   require stronger != weaker
+  claim every id in result {
+    id < @round.verdicts.size and is_for(@round, id, stronger, weaker)
+  }
+
+  claim @round.quorum == 1 or every id in 0..@round.verdicts.size {
+    if is_for(@round, id, stronger, weaker) { result.has(id) }
+  }
 
   ids = @opinions.get(pair_of(stronger, weaker)) else return []
   ids.filter(id => @round.verdicts[id].stronger == stronger)
+}
+
+spec fn is_for(round: Round, id: Int, stronger: Int, weaker: Int) -> Bool {
+  round.verdicts.get(id) is some(verdict)
+    and terms.is_opinion(round, verdict)
+    and verdict.stronger == stronger
+    and verdict.weaker == weaker
 }
