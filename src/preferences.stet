@@ -434,6 +434,10 @@ pub fn Web.circles(self) -> List<List<VerdictId>> {
     }
   }
 
+  claim every circle in result {
+    every id in circle { terms.is_valid_id(@round, id) }
+  }
+
   claim result.is_empty() or any verdict in @round.verdicts {
     is_valid(@round, verdict) and is_contradicted(@round, verdict)
   }

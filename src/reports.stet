@@ -3,6 +3,7 @@ import time
 import ./preferences { Web }
 import ./round { Hold, Pair, Round, StoryId, VerdictId }
 import ./tally { Tally }
+import ./terms
 
 pub fn story_label(round: Round, story: StoryId) -> Text {
   "{story + 1} \"{round.stories[story].title}\""
@@ -18,6 +19,9 @@ pub fn verdict_label(round: Round, id: VerdictId) -> Text {
 
 // A verdict that counts. Above a quorum of 1, it comes with all the other opinions on its pair.
 fn link_label(tally: Tally, id: VerdictId) -> Text {
+  // So no opinion on an undecided pair is shown this way.
+  proved require terms.is_valid_id(tally.round, id)
+
   if tally.round.quorum == 1 { return verdict_label(tally.round, id) }
 
   var text = "{preference(tally.round, id)} ({credits(tally.round, tally.in_favor(id))}"
@@ -104,10 +108,14 @@ pub fn why(web: Web, story: StoryId) -> Text {
 
 // Lays an exclusion's links out as a tree, with each indented below the one that it continues.
 fn chains(tally: Tally, story: StoryId, grounds: [VerdictId]) -> Text {
+  proved require every id in grounds { terms.is_valid_id(tally.round, id) }
+
   round = tally.round
   by_weaker = grounds.group_by(id => round.verdicts[id].weaker)
   var text = "", to_show = List<(VerdictId, Int)>(), lower = story, depth = 0
   loop {
+    invariant every entry in to_show { grounds.has(entry.0) }
+
     if by_weaker.get(lower) is some(ids) {
       for id in reverse ids { to_show.push((id, depth + 1)) }
     }

@@ -138,6 +138,10 @@ pub spec fn better_stories(round: Round, merit: [Int], story: Int) -> [Int] {
     .filter(other => is_submitted(round, other) and merit[other] > merit[story])
 }
 
+pub spec fn is_valid_id(round: Round, id: VerdictId) -> Bool {
+  id < round.verdicts.size and is_valid(round, round.verdicts[id])
+}
+
 // A verdict on the record that's valid, and lies on no circle.
 pub spec fn is_sound(round: Round, id: VerdictId) -> Bool {
   id < round.verdicts.size
