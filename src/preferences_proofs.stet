@@ -285,7 +285,6 @@ proof fn sound_link_is_decided(round: Round, link: Verdict) {
   claim is_decided_for(round, link.stronger, link.weaker)
 
   tally.are_supporters(round, link.stronger, link.weaker)
-  tally.are_supporters(round, link.weaker, link.stronger)
   decided_is_known(round, link.weaker, link.stronger)
   if supporters(round, link.weaker, link.stronger).size > 0 {
     prove terms.prefers(
@@ -309,7 +308,6 @@ proof fn decided_is_known(round: Round, winner: Int, loser: Int) {
     if is_valid(round, verdict) { chains.one_link(round, verdict) }
   }
 
-  tally.are_supporters(round, winner, loser)
   if is_decided_for(round, winner, loser) {
     prove terms.prefers(round, supporters(round, winner, loser)[0], winner, loser)
   }
@@ -323,6 +321,7 @@ pub proof fn unknown_is_undecided(round: Round, pair: Pair) {
   claim round.quorum > 1
     or every verdict in round.verdicts { not is_opinion_on(round, verdict, pair) }
 
+  // A decision for either story would join the two.
   decided_is_known(round, pair.first, pair.second)
   decided_is_known(round, pair.second, pair.first)
 }
@@ -345,10 +344,6 @@ proof fn one_critic_is_too_few(round: Round, critic: Int, story: Int) {
     every chain: Chain { top == story or not is_chain(round, chain.links, top, story) }
   } by {
     no_chain_to_unbeaten(round, chain.links, top, story)
-  }
-
-  prove every crowd: Crowd { not crowd_out(round, crowd.stories, story) } by {
-    if crowd_out(round, crowd.stories, story) { prove stands_above(round, crowd.stories[0], story) }
   }
 }
 
