@@ -49,6 +49,49 @@ that's still needed, `shortlist` says so.
 `--help` lists the rest. The exit code is 1 for a refusal, 2 for trouble with the command line or a
 file, and 3 if there's no pair for you.
 
+## Asking for second opinions
+
+At first, one reader's verdict is enough to exclude a story. With `quorum 2`, a pair counts only once
+two readers prefer the same story, and outnumber any who prefer the other. The editor can raise the
+quorum at any time, up to the number of readers, but can't lower it. To carry on from above:
+
+```sh
+twostories spring reinstate 2
+twostories spring join Bob
+twostories spring quorum 2               # 1 "Ash" and 2 "Birch" are back in contention.
+twostories spring --as Bob next          # 1 and 2, which has waited longest for another opinion
+twostories spring --as Bob prefer 1 2    # That pair is undecided.
+twostories spring --as Eve next
+twostories spring --as Eve prefer 2 1    # That pair is decided for 2 "Birch".
+twostories spring shortlist
+```
+
+```text
+Still in contention: 2 stories for 1 place
+  2 "Birch"
+  3 "Cedar"
+
+1 pair awaits another opinion.
+
+1 "Ash" is excluded:
+  2 "Birch" over 1 "Ash" (verdict 1, Ann; verdict 4, Eve; against: verdict 3, Bob)
+```
+
+This is what it costs six readers who agree to pick 10 of 200, in the simulation:
+
+| Quorum | Comparisons | Readings of each story |
+|-|-|-|
+| 1 | about 305 | 1.4 |
+| 2 | about 615 | 3.0 |
+| 3 | about 950 | 4.2 |
+
+Each disagreement costs at least one more comparison, by another reader. So have more readers than the
+quorum: three can always decide a pair at a quorum of 2, and five at a quorum of 3, if none is connected
+to it. With fewer, the round may be stuck until someone joins.
+
+No command shows another reader's opinion until its pair is decided, though a reader may work one out
+from what `prefer` says (see NOTES.md). They're all in round.json, which the group can read.
+
 ## Sharing the folder
 
 Before `init`, give the folder to the readers' Unix group, with `mkdir` and `chgrp`. `init` opens it
@@ -63,8 +106,9 @@ since commands take turns by `flock` and wait by `inotify`.
 
 ## What's proved
 
-A verdict *counts* unless it's struck, one of its stories is withdrawn, or its reader has declared a
-connection to either. Chains and circles are made only of verdicts that count. Two stories are *tangled*
+A verdict is an *opinion* unless it's struck, one of its stories is withdrawn, or its reader has declared
+a connection to either. With a quorum of 1, every opinion *counts*. Above that, only the winning opinions
+of a decided pair do. Chains and circles are made only of verdicts that count. Two stories are *tangled*
 if a chain leads from each down to the other, so circles that share a story make one tangle.
 
 **Exclusions**
@@ -72,14 +116,18 @@ if a chain leads from each down to the other, so circles that share a story make
   the shortlist stand above it, each by a chain in which no verdict lies on a circle.
 - The verdicts that are returned for an exclusion are such chains themselves, with one verdict for
   each place. Laying them out as text is only tested.
+- Each of those links has a quorum of different readers for it, and more for it than against.
+- Above a quorum of 1, a story that only one reader has ever judged the weaker isn't excluded.
 - If any story is excluded, enough are left to fill the shortlist.
 - If the verdicts that count all agree with one ranking, no story in its top places is excluded.
-- A verdict that counts is disputed if, and only if, it lies on a circle. Each such verdict is in the
-  editor's list, which is empty if there's none. That each circle in the list closes is only tested.
+- A verdict that counts is disputed if, and only if, it lies on a circle. Each such verdict's link is
+  in the editor's list, which is empty if there's none. That each circle in it closes is only tested.
+- A link is printed, for an exclusion or a circle, only if its verdict counts.
 
 **Whatever any command saves,** compared with the round that it read
 - A pair is dealt only if both stories are in contention and no chain joins them. Its answer may
   become known while the reader has it.
+- Nobody is dealt a pair on which they already have an opinion.
 - No pair comes to have two readers' claims running on it, even if the clock is later set back (to
   any time since 1970).
 - Nobody holds a story, or gives or strikes a verdict on it, while it's withdrawn or after they've
@@ -90,17 +138,19 @@ if a chain leads from each down to the other, so circles that share a story make
 - On a shared account, nothing is dealt, judged, struck or declared in a reader's name unless the
   command gave that name.
 - No declaration, verdict, reader or story is dropped or altered, except that a verdict may be struck,
-  for good, and a story withdrawn or reinstated.
+  for good, and a story withdrawn or reinstated. The quorum is never lowered.
 
 `init` is outside these rules: it saves only after it finds the folder free, and that check is only
 tested.
 
 **Commands**
 - A caller joins, and acts, only as a reader of the account that the kernel reports. Readers who share
-  the editor's account can give each other's names, and can run `add`, `withdraw` and `reinstate` as
-  the editor without giving any.
+  the editor's account can give each other's names, and can run `add`, `withdraw`, `reinstate` and
+  `quorum` as the editor without giving any.
 - Only `add`, `withdraw` and `reinstate` change the stories, and they succeed only for the editor. The
   last two change just the story that's named.
+- Only `quorum` changes the quorum, and only for the editor. It takes any number from the present quorum
+  to the number of readers, and no other.
 - When `next` succeeds, its caller has a pair, and no other reader has gained one or lost a running
   claim.
 - `prefer`, `declare`, `strike`, `release`, `withdraw` and `reinstate` record what was asked for.
@@ -121,10 +171,14 @@ tested.
 
 ## What's only tested
 
-- That a reader gets a pair whenever a useful one is free, that it has the least risk, and the reason
-  that's given when there's none (against a slow model). So too that a reader is told when the pair
-  they hold is no longer needed, and gets a lapsed one back only while it is.
-- That `shortlist` calls a round stuck just when it is, and which pair it names (against the model).
+- That a reader gets a pair whenever a useful one is free, that it's the oldest to await an opinion or
+  else has the least risk, and the reason that's given when there's none (against a slow model). So too
+  that a reader is told when the pair they hold is no longer needed, and gets a lapsed one back only
+  while it is.
+- That `shortlist` calls a round stuck just when it is, which pair it names, and how many it says await
+  an opinion (against the model). So too whose a message says that a circle is.
+- That no other output shows an opinion on an undecided pair. The test reverses one, and compares
+  what each command then says to another reader.
 - That the pair favors stories that the reader knows, and that readers who agree finish, with little
   effort.
 - That `release` needs `--as` on a shared account, and which refusal is given when several apply.
