@@ -44,22 +44,31 @@ pub fn Forecast.of(web: Web, pending: [Pair]) -> Forecast {
   Forecast { web, possible_losses }
 }
 
-// When each other story would stand above this one, and when it would be excluded.
+// When this story would be excluded, and when each other would stand above it. A future isn't
+// followed further once it excludes the story, or thousands of pending pairs would fill `above`.
 pub type Outlook { story: StoryId, above: Map<StoryId, Futures>, excluded: Futures }
 
 pub fn Forecast.outlook(self, story: StoryId) -> Outlook {
   var above = Map<StoryId, Futures>(), to_follow = Deque<Loss>()
+  var counts = [0; future_count], excluded: Futures = 0
   for loss in @losses_of(story) { to_follow.push_back(loss) }
   while to_follow.pop_front() is some(loss) {
-    new_futures = loss.when & ~(above.get(loss.to) else 0)
+    new_futures = loss.when & ~excluded & ~(above.get(loss.to) else 0)
     if new_futures == 0 or loss.to == story { continue }
     above.get_or_insert(loss.to, 0) |= new_futures
+    for future in 0..future_count {
+      bit = u64(1) << future
+      if (new_futures & bit) == 0 { continue }
+      counts[future] += 1
+      if counts[future] == @web.round.places { excluded |= bit }
+    }
+
     for next in @losses_of(loss.to) {
       to_follow.push_back(Loss { to: next.to, when: next.when & new_futures })
     }
   }
 
-  Outlook { story, excluded: shared_by(above.values(), @web.round.places), above }
+  Outlook { story, above, excluded }
 }
 
 fn Forecast.losses_of(self, story: StoryId) -> List<Loss> {
@@ -72,17 +81,6 @@ fn Forecast.losses_of(self, story: StoryId) -> List<Loss> {
   }
 
   losses
-}
-
-// The futures that at least `enough` of the sets have.
-fn shared_by(sets: [Futures], enough: Int) -> Futures {
-  var found: Futures = 0
-  for future in 0..future_count {
-    bit = u64(1) << future
-    if sets.count(set => (set & bit) != 0) >= enough { found |= bit }
-  }
-
-  found
 }
 
 // In how many futures it would be needless to compare two stories, because a chain would join them

@@ -71,10 +71,18 @@ assert "`prefer 1 2`" in run("--as", "Ann", "next")
 assert run("--as", "Ann", "prefer", 1, 2).endswith('That pair is decided for 1 "s1".\n')
 run("--as", "Eve", "next", "--anyway")
 
-# Both readers have judged a chain through every story. They agree on it, and then they don't.
+# Every awaiting pair has the same story in it, so any story may come to stand above any other.
 with open("spring/round.json") as file:
     saved = json.load(file)
 
+saved["holds"] = []
+saved["verdicts"] = [{"reader": 0, "stronger": 0, "weaker": n} for n in range(1, STORIES)]
+with open("spring/round.json", "w") as file:
+    json.dump(saved, file)
+
+assert "`prefer 1 " not in run("--as", "Eve", "next", "--anyway")
+
+# Both readers have judged a chain through every story. They agree on it, and then they don't.
 chain = [{"reader": 0, "stronger": n, "weaker": n + 1} for n in range(STORIES - 1)]
 saved["verdicts"] = chain + [{**verdict, "reader": 1} for verdict in chain]
 with open("spring/round.json", "w") as file:
