@@ -1,13 +1,12 @@
 # Notes
 
 ## Open questions
-- **Is it all right that a reader can work out another's opinion from `That pair is undecided.`?** With
-  a quorum of 2, one who knows that hers is a pair's second opinion learns from that line that the
-  first went the other way. She could then strike hers and be dealt the pair again. Here the line is
-  printed as the ticket asks. The alternative is not to deal a pair again to a reader who struck hers.
-- **May the editor raise the quorum while she's connected to a story?** Here she may, and that can bring
-  her story back into contention, or undo a circle that was left to its readers. The alternative is to
-  refuse her once the round has a verdict.
+- **Should `history` show other readers' opinions on an undecided pair?** Its ticket asks for every verdict
+  on the story, but rule 11 forbids showing those, and the ticket doesn't lift it. So here they're left
+  out, of the counts too, even for the editor. To show them, rule 11 would have to change.
+- **Should `history` also hide a verdict that reinstating a story would make such an opinion?** A verdict
+  on a withdrawn story is no opinion, so here it's listed with its mark, as the ticket asks. But if the
+  story is then reinstated, a reader may be dealt that pair having seen it.
 
 ## Rules that must always hold
 1. No story is excluded unless enough others to fill the shortlist stand above it, each by a chain of
@@ -23,6 +22,9 @@
 9. Every link behind an exclusion has a quorum of different readers for it, and more for it than against.
 10. Nobody is dealt a pair on which they already have an opinion.
 11. While a pair is undecided, no command shows a reader which way another's opinion on it went.
+12. Every line of a story's history is a verdict that was really given, with its own number and reader.
+13. The counts in a history's heading agree with the lines below it.
+14. `history` changes nothing in the round.
 
 ## Other rules
 - The shortlist has no order, so two stories that are both sure of a place aren't compared.
@@ -63,11 +65,13 @@
 - An `add` that's refused copies nothing. One that's cut short, by a crash or a failing disk, may leave
   copies in stories/, and a later `add` removes those whose numbers it may need.
 - A withdrawn story's manuscript stays in the folder. If it's reinstated, its verdicts count again.
-- `next` and `stories` show no standings, but any reader may run `shortlist`.
+- `next` and `stories` show no standings, but any reader may run `shortlist` or `history`.
 
 ### The quorum
 It starts at 1, where none of the rules after the first applies.
 - Only the editor sets it. It can't be lowered, or be more than the number of readers who have joined.
+  She may raise it while she's connected to a story, even if that brings her story back into contention,
+  or undoes a circle that was left to its readers.
 - An opinion is a verdict that isn't struck, on stories that aren't withdrawn, by a reader who's connected
   to neither. A pair is decided for a story when a quorum of different readers prefer it, and they
   outnumber those who prefer the other. A strike, a declaration or a late answer can make or undo that.
@@ -82,5 +86,10 @@ It starts at 1, where none of the rules after the first applies.
   otherwise be told of their connections or a circle.
 - `prefer` says whether its pair is decided, and for which story. A link is shown with all of its pair's
   opinions. "Recorded" and "Struck" lines show just the one verdict.
+- `prefer` says that a pair is undecided even if its reader can work out another's opinion from that. She
+  may still strike hers, and be dealt the pair again.
+- `history` lists and counts an opinion on an undecided pair only for the reader who gave it, and gives
+  nobody else a sign of it. On a shared account she has to name herself with `--as`. A caller who isn't
+  known as a reader isn't refused, and sees what everyone may.
 - A story is "still excluded, by other verdicts" if any winning opinion that was shown behind its
   exclusion has stopped counting, even if that pair is still decided.
