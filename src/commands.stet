@@ -1,5 +1,6 @@
 // What each command does to the round, and what it then says. People count from 1 where ids count
 // from 0, and their numbers are checked here.
+import ./history
 import ./manuscripts
 import ./office { Office }
 import ./pairing
@@ -8,6 +9,7 @@ import ./reports { story_label, verdict_label }
 import ./round {
   Account, Connection, Hold, Name, Pair, Reader, ReaderId, Round, StoryId, Verdict, editor,
 }
+import ./tally { Tally }
 import ./terms
 
 pub type Mistake =
@@ -285,4 +287,9 @@ pub fn strike(edit round: Round, caller: Caller, number: Int) -> Text {
 
   round.strike(id, reader)
   "Struck {verdict_label(round, id)}\n" + reports.consequences(web, Web.of(round))
+}
+
+pub fn show_history(round: Round, number: Int) -> Text {
+  story = story_numbered(round, number)
+  reports.record(round, story, history.entries(Tally.of(round), story))
 }

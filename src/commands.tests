@@ -82,12 +82,23 @@ test "`prefer` says where its pair stands, and then whether it closes a circle" 
   ]
 }
 
+test "every story's history is the model's" (steps: List<Step>) {
+  round = played(2, steps, each(1..=3))
+  for story in 0..round.stories.size {
+    expect show_history(round, story + 1) == model.history(round, story)
+  }
+}
+
 // What the reader is told by each command that they could run. One that decides the pair is left
 // out, since it may then be shown.
 fn seen_by(reader: ReaderId, round: Round, pair: Pair) -> List<Text?> {
   web = Web.of(round)
   var seen: List<Text?> = [reports.shortlist(web), reports.circles(web)]
-  for story in 0..round.stories.size { seen.push(reports.why(web, story)) }
+  for story in 0..round.stories.size {
+    seen.push(reports.why(web, story))
+    seen.push(show_history(round, story + 1))
+  }
+
   for action in Action.all {
     for number in 1..=max(round.stories.size, round.verdicts.size) {
       var after = copy round

@@ -64,6 +64,7 @@ type Command =
   | stories  // list the stories and their numbers
   | shortlist  // show who's left, and the chains behind every exclusion
   | why(story: Int)  // show the chains behind one exclusion
+  | history(story: Int)  // show one story's wins and losses, and the verdicts on it
   | withdraw(story: Int)  // (editor) withdraw a story, and reconsider the exclusions
   | reinstate(story: Int)  // (editor) undo a withdrawal
   | quorum(readers: Int)  // (editor) require this many readers to agree on each pair, for good
@@ -132,6 +133,7 @@ fn run(options: Options) -> Text {
       round = office.look(folder)
       reports.why(Web.of(round), commands.story_numbered(round, story))
     }
+    :history(story) => commands.show_history(office.look(folder), story)
   }
 }
 

@@ -372,6 +372,7 @@ table Concurrent | arguments: Str {
   withdraw       | "spring withdraw 1"
   quorum         | "spring quorum 2"
   look           | "spring shortlist"
+  history        | "spring history 1"
 }
 
 test "two commands at once act as if one ran after the other" (
@@ -918,5 +919,125 @@ test "a waiting editor hears of a circle as it closes" with scenarios {
     disagree()
     expect waiter.wait_for_exit(2s) == 0
     expect waiter.stdout() == said("circles")
+  })
+}
+
+// Eve, Ann and Bob share an account. Verdicts and connections are as they're saved, counting
+// from 0.
+fn with_record(verdicts: [Str], connections: Str, scene: fn()) {
+  stories = ["Ash", "Birch", "Cedar", "Elm", "Fir"].map(
+    title => "\{\"title\":\"{title}\",\"file\":\"{title}\",\"digest\":\"{title}\"}"
+  )
+
+  with_round_file(
+    `{"places":2,"lease":259200,"quorum":1,"holds":[],"readers":[`
+      + `{"name":"Eve","account":0},{"name":"Ann","account":0},{"name":"Bob","account":0}],`
+      + "\"stories\":[{stories.join(",")}],"
+      + "\"connections\":[{connections}],\"verdicts\":[{verdicts.join(",")}]}",
+    scene,
+  )
+}
+
+test "anyone may see a story's history, which changes nothing" with scenarios {
+  verdicts = [
+    `{"reader":1,"stronger":1,"weaker":0}`,
+    `{"reader":2,"stronger":2,"weaker":1,"struck_by":2}`,
+    `{"reader":2,"stronger":2,"weaker":4}`,
+    `{"reader":0,"stronger":2,"weaker":1}`,
+    `{"reader":1,"stronger":1,"weaker":3}`,
+  ]
+  with_record(verdicts, "", () => {
+    if each(false, true) { edit_saved(`"account":0`, `"account":1001`) }
+    before = read_file("spring/round.json")
+    expect said("history 2") == """
+      2 "Birch" has 2 wins and 1 loss.
+        2 "Birch" over 1 "Ash" (verdict 1, Ann)
+        3 "Cedar" over 2 "Birch" (verdict 2, Bob) [struck by Bob]
+        3 "Cedar" over 2 "Birch" (verdict 4, Eve)
+        2 "Birch" over 4 "Elm" (verdict 5, Ann)
+
+      """
+    expect said("--as Bob history 1") == """
+      1 "Ash" has 0 wins and 1 loss.
+        2 "Birch" over 1 "Ash" (verdict 1, Ann)
+
+      """
+    for number in [9, 6, 0] {
+      expect_failure("history {number}", 1, "there's no story {number}")
+    }
+
+    expect read_file("spring/round.json") == before
+  })
+}
+
+test "a story that has no verdicts gets just a heading" with scenarios {
+  with_saved_round(1, 3, [], [(2, 1)], () => {
+    expect said("history 3") == "3 \"Cedar\" has 0 wins and 0 losses.\n"
+  })
+}
+
+test "a verdict gets the first mark that applies, and is then no win or loss" with scenarios {
+  verdicts = [
+    `{"reader":1,"stronger":0,"weaker":1,"struck_by":0}`,
+    `{"reader":1,"stronger":1,"weaker":0}`,
+    `{"reader":1,"stronger":0,"weaker":2}`,
+    `{"reader":2,"stronger":3,"weaker":0}`,
+    `{"reader":2,"stronger":0,"weaker":4}`,
+  ]
+  with_record(verdicts, `{"reader":1,"story":0},{"reader":2,"story":3}`, () => {
+    _ = said("withdraw 2")
+    expect said("history 1") == """
+      1 "Ash" has 1 win and 0 losses.
+        1 "Ash" over 2 "Birch" (verdict 1, Ann) [struck by Eve]
+        2 "Birch" over 1 "Ash" (verdict 2, Ann) [a story is withdrawn]
+        1 "Ash" over 3 "Cedar" (verdict 3, Ann) [its reader is connected]
+        4 "Elm" over 1 "Ash" (verdict 4, Bob) [its reader is connected]
+        1 "Ash" over 5 "Fir" (verdict 5, Bob)
+
+      """
+    expect said("history 2") == """
+      2 "Birch" has 0 wins and 0 losses.
+        1 "Ash" over 2 "Birch" (verdict 1, Ann) [struck by Eve]
+        2 "Birch" over 1 "Ash" (verdict 2, Ann) [a story is withdrawn]
+
+      """
+  })
+}
+
+test "a history lists a verdict on a circle like any other" with scenarios {
+  verdicts = [
+    `{"reader":1,"stronger":0,"weaker":1}`,
+    `{"reader":2,"stronger":1,"weaker":2}`,
+    `{"reader":0,"stronger":2,"weaker":0}`,
+  ]
+  with_record(verdicts, "", () => {
+    expect said("history 3") == """
+      3 "Cedar" has 1 win and 1 loss.
+        2 "Birch" over 3 "Cedar" (verdict 2, Bob)
+        3 "Cedar" over 1 "Ash" (verdict 3, Eve)
+
+      """
+  })
+}
+
+test "a history lists a pair's opinions, even outvoted ones, only while it's decided"
+    with scenarios {
+  with_saved_round(1, 2, [], [(2, 1), (1, 2)], () => {
+    _ = said("quorum 2")
+    expect said("history 1") == "1 \"Ash\" has 0 wins and 0 losses.\n"
+    run_all(["--as Eve next", "--as Eve prefer 2 1"])
+    expect said("history 1") == """
+      1 "Ash" has 1 win and 2 losses.
+        2 "Birch" over 1 "Ash" (verdict 1, Ann)
+        1 "Ash" over 2 "Birch" (verdict 2, Bob)
+        2 "Birch" over 1 "Ash" (verdict 3, Eve)
+
+      """
+    _ = said("--as Eve strike 3")
+    expect said("history 1") == """
+      1 "Ash" has 0 wins and 0 losses.
+        2 "Birch" over 1 "Ash" (verdict 3, Eve) [struck by Eve]
+
+      """
   })
 }

@@ -26,6 +26,45 @@ pub fn valid_verdicts(round: Round) -> List<Verdict> {
   })
 }
 
+// An opinion on a pair for which no verdict counts.
+pub fn is_undecided(round: Round, verdict: Verdict) -> Bool {
+  pair = Pair {
+    first: min(verdict.stronger, verdict.weaker),
+    second: max(verdict.stronger, verdict.weaker),
+  }
+
+  opinions(round).has(verdict) and not valid_verdicts(round).any(other => is_on(other, pair))
+}
+
+// What `history` prints.
+pub fn history(round: Round, story: Size) -> Text {
+  var lines = "", wins = 0, losses = 0
+  for id, verdict in round.verdicts {
+    Verdict { reader, stronger, weaker, struck_by } = verdict
+    if not [stronger, weaker].has(story) or is_undecided(round, verdict) { continue }
+    lines += "  {label(round, stronger)} over {label(round, weaker)}"
+      + " (verdict {id + 1}, {round.readers[reader].name})"
+    if struck_by is some(striker) {
+      lines += " [struck by {round.readers[striker].name}]"
+    } else if round.stories[stronger].is_withdrawn or round.stories[weaker].is_withdrawn {
+      lines += " [a story is withdrawn]"
+    } else if not opinions(round).has(verdict) {
+      lines += " [its reader is connected]"
+    } else if stronger == story {
+      wins += 1
+    } else {
+      losses += 1
+    }
+
+    lines += "\n"
+  }
+
+  "{label(round, story)} has {wins} {if wins == 1 { "win" } else { "wins" }}"
+    + " and {losses} {if losses == 1 { "loss" } else { "losses" }}.\n{lines}"
+}
+
+fn label(round: Round, story: Size) -> Text { "{story + 1} \"{round.stories[story].title}\"" }
+
 // `result[a][b]` is true if a chain of these verdicts leads from a down to b.
 pub fn chains(story_count: Size, verdicts: [Verdict]) -> List<List<Bool>> {
   var leads = List.filled(story_count, List.filled(story_count, false))

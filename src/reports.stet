@@ -1,5 +1,6 @@
 // Puts a round into words.
 import time
+import ./history { Entry, Outcome }
 import ./preferences { Web }
 import ./round { Hold, Pair, Round, StoryId, VerdictId }
 import ./tally { Tally }
@@ -123,6 +124,27 @@ fn chains(tally: Tally, story: StoryId, grounds: [VerdictId]) -> Text {
     (id, indent) = to_show.pop() else return text
     text += "{"  ".repeat(indent)}{link_label(tally, id)}\n"
     (lower, depth) = (round.verdicts[id].stronger, indent)
+  }
+}
+
+// The heading counts only the entries that are listed, so it gives away no others.
+pub fn record(round: Round, story: StoryId, entries: [Entry]) -> Text {
+  wins = entries.count(entry => entry.outcome is :win).with_noun("win", "wins")
+  losses = entries.count(entry => entry.outcome is :loss).with_noun("loss", "losses")
+  var text = "{story_label(round, story)} has {wins} and {losses}.\n"
+  for entry in entries {
+    text += "  {verdict_label(round, entry.id)}{mark(round, entry.outcome)}\n"
+  }
+
+  text
+}
+
+fn mark(round: Round, outcome: Outcome) -> Text {
+  match outcome {
+    :win | :loss => ""
+    :struck(striker) => " [struck by {round.readers[striker].name}]"
+    :withdrawn => " [a story is withdrawn]"
+    :connected => " [its reader is connected]"
   }
 }
 

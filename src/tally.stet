@@ -45,6 +45,11 @@ pub fn Tally.counts(self, verdict: Verdict) -> Bool {
     and (@round.quorum == 1 or @is_decided_for(verdict.stronger, verdict.weaker))
 }
 
+// Whether a verdict is an opinion on a pair that's undecided. With a quorum of 1, none is.
+pub fn Tally.is_undecided(self, verdict: Verdict) -> Bool {
+  @round.quorum > 1 and @round.is_opinion(verdict) and @winner(verdict.pair()) is none
+}
+
 // The story that a pair is decided for.
 pub fn Tally.winner(self, pair: Pair) -> StoryId? {
   require @round.quorum > 1
