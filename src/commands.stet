@@ -52,6 +52,12 @@ fn Caller.check_is_identified(self, round: Round) {
   }
 }
 
+// For a command that anyone may run. It's none if the caller is no reader, or could be several.
+fn Caller.known_reader_in(self, round: Round) -> ReaderId? {
+  @check_is_identified(round) catch _ { return none }
+  @reader_in(round) catch _ { return none }
+}
+
 fn Caller.check_is_editor(self, round: Round) {
   if @reader_in(round) != editor { fail Mistake.not_the_editor }
 }
@@ -289,7 +295,8 @@ pub fn strike(edit round: Round, caller: Caller, number: Int) -> Text {
   "Struck {verdict_label(round, id)}\n" + reports.consequences(web, Web.of(round))
 }
 
-pub fn show_history(round: Round, number: Int) -> Text {
+pub fn show_history(round: Round, caller: Caller, number: Int) -> Text {
   story = story_numbered(round, number)
-  reports.record(round, story, history.entries(Tally.of(round), story))
+  entries = history.entries(Tally.of(round), story, caller.known_reader_in(round))
+  reports.record(round, story, entries)
 }

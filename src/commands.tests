@@ -82,10 +82,14 @@ test "`prefer` says where its pair stands, and then whether it closes a circle" 
   ]
 }
 
-test "every story's history is the model's" (steps: List<Step>) {
+// The last account is no reader's.
+test "every story's history is the model's, whoever asks" (steps: List<Step>) {
   round = played(2, steps, each(1..=3))
-  for story in 0..round.stories.size {
-    expect show_history(round, story + 1) == model.history(round, story)
+  for account in 0..=round.readers.size {
+    for story in 0..round.stories.size {
+      expect show_history(round, Caller { account, name: none }, story + 1)
+        == model.history(round, story, account)
+    }
   }
 }
 
@@ -96,7 +100,7 @@ fn seen_by(reader: ReaderId, round: Round, pair: Pair) -> List<Text?> {
   var seen: List<Text?> = [reports.shortlist(web), reports.circles(web)]
   for story in 0..round.stories.size {
     seen.push(reports.why(web, story))
-    seen.push(show_history(round, story + 1))
+    seen.push(show_history(round, Caller { account: reader, name: none }, story + 1))
   }
 
   for action in Action.all {

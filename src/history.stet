@@ -7,12 +7,12 @@ pub type Outcome = win | loss | struck(ReaderId) | withdrawn | connected
 
 pub data Entry { id: VerdictId, outcome: Outcome }
 
-// Opinions on an undecided pair are left out whole, since even a line that named no winner would
-// tell a reader who has one there that the other disagreed.
-pub fn entries(tally: Tally, story: StoryId) -> List<Entry> {
+// An opinion on an undecided pair is for its own reader alone. For anyone else it's left out whole,
+// since even a line that named no winner could tell them that it goes against their own.
+pub fn entries(tally: Tally, story: StoryId, viewer: ReaderId?) -> List<Entry> {
   var found = List<Entry>()
   for id, verdict in tally.round.verdicts {
-    if verdict.pair().has(story) and not tally.is_undecided(verdict) {
+    if verdict.pair().has(story) and (viewer == verdict.reader or not tally.is_undecided(verdict)) {
       found.push(Entry { id, outcome: outcome_for(tally.round, verdict, story) })
     }
   }

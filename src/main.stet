@@ -133,7 +133,7 @@ fn run(options: Options) -> Text {
       round = office.look(folder)
       reports.why(Web.of(round), commands.story_numbered(round, story))
     }
-    :history(story) => commands.show_history(office.look(folder), story)
+    :history(story) => commands.show_history(office.look(folder), caller, story)
   }
 }
 

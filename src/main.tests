@@ -1041,3 +1041,26 @@ test "a history lists a pair's opinions, even outvoted ones, only while it's dec
       """
   })
 }
+
+test "an opinion on an undecided pair is in the history for its own reader alone" with scenarios {
+  with_saved_round(1, 2, [], [(1, 2)], () => {
+    run_all(["quorum 2", "--as Eve next", "--as Eve prefer 2 1"])
+    expect said("--as Ann history 1") == """
+      1 "Ash" has 1 win and 0 losses.
+        1 "Ash" over 2 "Birch" (verdict 1, Ann)
+
+      """
+    expect said("--as Eve history 1") == """
+      1 "Ash" has 0 wins and 1 loss.
+        2 "Birch" over 1 "Ash" (verdict 2, Eve)
+
+      """
+
+    // A caller who gives no name on the shared account isn't taken for the editor.
+    nothing = "1 \"Ash\" has 0 wins and 0 losses.\n"
+    for who in ["--as Bob ", "--as Cy ", ""] { expect said("{who}history 1") == nothing }
+
+    edit_saved(`"name":"Ann","account":0`, `"name":"Ann","account":1001`)
+    expect said("--as Ann history 1") == nothing
+  })
+}

@@ -27,7 +27,7 @@ pub fn valid_verdicts(round: Round) -> List<Verdict> {
 }
 
 // An opinion on a pair for which no verdict counts.
-pub fn is_undecided(round: Round, verdict: Verdict) -> Bool {
+fn is_undecided(round: Round, verdict: Verdict) -> Bool {
   pair = Pair {
     first: min(verdict.stronger, verdict.weaker),
     second: max(verdict.stronger, verdict.weaker),
@@ -36,12 +36,13 @@ pub fn is_undecided(round: Round, verdict: Verdict) -> Bool {
   opinions(round).has(verdict) and not valid_verdicts(round).any(other => is_on(other, pair))
 }
 
-// What `history` prints.
-pub fn history(round: Round, story: Size) -> Text {
+// What `history` prints for this reader.
+pub fn history(round: Round, story: Size, viewer: Size) -> Text {
   var lines = "", wins = 0, losses = 0
   for id, verdict in round.verdicts {
     Verdict { reader, stronger, weaker, struck_by } = verdict
-    if not [stronger, weaker].has(story) or is_undecided(round, verdict) { continue }
+    if not [stronger, weaker].has(story) { continue }
+    if reader != viewer and is_undecided(round, verdict) { continue }
     lines += "  {label(round, stronger)} over {label(round, weaker)}"
       + " (verdict {id + 1}, {round.readers[reader].name})"
     if struck_by is some(striker) {
