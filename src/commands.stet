@@ -296,6 +296,22 @@ pub fn strike(edit round: Round, caller: Caller, number: Int) -> Text {
 }
 
 pub fn show_history(round: Round, caller: Caller, number: Int) -> Text {
+  // Anyone may see any story's history.
+  claim succeeds == (1 <= number <= round.stories.size)
+
+  // An opinion on an undecided pair goes only to its reader's account, and if that's shared, only
+  // to a caller who gave her name.
+  claim before reports.record(_, _, listed) {
+    every entry in listed {
+      verdict = round.verdicts[entry.id]
+      if terms.is_undecided(round, verdict) {
+        reader = round.readers[verdict.reader]
+        reader.account == caller.account
+          and (caller.name == reader.name or not terms.is_shared(round, caller.account))
+      }
+    }
+  }
+
   story = story_numbered(round, number)
   entries = history.entries(Tally.of(round), story, caller.known_reader_in(round))
   reports.record(round, story, entries)

@@ -102,6 +102,9 @@ fn run(options: Options) -> Text {
       or (last office.load returned was and terms.acts_only_as_named(was, now, options.reader))
   }
 
+  // `history` doesn't save the round.
+  claim if options.command is :history(_) { Office.save never called }
+
   folder = options.folder.path()
   caller = Caller { account: Process.identity().real_user, name: options.reader }
   match options.command {

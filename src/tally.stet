@@ -47,6 +47,8 @@ pub fn Tally.counts(self, verdict: Verdict) -> Bool {
 
 // Whether a verdict is an opinion on a pair that's undecided. With a quorum of 1, none is.
 pub fn Tally.is_undecided(self, verdict: Verdict) -> Bool {
+  claim result == terms.is_undecided(@round, verdict)
+
   @round.quorum > 1 and @round.is_opinion(verdict) and @winner(verdict.pair()) is none
 }
 

@@ -53,6 +53,14 @@ pub spec fn is_valid(round: Round, verdict: Verdict) -> Bool {
     and (round.quorum == 1 or is_decided_for(round, verdict.stronger, verdict.weaker))
 }
 
+// It's an opinion, and its pair isn't decided either way.
+pub spec fn is_undecided(round: Round, verdict: Verdict) -> Bool {
+  round.quorum > 1
+    and is_opinion(round, verdict)
+    and not is_decided_for(round, verdict.stronger, verdict.weaker)
+    and not is_decided_for(round, verdict.weaker, verdict.stronger)
+}
+
 pub spec fn is_link(round: Round, verdict: Verdict) -> Bool {
   round.verdicts.has(verdict) and is_valid(round, verdict)
 }
