@@ -85,10 +85,12 @@ test "`prefer` says where its pair stands, and then whether it closes a circle" 
 // The last account is no reader's.
 test "every story's history is the model's, whoever asks" (steps: List<Step>) {
   round = played(2, steps, each(1..=3))
+  undecided = model.undecided_opinions(round)
   for account in 0..=round.readers.size {
+    hidden = undecided.filter(verdict => verdict.reader != account)
     for story in 0..round.stories.size {
       expect show_history(round, Caller { account, name: none }, story + 1)
-        == model.history(round, story, account)
+        == model.history(round, story, hidden)
     }
   }
 }

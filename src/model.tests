@@ -26,30 +26,26 @@ pub fn valid_verdicts(round: Round) -> List<Verdict> {
   })
 }
 
-// An opinion on a pair for which no verdict counts.
-fn is_undecided(round: Round, verdict: Verdict) -> Bool {
-  pair = Pair {
-    first: min(verdict.stronger, verdict.weaker),
-    second: max(verdict.stronger, verdict.weaker),
-  }
-
-  opinions(round).has(verdict) and not valid_verdicts(round).any(other => is_on(other, pair))
+// The opinions on pairs for which no verdict counts.
+pub fn undecided_opinions(round: Round) -> List<Verdict> {
+  decided = valid_verdicts(round).map(verdict => [verdict.stronger, verdict.weaker].sorted())
+  opinions(round).filter(verdict => not decided.has([verdict.stronger, verdict.weaker].sorted()))
 }
 
-// What `history` prints for this reader.
-pub fn history(round: Round, story: Size, viewer: Size) -> Text {
+// What `history` prints for a caller from whom these verdicts are kept.
+pub fn history(round: Round, story: Size, hidden: [Verdict]) -> Text {
+  given = opinions(round)
   var lines = "", wins = 0, losses = 0
   for id, verdict in round.verdicts {
     Verdict { reader, stronger, weaker, struck_by } = verdict
-    if not [stronger, weaker].has(story) { continue }
-    if reader != viewer and is_undecided(round, verdict) { continue }
+    if not [stronger, weaker].has(story) or hidden.has(verdict) { continue }
     lines += "  {label(round, stronger)} over {label(round, weaker)}"
       + " (verdict {id + 1}, {round.readers[reader].name})"
     if struck_by is some(striker) {
       lines += " [struck by {round.readers[striker].name}]"
     } else if round.stories[stronger].is_withdrawn or round.stories[weaker].is_withdrawn {
       lines += " [a story is withdrawn]"
-    } else if not opinions(round).has(verdict) {
+    } else if not given.has(verdict) {
       lines += " [its reader is connected]"
     } else if stronger == story {
       wins += 1
