@@ -27,6 +27,7 @@ shortlist = run("shortlist")
 assert shortlist.startswith("The shortlist is settled")
 assert shortlist.count("(verdict") == (STORIES - PLACES) * PLACES
 assert run("why", 5000).count("(verdict") == PLACES
+assert run("history", 5000).startswith('5000 "s5000" has 1 win and 1 loss.\n')
 assert run("withdraw", 5000).count("back in contention") == PLACES
 assert run("reinstate", 5000).count("now excluded") == PLACES + 1
 assert run("strike", 7000).count("back in contention") == PLACES
@@ -81,6 +82,10 @@ with open("spring/round.json", "w") as file:
     json.dump(saved, file)
 
 assert "`prefer 1 " not in run("--as", "Eve", "next", "--anyway")
+own_history = run("--as", "Eve", "history", 1)
+assert own_history.startswith(f'1 "s1" has {STORIES - 1:,} wins and 0 losses.\n')
+assert own_history.count("(verdict") == STORIES - 1
+assert run("--as", "Ann", "history", 1) == '1 "s1" has 0 wins and 0 losses.\n'
 
 # Both readers have judged a chain through every story. They agree on it, and then they don't.
 chain = [{"reader": 0, "stronger": n, "weaker": n + 1} for n in range(STORIES - 1)]
