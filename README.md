@@ -40,6 +40,18 @@ The shortlist is settled: 1 story for 1 place
   3 "Cedar" over 2 "Birch" (verdict 2, Eve)
 ```
 
+`history STORY` shows what a story beat, what it lost to, and each verdict's number and reader. Anyone may
+run it, on any story. After the withdrawal, `twostories spring history 1` prints:
+
+```text
+1 "Ash" has 0 wins and 0 losses.
+  2 "Birch" over 1 "Ash" (verdict 1, Ann) [a story is withdrawn]
+```
+
+A line may be marked `[struck by NAME]`, `[a story is withdrawn]` or `[its reader is connected]`, whichever
+applies first. Only unmarked lines are wins and losses, and those include verdicts that are on a circle
+or were outvoted.
+
 `next --wait` sleeps until there's a useful pair, and `release` gives one back. `circles` shows the
 editor any verdicts that contradict each other (it takes `--wait` too), and `strike` breaks a circle.
 If the editor is connected to one of its stories, or to one on a circle that's tangled with it, the
@@ -90,7 +102,9 @@ quorum: three can always decide a pair at a quorum of 2, and five at a quorum of
 to it. With fewer, the round may be stuck until someone joins.
 
 No command shows another reader's opinion until its pair is decided, though a reader may work one out
-from what `prefer` says (see NOTES.md). They're all in round.json, which the group can read.
+from what `prefer` says (see NOTES.md). They're all in round.json, which the group can read. So until
+then `history` lists and counts an opinion only for its own reader, who needs `--as` to see it if her
+account is shared. A verdict that has a mark is no opinion, and is listed for everyone.
 
 ## Sharing the folder
 
@@ -123,6 +137,14 @@ if a chain leads from each down to the other, so circles that share a story make
 - A verdict that counts is disputed if, and only if, it lies on a circle. Each such verdict's link is
   in the editor's list, which is empty if there's none. That each circle in it closes is only tested.
 - A link is printed, for an exclusion or a circle, only if its verdict counts.
+
+**A story's history**
+- The verdicts that are picked for it are just those that were given on the story, once each and in order
+  of number, apart from other readers' opinions on undecided pairs. Each is rightly classed as a win, a
+  loss or the first mark that applies. Laying them out, and adding up the heading, are only tested.
+- An opinion on an undecided pair is picked only for a caller on its reader's account, who has given that
+  reader's name if the account is shared. That she does then get it is only tested.
+- `history` never saves the round. Once it has read the round, it refuses only an unknown number.
 
 **Whatever any command saves,** compared with the round that it read
 - A pair is dealt only if both stories are in contention and no chain joins them. Its answer may
@@ -183,7 +205,8 @@ tested.
   effort.
 - That `release` needs `--as` on a shared account, and which refusal is given when several apply.
 - Reading the command line, who may join under which name, waiting, and all that's printed. The printed
-  shortlist is read back and compared with the model.
+  shortlist is read back and compared with the model. Every story's history is compared with it too,
+  for each reader.
 - Copying manuscripts, and that clearing up after a failed `add` removes no story's own copy.
 - That a round reads back as it was saved, and that saved changes survive kills, power cuts and
   commands that run at once (in simulation, and with eight real processes). The files' modes are
