@@ -122,26 +122,34 @@ since commands take turns by `flock` and wait by `inotify`.
 
 A verdict is an *opinion* unless it's struck, one of its stories is withdrawn, or its reader has declared
 a connection to either. With a quorum of 1, every opinion *counts*. Above that, only the winning opinions
-of a decided pair do. Chains and circles are made only of verdicts that count. Two stories are *tangled*
-if a chain leads from each down to the other, so circles that share a story make one tangle.
+of a decided pair do. Chains and circles are made only of verdicts that count, and each step of one is a
+*link*. Two stories are *tangled* if a chain leads from each down to the other, so circles that share a
+story make one tangle.
+
+Three limits apply to all of these rules:
+- They're about what a command works out. That it's handed the numbers that you typed, that the changed
+  round is the one that's saved, and that its answer is printed rightly, are only tested.
+- They're about round.json, and not the manuscripts in stories/. `add` can delete files there (see
+  REVIEWS.md).
+- A reader is a name that has joined. One person on the editor's account can be several readers, and so a
+  whole quorum.
 
 **Exclusions**
 - A story that hasn't been withdrawn is left out if, and only if, enough different stories to fill
   the shortlist stand above it, each by a chain in which no verdict lies on a circle.
-- The verdicts that are returned for an exclusion are such chains themselves, with one verdict for
-  each place. Laying them out as text is only tested.
+- The verdicts that are given as an exclusion's reasons form such chains, with one link for each place.
 - Each of those links has a quorum of different readers for it, and more for it than against.
 - Above a quorum of 1, a story that only one reader has ever judged the weaker isn't excluded.
 - If any story is excluded, enough are left to fill the shortlist.
 - If the verdicts that count all agree with one ranking, no story in its top places is excluded.
-- A verdict that counts is disputed if, and only if, it lies on a circle. Each such verdict's link is
-  in the editor's list, which is empty if there's none. That each circle in it closes is only tested.
+- `circles` finds every link that lies on a circle, and finds nothing if there's no circle. That each
+  circle it lists is a closed loop is only tested.
 - A link is printed, for an exclusion or a circle, only if its verdict counts.
 
 **A story's history**
 - The verdicts that are picked for it are just those that were given on the story, once each and in order
   of number, apart from other readers' opinions on undecided pairs. Each is rightly classed as a win, a
-  loss or the first mark that applies. Laying them out, and adding up the heading, are only tested.
+  loss or the first mark that applies. Adding up the heading is only tested.
 - An opinion on an undecided pair is picked only for a caller on its reader's account, who has given that
   reader's name if the account is shared. That she does then get it is only tested.
 - `history` never saves the round. Once it has read the round, it refuses only an unknown number.
@@ -150,13 +158,13 @@ if a chain leads from each down to the other, so circles that share a story make
 - A pair is dealt only if both stories are in contention and no chain joins them. Its answer may
   become known while the reader has it.
 - Nobody is dealt a pair on which they already have an opinion.
-- No pair comes to have two readers' claims running on it, even if the clock is later set back (to
-  any time since 1970).
+- No two readers come to hold the same pair at once, unless the earlier hold has lapsed. Setting the
+  clock back (to any time since 1970) doesn't revive that hold.
 - Nobody holds a story, or gives or strikes a verdict on it, while it's withdrawn or after they've
   declared a connection to it.
 - A verdict is struck only by its own reader, or by the editor while it lies on a circle and they've
   declared no connection to any story of its tangle. They can still sway such a story's fate from
-  outside its tangle (see NOTES.md).
+  outside its tangle, or by striking while it's withdrawn (see NOTES.md).
 - On a shared account, nothing is dealt, judged, struck or declared in a reader's name unless the
   command gave that name.
 - No declaration, verdict, reader or story is dropped or altered, except that a verdict may be struck,
@@ -166,20 +174,23 @@ if a chain leads from each down to the other, so circles that share a story make
 tested.
 
 **Commands**
-- A caller joins, and acts, only as a reader of the account that the kernel reports. Readers who share
-  the editor's account can give each other's names, and can run `add`, `withdraw`, `reinstate` and
-  `quorum` as the editor without giving any.
+- A caller is only ever taken for a reader of their own Unix account. That `init` and `join` record the
+  right account is only tested. Readers who share the editor's account can give each other's names, and
+  can run `add`, `withdraw`, `reinstate` and `quorum` as the editor without giving any.
 - Only `add`, `withdraw` and `reinstate` change the stories, and they succeed only for the editor. The
   last two change just the story that's named.
 - Only `quorum` changes the quorum, and only for the editor. It takes any number from the present quorum
   to the number of readers, and no other.
-- When `next` succeeds, its caller has a pair, and no other reader has gained one or lost a running
-  claim.
-- `prefer`, `declare`, `strike`, `release`, `withdraw` and `reinstate` record what was asked for.
+- When `next` succeeds, its caller has a pair. No other reader has gained a pair, or lost one whose hold
+  hadn't lapsed.
+- `prefer`, `declare`, `strike`, `release`, `withdraw` and `reinstate` make the change that was asked for.
+  That they make no other, such as taking away someone else's pair, is proved only as far as the rules
+  above forbid it.
 - A reader can always declare a connection, and answer the pair that they hold. The editor can always
   strike a verdict on a circle, unless they're connected to a story of its tangle. On a shared account
   they have to give their name, and the disk may still fail.
-- The choice of a pair ends in "settled" if, and only if, the contenders fit in the shortlist.
+- When `next` looks for a new pair, it finds the shortlist settled if, and only if, the stories that are
+  still in contention fit in it.
 - A change takes the folder's lock before it reads the round, and succeeds only after a durable save.
   That it keeps the lock in between is only tested.
 
@@ -189,7 +200,7 @@ tested.
   library finds. A proved check confirms it each time, and the command stops without saving if it's
   wrong. That the check accepts a right ordering is only tested.
 - A saved round is refused if it has an impossible id, or if a reader holds a story that's withdrawn
-  or that they're connected to.
+  or that they're connected to. The id of whoever struck a verdict isn't checked yet (see REVIEWS.md).
 
 ## What's only tested
 
