@@ -70,3 +70,54 @@ Each of these was tried. All but the last are gaps that README.md or NOTES.md na
 - Whole rounds of up to 3,000 stories, played by one reader and then raised to quorum 2. `next` took under
   a second, or 4 s with 200 places. It took 136 s on a made-up round of 10,000 stories, 1,000 places and
   40,000 undecided opinions of the caller's, which no magazine is likely to have.
+
+## 2027-01-09, a second review, of 3b06152
+
+**No new bug was found.** The code hasn't changed since the review above, so its two bugs are still open.
+
+### For the owner to decide
+
+Each of these was tried, and none is in the list above. Those that could hurt most come first.
+
+- **A change that waits while the folder is swapped for a copy goes to the old folder, without a word.** Run
+  `flock spring sh -c 'cp -a spring new; sleep 1; mv spring old; ln -s new spring'`, and `declare 1` meanwhile.
+  That succeeds, but only old/ has the declaration, and `next` in spring deals her story 1. A verdict goes the
+  same way. It isn't counted as a breach of rule 6, since it takes someone swapping the folder, and README.md
+  doesn't say that a round can be moved under its lock.
+- **A connected reader can undo her friend's exclusion.** With 2 places, Ann declares 1, Eve prefers 2 to 1,
+  and Ann prefers 3 to 2, which excludes 1. Ann strikes her verdict, is told that 1 is back in contention, is
+  dealt the same pair, and answers the other way. README.md says only that the editor can sway such a story.
+- **A late answer can unsettle an announced shortlist, and the editor can't see it coming.** No command lists
+  who holds a pair, and a lapsed hold can be answered at any time. At quorum 2, two late answers took a settled
+  round to a stuck one. `prefer` said "That pair is undecided", but not that a story was back in contention.
+- **A reader can't pass on a pair.** After `release`, `next` deals her the same one, until the round changes. If
+  she can't open one of its manuscripts, she has to wait, or declare a connection that she can't take back.
+- **At quorum 2, reading in long sittings takes about 60% more comparisons than README.md's table says.** Six
+  readers who agree took 935 and 980 to pick 10 of 200, when each in turn read until she was given no pair. The
+  table says about 615. With sittings of 20 pairs they took 612 and 644.
+- **An editor who doesn't read keeps a round from being called stuck.** At quorum 2, Ann and Bob disagree on
+  the last pair. `shortlist` says "1 pair awaits another opinion", and not that only Eve can give it.
+- **A circle that's left to its readers makes `circles --wait` return at once,** so while it stands the editor
+  can't wait for one that she may break.
+- **A stopped command holds up every change.** With an `add` suspended, as by Ctrl-Z, `join` waits and says nothing.
+- **An empty file is taken as a manuscript.** Of two failed downloads, Yew.docx is added, and Oak.pdf "is here
+  already, as 1 "Yew"", with exit 0.
+- **`next --wait` doesn't wait for the first stories.** Before any `add`, it says that the shortlist is settled.
+
+### What was tried, and found right
+
+- What's printed, in 600 random rounds (88,000 commands) against a new model, with lapsed holds written into
+  round.json to make many circles. It checked each exclusion's tree, each link's readers, that each circle is a
+  closed loop under the right heading, and what `withdraw`, `reinstate`, `strike` and `quorum` say has changed.
+  Two wordings are loose: `prefer` says that it "closes a circle" when it only adds to a link of one, and
+  "`strike VERDICT` breaks a circle" may take several strikes if a link has a verdict to spare.
+- 1,955 runs of `add`, `prefer`, `declare` and `withdraw`, each with an error or a kill at one system call. The
+  round was always the old one or the new, with its manuscripts whole, and repeating the command finished it.
+- Up to 41 real processes using `next --wait`, as readers who disagree and have connections, on up to 1,000
+  stories and at quorums 1 to 3. Every round settled, no verdict was lost, and no `prefer` took over about 3 s.
+- Each field of a saved round set to 13 odd values. Only the known `struck_by` panic turned up.
+- A batch of 2,495 files with only 64 descriptors, whose names had some 130,000 different characters and every
+  invalid byte. A manuscript of 2.5 GB, which takes that much memory to add.
+- `next --wait` in oddly named folders, such as stories/stories, `./-x` and one that isn't UTF-8. Readers and
+  folders named like commands, and a closed standard output.
+- Again, nothing ran under a second real account.
