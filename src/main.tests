@@ -120,6 +120,64 @@ test "adding a story removes none of the editor's own files from the shelf" with
   })
 }
 
+// Every file on the machine, apart from the round's own.
+fn other_files() -> Map<Text, List<u8>> {
+  var files = scenarios.main_host().edit_disk(disk => copy disk.files)
+  files.retain((path, _) => path != "spring/round.json")
+  files
+}
+
+fn expect_refused_batch(files: Str, message: Str) {
+  before = other_files()
+  expect_failure("add {files}", 2, message)
+  expect other_files() == before
+}
+
+fn in_the_way(name: Str) -> Text {
+  "stories/{name} is in the way; move it out of the round's folder"
+}
+
+test "manuscripts that the editor has numbered and shelved herself are added as they are"
+    with scenarios {
+  with_inbox(() => {
+    _ = said("init --editor Eve --places 1")
+    for number in 1..=3 {
+      write_file("spring/stories/{number}.txt", "Story {number}\n")
+    }
+
+    before = other_files()
+    expect said("add spring/stories/1.txt spring/stories/2.txt spring/stories/3.txt")
+      == "Added 1 \"1\"\nAdded 2 \"2\"\nAdded 3 \"3\"\n"
+    expect other_files() == before
+  })
+}
+
+test "after an older round is restored, the stories that it lacks can be added from the shelf"
+    with scenarios {
+  with_round(() => {
+    backup = read_file("spring/round.json") else panic("the round has been started")
+    _ = said("add in/Elm.pdf")
+    write_file("spring/round.json", backup)
+    before = other_files()
+    expect said("add spring/stories/4.txt spring/stories/5.pdf")
+      == "4 is here already, as 4 \"Damson\"\nAdded 5 \"5\"\n"
+    expect other_files() == before
+  })
+}
+
+test "notes that have the next number block a new story, but not a duplicate or themselves"
+    with scenarios {
+  with_inbox(() => {
+    run_all(["init --editor Eve --places 1", "add in/Ash.txt in/Birch.txt"])
+    write_file("spring/stories/3.md", "My notes\n")
+    expect_refused_batch("in/Cedar.txt", in_the_way("3.md"))
+    expect said("add in/Ash.txt") == "Ash is here already, as 1 \"Ash\"\n"
+    expect said("add in/Ash.txt spring/stories/3.md in/Cedar.txt")
+      == "Ash is here already, as 1 \"Ash\"\nAdded 3 \"3\"\nAdded 4 \"Cedar\"\n"
+    expect read_file("spring/stories/3.md") == "My notes\n"
+  })
+}
+
 // Each manuscript's text is its title. Gone.txt doesn't exist.
 table Submission | title: Str | extension: Str {
   fir            | "Fir"      | ".txt"
