@@ -20,18 +20,24 @@ claim before Office.save(_, now) inside Office.change, office.start {
 }
 
 claim never uses Office.is_free_for except [office.start]
-claim never uses io.Folder.save except [Office.save, Office.shelve]
+claim never uses io.Folder.save except [Office.save]
 
-// Nothing else writes, renames or removes a file, so the round can't change by another route.
+// The round's is the only file that's ever replaced.
+claim before io.Folder.save(_, path) { path == "round.json" }
+
+// Nothing else removes, renames or writes to a file that's there already. So no manuscript is
+// destroyed, and the round can't change by another route.
 claim never uses files except [
   files.read,
+  io.File.sync,
   io.Folder.open_or_create,
   io.Folder.open_to_edit,
   io.Folder.lock,
+  io.Folder.make_folders,
+  io.Folder.save,
+  io.Folder.save_new,
+  io.Folder.sync,
   file_details.set_metadata,
-  Office.save,
-  Office.make_room,
-  Office.shelve,
 ]
 
 // Only the editor's commands change the stories or the quorum.

@@ -232,6 +232,74 @@ test "whichever batches fail, a story's number is on its own manuscript and no o
   })
 }
 
+// The name of the first file that stands where this batch's copies would go, in a round whose
+// stories have these texts. Each of the batch's files is an extension and a text.
+fn first_in_the_way(known: [Text], batch: [(Text, Text)]) -> Text? {
+  var texts = copy known
+  for file in batch {
+    if texts.has(file.1) { continue }
+    texts.push(file.1)
+    if copies_of(texts.size).first_where(found => found != file) is some((extension, _)) {
+      return "{texts.size}{extension}"
+    }
+  }
+
+  none
+}
+
+// These follow a round of eight stories, where 9 comes before 10 by number but not by name.
+type NearbyNumber = Int where 8 <= it <= 11
+
+table Ending | text: Str    | extension: Str {
+  bare       | ""           | ""
+  pdf        | ".pdf"       | ".pdf"
+  txt        | ".txt"       | ".txt"
+  notes      | ".notes.txt" | ".txt"
+}
+
+// A file that's named by a number, and whose text is that of a story with some number.
+data Paper { is_shelved: Bool, number: NearbyNumber, ending: Ending, story: NearbyNumber }
+
+type Papers = List<Paper> where it.size <= 4
+
+fn Paper.path(self) -> Text {
+  "{if @is_shelved { "spring/stories" } else { "in" }}/{@number}{@ending.text}"
+}
+
+test "whatever is on the shelf, a batch is added or refused, and every file keeps its bytes" (
+  strays: Papers,
+  batch: Papers,
+) with scenarios {
+  if batch.is_empty() { return }
+  with_inbox(() => {
+    var texts = List.filled_by(8, id => "Story {id + 1}")
+    for id, text in texts { write_file("in/first/{id}.md", text) }
+    run_all([
+      "init --editor Eve --places 1",
+      "add {List.filled_by(8, id => "in/first/{id}.md").join(" ")}",
+    ])
+
+    for paper in strays + batch { write_file(paper.path(), "Story {paper.story}") }
+    paths = batch.map(paper => paper.path()).join(" ")
+    files = batch.filter_map(paper => ("{paper.ending.extension}", try read_file(paper.path())))
+    if first_in_the_way(texts, files) is some(name) {
+      expect_refused_batch(paths, in_the_way(name))
+      return
+    }
+
+    var expected = other_files()
+    for (extension, text) in files {
+      if texts.has(text) { continue }
+      texts.push(text)
+      _ = expected.get_or_insert("spring/stories/{texts.size}{extension}", copy text.bytes)
+    }
+
+    _ = said("add {paths}")
+    expect other_files() == expected
+    expect said("stories").lines().size == texts.size
+  })
+}
+
 test "nobody can act as a reader on another account" with scenarios {
   with_round(() => {
     edit_saved(`"account":0`, `"account":1001`)
