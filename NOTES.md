@@ -25,6 +25,7 @@
 12. Every line of a story's history is a verdict that was really given, with its own number and reader.
 13. The counts in a history's heading agree with the lines below it.
 14. `history` changes nothing in the round.
+15. `add` never destroys or alters a manuscript, or any other file that someone put in the folder.
 
 ## Other rules
 - The shortlist has no order, so two stories that are both sure of a place aren't compared.
@@ -63,7 +64,14 @@
   again, and both versions may take a place unless the editor withdraws the old one.
 - A manuscript with the same bytes as an earlier one isn't added, even if that one was withdrawn.
 - An `add` that's refused copies nothing. One that's cut short, by a crash or a failing disk, may leave
-  copies in stories/, and a later `add` removes those whose numbers it may need.
+  copies in stories/. They serve if it's repeated, and may be in the way of another batch.
+- Of the files that are in the way, `add` names the first by number and then by name. A link, a pipe or a
+  folder is in the way like any file, and never serves as a copy. An extension is letters and digits after
+  the last dot, so 3, 3.md and 03.md have the number 3, and 3.notes.txt and 3.md~ have none.
+- A file that serves as a copy keeps its bytes and its date, but gets a copy's mode and the readers' group.
+  A colleague's, which the editor can't change, serves only if the readers can already read it. If they
+  can't get into stories/, that's opened to them too.
+- If a manuscript changes between being numbered and being copied, `add` stops and adds none of the batch.
 - A withdrawn story's manuscript stays in the folder. If it's reinstated, its verdicts count again.
 - `next` and `stories` show no standings, but any reader may run `shortlist` or `history`.
 

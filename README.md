@@ -52,6 +52,11 @@ A line may be marked `[struck by NAME]`, `[a story is withdrawn]` or `[its reade
 applies first. Only unmarked lines are wins and losses, and those include verdicts that are on a circle
 or were outvoted.
 
+`add` copies each manuscript into the round's stories/ folder, under its number, and destroys nothing. If a
+file there has a number that the batch would give out, the whole batch is refused until you move it. But
+one that has the very name and bytes of the copy serves as that copy. So you can repeat an `add` that was
+interrupted, or add files that you've numbered and put there yourself, if you name them in order of number.
+
 `next --wait` sleeps until there's a useful pair, and `release` gives one back. `circles` shows the
 editor any verdicts that contradict each other (it takes `--wait` too), and `strike` breaks a circle.
 If the editor is connected to one of its stories, or to one on a circle that's tangled with it, the
@@ -129,8 +134,7 @@ story make one tangle.
 Three limits apply to all of these rules:
 - They're about what a command works out. That it's handed the numbers that you typed, that the changed
   round is the one that's saved, and that its answer is printed rightly, are only tested.
-- They're about round.json, and not the manuscripts in stories/. `add` can delete files there (see
-  REVIEWS.md).
+- Apart from the rule that no file is destroyed, they're about round.json, and not the manuscripts.
 - A reader is a name that has joined. One person on the editor's account can be several readers, and so a
   whole quorum.
 
@@ -174,6 +178,8 @@ Three limits apply to all of these rules:
 tested.
 
 **Commands**
+- No command removes, renames, replaces or writes to a file that's already there, apart from round.json
+  and the hidden drafts that a save makes for itself. Whose mode and group it changes is only tested.
 - A caller is only ever taken for a reader of their own Unix account. That `init` and `join` record the
   right account is only tested. Readers who share the editor's account can give each other's names, and
   can run `add`, `withdraw`, `reinstate` and `quorum` as the editor without giving any.
@@ -218,7 +224,8 @@ tested.
 - Reading the command line, who may join under which name, waiting, and all that's printed. The printed
   shortlist is read back and compared with the model. Every story's history is compared with it too,
   for each reader.
-- Copying manuscripts, and that clearing up after a failed `add` removes no story's own copy.
+- Copying manuscripts, which files are in the way of a batch, and that one which serves as a copy is
+  readable and durable.
 - That a round reads back as it was saved, and that saved changes survive kills, power cuts and
   commands that run at once (in simulation, and with eight real processes). The files' modes are
   tested, but no test runs under a second real account.

@@ -1,7 +1,7 @@
 // What each command does to the round, and what it then says. People count from 1 where ids count
 // from 0, and their numbers are checked here.
 import ./history
-import ./manuscripts
+import ./manuscripts { Manuscript }
 import ./office { Office }
 import ./pairing
 import ./preferences { Web }
@@ -84,25 +84,23 @@ pub fn add(edit round: Round, caller: Caller, office: Office, files: [Path]) -> 
 
   caller.check_is_editor(round)
 
-  // A batch that has a wrong name in it is refused before the readers can see any of it.
-  for file in files { manuscripts.check(file) }
-  office.make_room(round, files.size)
-
-  var said = "", by_digest = Map<Text, Size>()
+  // The whole batch is numbered before any of it is copied, since that may show a reason to refuse.
+  var said = "", by_digest = Map<Text, Size>(), batch = Map<Int, Manuscript>()
   for id, story in round.stories { by_digest[story.digest] = id }
   for file in files {
-    manuscript = manuscripts.load(file, round.stories.size)
+    manuscript = manuscripts.examine(file, round.stories.size)
     if by_digest.get(manuscript.story.digest) is some(id) {
       said += "{manuscript.story.title} is here already, as {reports.listing(round, id)}\n"
       continue
     }
 
-    office.shelve(manuscript)
     id = round.add_story(manuscript.story)
     by_digest[manuscript.story.digest] = id
+    batch[id] = manuscript
     said += "Added {story_label(round, id)}\n"
   }
 
+  office.shelve(batch)
   said
 }
 

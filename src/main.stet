@@ -216,6 +216,7 @@ fn describe_trouble(trouble: Trouble) -> Text {
     :no_round => "that folder has no round; `init` starts one"
     :in_use => "a round needs a folder that's new or empty"
     :damaged(cause) => "the round's file is damaged, and has been left as it is: {cause}"
+    :in_the_way(path) => "{path} is in the way; move it out of the round's folder"
   }
 }
 

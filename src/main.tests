@@ -210,6 +210,11 @@ test "whichever batches fail, a story's number is on its own manuscript and no o
 
     for batch in batches {
       before = List.filled_by(3, id => copies_of(id + 1))
+      obstacle = first_in_the_way(
+        said("stories").lines().filter_map(line => "{try line.split('"').get(1)}"),
+        batch.files.map(file => ("{file.extension}", "{file.title}")),
+      )
+
       if batch.disk_fails_after is some(syncs) {
         scenarios.set_disk_fault(:error_after(syncs), optional: true)
       }
@@ -219,6 +224,9 @@ test "whichever batches fail, a story's number is on its own manuscript and no o
       scenarios.set_disk_fault(:ok)
       if batch.files.has(:gone) {
         expect List.filled_by(3, id => copies_of(id + 1)) == before
+      } else if obstacle is some(name) {
+        expect ended.exit_code == 2 and List.filled_by(3, id => copies_of(id + 1)) == before
+        if batch.disk_fails_after is none { expect ended.stderr.contains(in_the_way(name)) }
       } else if batch.disk_fails_after is none {
         expect ended.exit_code == 0
       }
@@ -565,6 +573,61 @@ test "a late declaration lifts the exclusions that rested on the reader's say" w
 
 test "whatever fails, a story is added with its manuscript or not at all" with scenarios {
   with_round(() => check_all_or_nothing("spring add in/Elm.pdf", reads: ["spring stories"]))
+}
+
+test "whatever fails, a copy that was on the shelf already is kept, and serves" with scenarios {
+  with_round(() => {
+    write_file("spring/stories/5.txt", "f")
+    check_all_or_nothing("spring add spring/stories/5.txt in/Elm.pdf", reads: ["spring stories"])
+  })
+}
+
+test "a copy that hadn't reached the disk survives a power cut once it serves" with scenarios {
+  with_round(() => {
+    machine = scenarios.main_host()
+    machine.run_function(() => io.save("spring/stories/5.pdf", "e", durable: false) catch e {
+      panic("the disk works")
+    })
+
+    expect said("add in/Elm.pdf") == "Added 5 \"Elm\"\n"
+    machine.edit_disk(disk => disk.restart(each(0..10)))
+    expect read_file("spring/stories/5.pdf") == "e"
+  })
+}
+
+test "a colleague's file serves as a copy only if the readers can already read it" with scenarios {
+  with_inbox(() => {
+    machine = scenarios.main_host()
+    machine.edit_disk(disk => { disk.user = 1001 })
+    run_all(["init --editor Eve --places 1", "add in/Ash.txt"])
+    mode = each(0o664, 0o604)
+    machine.edit_disk(disk => { disk.user = 0 })
+    write_file("spring/stories/2.pdf", "e")
+    machine.run_function(() => {
+      folder = io.Folder.open_to_edit("spring") catch _ { panic("the round has been started") }
+      file_details.set_metadata(folder, "stories/2.pdf", mode: mode, user: 1002) catch _ {
+        panic("root can give a file away")
+      }
+    })
+
+    machine.edit_disk(disk => { disk.user = 1001 })
+    if mode == 0o664 {
+      expect said("add in/Elm.pdf") == "Added 2 \"Elm\"\n"
+    } else {
+      expect_refused_batch("in/Elm.pdf", "spring/stories/2.pdf: access is denied")
+    }
+  })
+}
+
+test "a manuscript that changes while its batch is being copied isn't added" with scenarios {
+  with_round(() => {
+    scenarios.set_disk_fault(:slow(1s))
+    adding = start_command("spring add in/Elm.pdf")
+    scenarios.wait(500ms)
+    write_file("in/Elm.pdf", "revised")
+    expect adding.wait_for_exit(1m) == 2
+    expect read_file("spring/stories/5.pdf") is none and not said("stories").contains("Elm")
+  })
 }
 
 test "a withdrawal lifts the exclusions that depended on the story, and can be undone"

@@ -3,29 +3,40 @@ import codec
 import file_details
 import io
 import printf
-import sha256
+import sha256 { Sha256 }
 import ./round { Name, Story, StoryId }
 
 // Where the shared folder keeps its copies.
 pub const folder = "stories"
 
-pub data Manuscript { story: Story, contents: List<u8> }
+// It doesn't hold its contents, so that a batch needn't fit in memory.
+pub data Manuscript { story: Story, source: Path }
 
 // `id` is the one that the story will have if it's added.
-pub fn load(path: Path, id: StoryId) -> Manuscript {
+pub fn examine(path: Path, id: StoryId) -> Manuscript {
   file = file_details.open_regular_file(path)
-  contents = file.read_all()
   story = Story {
     title: title_of(file),
     file: "{folder}/{id + 1}{title_and_extension(file.name).1}",
-    digest: codec.hex(sha256.sha256(contents)),
+    digest: digest_of(file),
   }
 
-  Manuscript { story, contents }
+  Manuscript { story, source: path }
 }
 
-// Fails if `load` would refuse the file, but doesn't read it.
-pub fn check(path: Path) { _ = title_of(file_details.open_regular_file(path)) }
+// Fails if the file has changed since it was examined.
+pub fn Manuscript.contents(self) -> List<u8> {
+  file = file_details.open_regular_file(@source)
+  contents = file.read_all()
+  if codec.hex(sha256.sha256(contents)) != @story.digest { fail file.error(:changed) }
+  contents
+}
+
+pub fn digest_of(file: io.File) -> Text {
+  var hash = Sha256.new()
+  file.read_with(chunk => hash.add(chunk))
+  codec.hex(hash.digest())
+}
 
 fn title_of(file: io.File) -> Name {
   title = title_and_extension(file.name).0

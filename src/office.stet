@@ -6,16 +6,23 @@ import file_watch
 import io
 import json
 import tasks
-import unix { ProcessControl }
+import unix { Metadata, ProcessControl }
 import ./manuscripts { Manuscript }
 import ./round { Round }
 
 const round_file = "round.json"
 
+// The readers may read the copies, and only the editor may change them.
+const shelf_mode = 0o750
+const copy_mode = 0o640
+
+// With this bit, a folder's new files belong to its group and not their maker's.
+const set_group_id = 0o2000
+
 // A timer doesn't follow the date when that's reset or the machine sleeps, so waiters look again.
 const longest_wait = 10m
 
-pub type Trouble = no_round | in_use | damaged(json.Error)
+pub type Trouble = no_round | in_use | damaged(json.Error) | in_the_way(path: Text)
 
 // An io.Folder follows no links, so one reader can't plant one to redirect another's writes.
 pub type Office { folder: io.Folder }
@@ -27,8 +34,7 @@ pub fn start(path: Path, round: Round) {
   _lock = office.folder.lock()
   if not office.is_free_for(round) { fail Trouble.in_use }
 
-  // With the set-group-ID bit, new files belong to the folder's group and not their maker's.
-  file_details.set_metadata(office.folder, mode: 0o2770)
+  file_details.set_metadata(office.folder, mode: set_group_id | 0o770)
   office.save(round)
 }
 
@@ -61,22 +67,66 @@ pub fn Office.change<R: Owned, E>(self, apply: fn(edit Round) -> R fails E) -> R
   outcome
 }
 
-// Readies the shelf for the round's next `count` stories. A batch that was cut short may have left
-// copies with their numbers, which `shelve` wouldn't replace if they have other extensions.
-pub fn Office.make_room(self, round: Round, count: Size) {
-  @folder.make_folders(manuscripts.folder, mode: 0o750)
-  for name in @folder.list_names(manuscripts.folder) {
-    id = manuscripts.id_of_copy(name) else continue
-    if not round.stories.size <= id < round.stories.size + count { continue }
-    path = "{manuscripts.folder}/{name}"
-    if @folder.stat(path)?.kind == :file { @folder.remove(path) }
+// Gives each of these new stories its copy, by id. Call this inside `change`, so that the copies
+// are on the disk before the round names them.
+pub fn Office.shelve(self, batch: Map<Int, Manuscript>) {
+  @folder.make_folders(manuscripts.folder, mode: shelf_mode)
+  found = @find_copies(batch)
+  if not found.is_empty() { @adopt(found.keys()) }
+  for _, manuscript in batch {
+    if found.has(manuscript.story.file) { continue }
+    @folder.save_new(manuscript.story.file, manuscript.contents(), mode: copy_mode)
   }
 }
 
-// Call this inside `change`, after `make_room`, so that the copy is on the disk before the round
-// names it.
-pub fn Office.shelve(self, manuscript: Manuscript) {
-  @folder.save(manuscript.story.file, manuscript.contents, mode: 0o640)
+// The paths of the batch's copies that are on the shelf already. It fails if anything else there
+// has one of the batch's numbers.
+fn Office.find_copies(self, batch: Map<Int, Manuscript>) -> Set<Text> {
+  numbered = @folder.list_names(manuscripts.folder)
+    .filter_map(name => (try manuscripts.id_of_copy(name), "{manuscripts.folder}/{name}"))
+
+  var found = Set<Text>()
+  for (id, path) in numbered.sorted() {
+    manuscript = batch.get(id) else continue
+    is_copy = path == manuscript.story.file
+      and @folder.stat(path)?.kind == :file
+      and manuscripts.digest_of(@folder.open(path)) == manuscript.story.digest
+    if not is_copy { fail Trouble.in_the_way(path) }
+    found.add(path)
+  }
+
+  found
+}
+
+// Makes these files as readable and durable as a new copy. The editor may have put them there
+// herself, and made the shelf too.
+fn Office.adopt(self, paths: [Text]) {
+  group = file_details.metadata_of(@folder).group
+  shelf = @folder.subfolder(manuscripts.folder)
+  if not lets_group(file_details.metadata_of(shelf), group, read_access | search_access) {
+    file_details.set_metadata(shelf, mode: set_group_id | shelf_mode, group: group)
+  }
+
+  for path in paths {
+    file = @folder.open(path)
+    file_details.set_metadata(file, mode: copy_mode, group: group) catch e {
+      // Only its owner can do that, but a colleague's file will serve if the readers can read it.
+      is_readable = lets_group(file_details.metadata_of(file), group, read_access)
+      if e.reason is not :denied or not is_readable { fail e }
+    }
+
+    file.sync()
+  }
+
+  shelf.sync()
+}
+
+const read_access = 0o4
+const search_access = 0o1
+
+fn lets_group(file: Metadata, group: Int, access: Int) -> Bool {
+  granted = if file.group == group { file.mode >> 3 } else { file.mode }
+  granted & access == access
 }
 
 // Calls `attempt` until it returns something. In between, it holds no lock, and sleeps until

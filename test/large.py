@@ -15,6 +15,15 @@ run("init", "--editor", "Eve", "--places", PLACES)
 with open("spring/round.json") as file:
     saved = json.load(file)
 
+# The editor has numbered and shelved every manuscript herself.
+os.mkdir("spring/stories")
+shelved = [f"spring/stories/{n}.txt" for n in range(1, STORIES + 1)]
+for path in shelved:
+    with open(path, "w") as file:
+        file.write(path)
+
+assert run("add", *shelved).count("Added") == STORIES
+
 # One chain runs through every story but the last.
 saved["stories"] = [{"title": f"s{n}", "file": f"stories/{n}", "digest": str(n)} for n in range(1, STORIES + 1)]
 saved["verdicts"] = [{"reader": 0, "stronger": n, "weaker": n + 1} for n in range(STORIES - 2)]
