@@ -71,6 +71,7 @@
 - A file that serves as a copy keeps its bytes and its date, but gets a copy's mode and the readers' group.
   A colleague's, which the editor can't change, serves only if the readers can already read it. If they
   can't get into stories/, that's opened to them too.
+- A command that changes nothing, such as adding only duplicates, leaves round.json with the same bytes.
 - If a manuscript changes between being numbered and being copied, `add` stops and adds none of the batch.
 - A withdrawn story's manuscript stays in the folder. If it's reinstated, its verdicts count again.
 - `next` and `stories` show no standings, but any reader may run `shortlist` or `history`.

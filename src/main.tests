@@ -178,6 +178,15 @@ test "notes that have the next number block a new story, but not a duplicate or 
   })
 }
 
+test "a batch that adds no story leaves even the round's file as it was written" with scenarios {
+  with_round(() => {
+    edit_saved(`"places":2`, `"places": 2`)
+    before = read_file("spring/round.json")
+    expect said("add in/Ash.txt") == "Ash is here already, as 1 \"Ash\"\n"
+    expect read_file("spring/round.json") == before
+  })
+}
+
 // Each manuscript's text is its title. Gone.txt doesn't exist.
 table Submission | title: Str | extension: Str {
   fir            | "Fir"      | ".txt"

@@ -61,9 +61,10 @@ pub fn Office.change<R: Owned, E>(self, apply: fn(edit Round) -> R fails E) -> R
   claim if succeeds { Office.save returned _ }
 
   _lock = @folder.lock()
-  var round = load(@folder)
+  before = load(@folder)
+  var round = copy before
   outcome = apply(edit round)
-  @save(round)
+  @save(round, is_unchanged: round == before)
   outcome
 }
 
@@ -153,8 +154,11 @@ fn load(folder: io.Folder) -> Round {
   json.decode_saved<Round>(saved) catch e { fail Trouble.damaged(e) }
 }
 
-fn Office.save(self, round: Round) {
+// An unchanged round keeps its bytes. It's still saved, since the command may be repeating one that
+// was cut short before its save was durable.
+fn Office.save(self, round: Round, is_unchanged: Bool = false) {
   claim if succeeds { io.Folder.save(path: round_file, durable: true) returned _ }
 
-  @folder.save(round_file, json.encode(round))
+  contents = if is_unchanged { @folder.read(round_file) } else { json.encode(round).into_bytes() }
+  @folder.save(round_file, contents)
 }
