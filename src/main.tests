@@ -1262,3 +1262,37 @@ test "an opinion on an undecided pair is in the history for its own reader alone
     expect said("--as Ann history 1") == nothing
   })
 }
+
+test "a withdrawal doesn't show a reader the opinion on a pair that she may yet be dealt"
+    with scenarios {
+  with_saved_round(1, 2, [], [(2, 1)], () => {
+    run_all(["quorum 2", "withdraw {each(1, 2)}"])
+    nothing = "1 \"Ash\" has 0 wins and 0 losses.\n"
+    for who in ["--as Bob ", "--as Eve ", ""] { expect said("{who}history 1") == nothing }
+    expect said("--as Ann history 1")
+      == nothing + "  2 \"Birch\" over 1 \"Ash\" (verdict 1, Ann) [a story is withdrawn]\n"
+  })
+}
+
+test "a withdrawn story's history still has its decided pairs, and verdicts that are no opinions"
+    with scenarios {
+  verdicts = [
+    `{"reader":1,"stronger":1,"weaker":0}`,
+    `{"reader":1,"stronger":2,"weaker":1}`,
+    `{"reader":0,"stronger":2,"weaker":1}`,
+    `{"reader":0,"stronger":1,"weaker":3}`,
+  ]
+  with_record(verdicts, `{"reader":0,"story":3}`, () => {
+    run_all(["quorum 2", "withdraw 2"])
+    heading = "2 \"Birch\" has 0 wins and 0 losses.\n"
+    for_anyone = """
+        3 "Cedar" over 2 "Birch" (verdict 2, Ann) [a story is withdrawn]
+        3 "Cedar" over 2 "Birch" (verdict 3, Eve) [a story is withdrawn]
+        2 "Birch" over 4 "Elm" (verdict 4, Eve) [a story is withdrawn]
+
+      """
+    for_ann = "  2 \"Birch\" over 1 \"Ash\" (verdict 1, Ann) [a story is withdrawn]\n"
+    expect said("--as Bob history 2") == heading + for_anyone
+    expect said("--as Ann history 2") == heading + for_ann + for_anyone
+  })
+}
