@@ -207,6 +207,11 @@ pub fn withdraw(edit round: Round, caller: Caller, number: Int) -> Text {
 
   claim terms.changes_no_other_story(old round, round, number - 1)
 
+  // What was hidden stays so.
+  claim every verdict in round.verdicts {
+    if terms.is_secret(old round, verdict) { terms.is_secret(round, verdict) }
+  }
+
   caller.check_is_editor(round)
   story = story_numbered(round, number)
   before = copy round
@@ -297,12 +302,12 @@ pub fn show_history(round: Round, caller: Caller, number: Int) -> Text {
   // Anyone may see any story's history.
   claim succeeds == (1 <= number <= round.stories.size)
 
-  // An opinion on an undecided pair goes only to its reader's account, and if that's shared, only
-  // to a caller who gave her name.
+  // Whatever has been withdrawn, an opinion on an undecided pair goes only to its reader's account,
+  // and if that's shared, only to a caller who gave her name.
   claim before reports.record(_, _, listed) {
     every entry in listed {
       verdict = round.verdicts[entry.id]
-      if terms.is_undecided(round, verdict) {
+      if terms.is_secret(round, verdict) {
         reader = round.readers[verdict.reader]
         reader.account == caller.account
           and (caller.name == reader.name or not terms.is_shared(round, caller.account))

@@ -142,12 +142,14 @@ fn is_decided(round: Round, pair: Pair) -> Bool {
 
 type FewSteps = List<Step> where it.size <= 20
 
-test "while a pair is undecided, a reader sees the same whichever way another's opinion went" (
+// Another reader judges the pair after these steps, and then these stories are withdrawn.
+fn expect_no_sign_of_opinion(
   places: FewPlaces,
-  steps: FewSteps,
+  steps: [Step],
   reader: SomeReader,
   a: SomeStory,
   b: SomeStory,
+  withdrawn: [SomeStory],
 ) {
   if a == b { return }
   var one_way = played(places, steps, each(2, 3)), other_way = copy one_way
@@ -156,8 +158,34 @@ test "while a pair is undecided, a reader sees the same whichever way another's 
   judge(edit other_way, b, a, another)
   if is_decided(one_way, pair) or is_decided(other_way, pair) { return }
 
+  for story in withdrawn {
+    one_way.withdraw(story)
+    other_way.withdraw(story)
+  }
+
   (seen, seen_instead) = (seen_by(reader, one_way, pair), seen_by(reader, other_way, pair))
   for at, text in seen {
     expect text is none or seen_instead[at] is none or text == seen_instead[at]
   }
+}
+
+test "while a pair is undecided, a reader sees the same whichever way another's opinion went" (
+  places: FewPlaces,
+  steps: FewSteps,
+  reader: SomeReader,
+  a: SomeStory,
+  b: SomeStory,
+) {
+  expect_no_sign_of_opinion(places, steps, reader, a, b, withdrawn: [])
+}
+
+test "a reader sees the same whichever way a hidden opinion went, whatever is then withdrawn" (
+  places: FewPlaces,
+  steps: FewSteps,
+  reader: SomeReader,
+  a: SomeStory,
+  b: SomeStory,
+  withdrawn: FewStories,
+) {
+  expect_no_sign_of_opinion(places, steps, reader, a, b, withdrawn)
 }

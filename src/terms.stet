@@ -61,6 +61,22 @@ pub spec fn is_undecided(round: Round, verdict: Verdict) -> Bool {
     and not is_decided_for(round, verdict.weaker, verdict.stronger)
 }
 
+// The two rounds have the same record, though they may not have the same stories withdrawn.
+pub spec fn are_alike_but_for_withdrawals(one: Round, other: Round) -> Bool {
+  one.quorum == other.quorum
+    and one.stories.size == other.stories.size
+    and one.readers == other.readers
+    and one.connections == other.connections
+    and one.verdicts == other.verdicts
+}
+
+// It's an opinion on an undecided pair, or would be if other stories were withdrawn, or none.
+pub spec fn is_secret(round: Round, verdict: Verdict) -> Bool {
+  any other: Round {
+    are_alike_but_for_withdrawals(round, other) and is_undecided(other, verdict)
+  }
+}
+
 pub spec fn is_link(round: Round, verdict: Verdict) -> Bool {
   round.verdicts.has(verdict) and is_valid(round, verdict)
 }
