@@ -1,12 +1,7 @@
 # Notes
 
 ## Open questions
-- **Should `history` show other readers' opinions on an undecided pair?** Its ticket asks for every verdict
-  on the story, but rule 11 forbids showing those, and the ticket doesn't lift it. So here they're left
-  out, of the counts too, even for the editor. To show them, rule 11 would have to change.
-- **Should `history` also hide a verdict that reinstating a story would make such an opinion?** A verdict
-  on a withdrawn story is no opinion, so here it's listed with its mark, as the ticket asks. But if the
-  story is then reinstated, a reader may be dealt that pair having seen it.
+None.
 
 ## Rules that must always hold
 1. No story is excluded unless enough others to fill the shortlist stand above it, each by a chain of
@@ -26,6 +21,7 @@
 13. The counts in a history's heading agree with the lines below it.
 14. `history` changes nothing in the round.
 15. `add` never destroys or alters a manuscript, or any other file that someone put in the folder.
+16. Withdrawing a story shows no reader an opinion that was hidden from her.
 
 ## Other rules
 - The shortlist has no order, so two stories that are both sure of a place aren't compared.
@@ -98,7 +94,7 @@ It starts at 1, where none of the rules after the first applies.
 - `prefer` says that a pair is undecided even if its reader can work out another's opinion from that. She
   may still strike hers, and be dealt the pair again.
 - `history` lists and counts an opinion on an undecided pair only for the reader who gave it, and gives
-  nobody else a sign of it. On a shared account she has to name herself with `--as`. A caller who isn't
-  known as a reader isn't refused, and sees what everyone may.
+  nobody else a sign of it, not even the editor. On a shared account she has to name herself with `--as`.
+  A caller who isn't known as a reader isn't refused, and sees what everyone may.
 - A story is "still excluded, by other verdicts" if any winning opinion that was shown behind its
   exclusion has stopped counting, even if that pair is still decided.

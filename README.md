@@ -109,7 +109,8 @@ to it. With fewer, the round may be stuck until someone joins.
 No command shows another reader's opinion until its pair is decided, though a reader may work one out
 from what `prefer` says (see NOTES.md). They're all in round.json, which the group can read. So until
 then `history` lists and counts an opinion only for its own reader, who needs `--as` to see it if her
-account is shared. A verdict that has a mark is no opinion, and is listed for everyone.
+account is shared. The same goes for a verdict that would be such an opinion once its stories were
+reinstated, which she sees marked `[a story is withdrawn]`. Any other verdict is listed for everyone.
 
 ## Sharing the folder
 
@@ -152,10 +153,12 @@ Three limits apply to all of these rules:
 
 **A story's history**
 - The verdicts that are picked for it are just those that were given on the story, once each and in order
-  of number, apart from other readers' opinions on undecided pairs. Each is rightly classed as a win, a
-  loss or the first mark that applies. Adding up the heading is only tested.
-- An opinion on an undecided pair is picked only for a caller on its reader's account, who has given that
-  reader's name if the account is shared. That she does then get it is only tested.
+  of number, apart from other readers' hidden ones. Each is rightly classed as a win, a loss or the first
+  mark that applies. Adding up the heading is only tested.
+- A verdict is *hidden* if it's an opinion on an undecided pair, or would be once its stories were
+  reinstated. It's picked only for a caller on its reader's account, who has given that reader's name if
+  the account is shared. That she does then get it is only tested.
+- A verdict that was hidden before a `withdraw` is still hidden after it.
 - `history` never saves the round. Once it has read the round, it refuses only an unknown number.
 
 **Whatever any command saves,** compared with the round that it read
@@ -217,7 +220,7 @@ tested.
 - That `shortlist` calls a round stuck just when it is, which pair it names, and how many it says await
   an opinion (against the model). So too whose a message says that a circle is.
 - That no other output shows an opinion on an undecided pair. The test reverses one, and compares
-  what each command then says to another reader.
+  what each command then says to another reader, with and without withdrawals.
 - That the pair favors stories that the reader knows, and that readers who agree finish, with little
   effort.
 - That `release` needs `--as` on a shared account, and which refusal is given when several apply.

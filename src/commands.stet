@@ -9,7 +9,6 @@ import ./reports { story_label, verdict_label }
 import ./round {
   Account, Connection, Hold, Name, Pair, Reader, ReaderId, Round, StoryId, Verdict, editor,
 }
-import ./tally { Tally }
 import ./terms
 
 pub type Mistake =
@@ -316,6 +315,6 @@ pub fn show_history(round: Round, caller: Caller, number: Int) -> Text {
   }
 
   story = story_numbered(round, number)
-  entries = history.entries(Tally.of(round), story, caller.known_reader_in(round))
+  entries = history.entries(round, story, caller.known_reader_in(round))
   reports.record(round, story, entries)
 }

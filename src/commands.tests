@@ -85,7 +85,9 @@ test "`prefer` says where its pair stands, and then whether it closes a circle" 
 // The last account is no reader's.
 test "every story's history is the model's, whoever asks" (steps: List<Step>) {
   round = played(2, steps, each(1..=3))
-  undecided = model.undecided_opinions(round)
+  var reinstated = copy round
+  for story in 0..round.stories.size { reinstated.reinstate(story) }
+  undecided = model.undecided_opinions(reinstated)
   for account in 0..=round.readers.size {
     hidden = undecided.filter(verdict => verdict.reader != account)
     for story in 0..round.stories.size {

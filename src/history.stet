@@ -1,6 +1,6 @@
 // Picks out the verdicts on one story, and says what each comes to.
 import ./round { ReaderId, Round, StoryId, Verdict, VerdictId }
-import ./tally { Tally }
+import ./tally { Tally, have_same_support }
 import ./terms
 
 // A verdict is a win or a loss for the story, or else has a reason to be neither.
@@ -23,27 +23,49 @@ spec fn is_true_entry(round: Round, story: StoryId, entry: Entry) -> Bool {
 }
 
 // An opinion on an undecided pair is for its own reader alone. For anyone else it's left out whole,
-// since even a line that named no winner could tell them that it goes against their own.
-pub fn entries(tally: Tally, story: StoryId, viewer: ReaderId?) -> List<Entry> {
+// since even a line that named no winner could tell them that it goes against their own. That holds
+// while one of its stories is withdrawn too, since the pair may yet be dealt.
+pub fn entries(round: Round, story: StoryId, viewer: ReaderId?) -> List<Entry> {
   // Each entry is a verdict that was given, and they're in order of number with none twice.
-  claim every entry in result { is_true_entry(tally.round, story, entry) }
+  claim every entry in result { is_true_entry(round, story, entry) }
   claim every at in 1..result.size { result[at - 1].id < result[at].id }
 
-  // Every verdict on the story is there, unless it's another's opinion on an undecided pair.
-  claim every id, verdict in tally.round.verdicts {
+  // Every verdict on the story is there, unless it's another's secret.
+  claim every id, verdict in round.verdicts {
     (any entry in result { entry.id == id })
       == ((verdict.stronger == story or verdict.weaker == story)
-        and (viewer == verdict.reader or not terms.is_undecided(tally.round, verdict)))
+        and (viewer == verdict.reader or not terms.is_secret(round, verdict)))
   }
 
+  reinstated = round.with_all_reinstated()
+  tally = Tally.of(reinstated)
+  proof secrets_are_undecided(round, reinstated)
   var found = List<Entry>()
-  for id, verdict in tally.round.verdicts {
+  for id, verdict in round.verdicts {
     if verdict.pair().has(story) and (viewer == verdict.reader or not tally.is_undecided(verdict)) {
-      found.push(Entry { id, outcome: outcome_for(tally.round, verdict, story) })
+      found.push(Entry { id, outcome: outcome_for(round, verdict, story) })
     }
   }
 
   found
+}
+
+// Of all the choices of withdrawals, it's enough to look at the one that has none.
+proof fn secrets_are_undecided(round: Round, reinstated: Round) {
+  require terms.are_alike_but_for_withdrawals(round, reinstated)
+  require every story in reinstated.stories { not story.is_withdrawn }
+  claim every verdict in round.verdicts {
+    terms.is_secret(round, verdict) == terms.is_undecided(reinstated, verdict)
+  } by {
+    prove every other: Round {
+      if terms.are_alike_but_for_withdrawals(round, other) and terms.is_undecided(other, verdict) {
+        terms.is_undecided(reinstated, verdict)
+      }
+    } by {
+      have_same_support(other, reinstated, verdict.stronger, verdict.weaker)
+      have_same_support(other, reinstated, verdict.weaker, verdict.stronger)
+    }
+  }
 }
 
 fn outcome_for(round: Round, verdict: Verdict, story: StoryId) -> Outcome {

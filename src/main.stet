@@ -5,6 +5,7 @@ import io
 import system
 import unix { Process }
 import ./commands { Caller, Mistake }
+import ./history
 import ./office { Office, Trouble }
 import ./pairing { NoPair }
 import ./preferences { Web }
@@ -44,6 +45,7 @@ claim never uses files except [
 claim never uses Round.add_story except [commands.add]
 claim never uses Round.withdraw except [commands.withdraw]
 claim never uses Round.reinstate except [commands.reinstate]
+claim never uses Round.with_all_reinstated except [history.entries]
 claim never uses Round.raise_quorum except [commands.quorum]
 
 // The caller's account is the one that the kernel reports.

@@ -140,6 +140,14 @@ pub fn Round.reinstate(edit self, story: StoryId) {
   @stories[story].is_withdrawn = false
 }
 
+// The round as it would be if every withdrawn story were reinstated.
+pub fn Round.with_all_reinstated(self) -> Round {
+  claim terms.are_alike_but_for_withdrawals(self, result)
+  claim every story in result.stories { not story.is_withdrawn }
+
+  Round { ..self, stories: @stories.map(story => Story { ..story, is_withdrawn: false }) }
+}
+
 pub fn Round.raise_quorum(edit self, quorum: Int) {
   claim succeeds == (old @quorum <= quorum <= @readers.size)
   claim @quorum == if succeeds { quorum } else { old @quorum }

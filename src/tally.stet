@@ -169,6 +169,18 @@ proof fn are_all_supporters(round: Round, stronger: Int, weaker: Int, readers: [
   pigeonhole(supporters, reader => reader, readers)
 }
 
+// A pair's support doesn't depend on which other stories are withdrawn.
+pub proof fn have_same_support(one: Round, other: Round, stronger: Int, weaker: Int) {
+  require terms.are_alike_but_for_withdrawals(one, other)
+  require terms.is_submitted(one, stronger), terms.is_submitted(one, weaker)
+  require terms.is_submitted(other, stronger), terms.is_submitted(other, weaker)
+  claim terms.supporters(one, stronger, weaker).size
+    == terms.supporters(other, stronger, weaker).size
+
+  are_supporters(one, stronger, weaker)
+  are_all_supporters(other, stronger, weaker, terms.supporters(one, stronger, weaker))
+}
+
 // The opinions that prefer the one story to the other, in order of number.
 fn Tally.preferring(self, stronger: StoryId, weaker: StoryId) -> List<VerdictId> {
   require stronger != weaker

@@ -95,6 +95,9 @@ own_history = run("--as", "Eve", "history", 1)
 assert own_history.startswith(f'1 "s1" has {STORIES - 1:,} wins and 0 losses.\n')
 assert own_history.count("(verdict") == STORIES - 1
 assert run("--as", "Ann", "history", 1) == '1 "s1" has 0 wins and 0 losses.\n'
+run("withdraw", 1)
+assert run("--as", "Eve", "history", 1).count("[a story is withdrawn]") == STORIES - 1
+assert run("--as", "Ann", "history", 1) == '1 "s1" has 0 wins and 0 losses.\n'
 
 # Both readers have judged a chain through every story. They agree on it, and then they don't.
 chain = [{"reader": 0, "stronger": n, "weaker": n + 1} for n in range(STORIES - 1)]
