@@ -187,6 +187,30 @@ test "a batch that adds no story leaves even the round's file as it was written"
   })
 }
 
+test "a batch with an empty file is refused, before anything is said to be in the way"
+    with scenarios {
+  with_round(() => {
+    for name in ["Yew.docx", "Oak.pdf"] { write_file(name, "") }
+    if each(false, true) { write_file("spring/stories/5.md", "My notes\n") }
+    expect_refused_batch("Yew.docx Oak.pdf", "Yew.docx is empty")
+    expect_refused_batch("in/Elm.pdf Yew.docx", "Yew.docx is empty")
+    expect_refused_batch("in/Ash.txt ./in/../Oak.pdf Yew.docx", "./in/../Oak.pdf is empty")
+  })
+}
+
+test "a round that already has an empty story still works, but takes no other" with scenarios {
+  with_round(() => {
+    edit_saved(
+      "ca978112ca1bbdcafac231b39a23dc4da786eff8147c4e72b9807785afee48bb",  // The digest of "a"
+      "e3b0c44298fc1c149afbf4c8996fb92427ae41e4649b934ca495991b7852b855",  // and of ""
+    )
+    for path in ["spring/stories/1.txt", "Oak.pdf"] { write_file(path, "") }
+    settle()
+    expect said("add in/Elm.pdf") == "Added 5 \"Elm\"\n"
+    expect_refused_batch("Oak.pdf", "Oak.pdf is empty")
+  })
+}
+
 // Each manuscript's text is its title. Gone.txt doesn't exist.
 table Submission | title: Str | extension: Str {
   fir            | "Fir"      | ".txt"
