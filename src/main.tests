@@ -310,6 +310,7 @@ fn Paper.path(self) -> Text {
 test "whatever is on the shelf, a batch is added or refused, and every file keeps its bytes" (
   strays: Papers,
   batch: Papers,
+  blanks: Papers,
 ) with scenarios {
   if batch.is_empty() { return }
   with_inbox(() => {
@@ -321,7 +322,13 @@ test "whatever is on the shelf, a batch is added or refused, and every file keep
     ])
 
     for paper in strays + batch { write_file(paper.path(), "Story {paper.story}") }
+    for paper in blanks { write_file(paper.path(), "") }
     paths = batch.map(paper => paper.path()).join(" ")
+    if batch.first_where(paper => read_file(paper.path()) == "") is some(blank) {
+      expect_refused_batch(paths, "{blank.path()} is empty")
+      return
+    }
+
     files = batch.filter_map(paper => ("{paper.ending.extension}", try read_file(paper.path())))
     if first_in_the_way(texts, files) is some(name) {
       expect_refused_batch(paths, in_the_way(name))
