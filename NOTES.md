@@ -61,6 +61,8 @@ None.
 - A manuscript with the same bytes as an earlier one isn't added, even if that one was withdrawn.
 - An `add` that's refused copies nothing. One that's cut short, by a crash or a failing disk, may leave
   copies in stories/. They serve if it's repeated, and may be in the way of another batch.
+- `add` names the first file of its batch that's empty or can't be read. An empty one is refused even if the
+  round already has an empty story, which is read like any other.
 - Of the files that are in the way, `add` names the first by number and then by name. A link, a pipe or a
   folder is in the way like any file, and never serves as a copy. An extension is letters and digits after
   the last dot, so 3, 3.md and 03.md have the number 3, and 3.notes.txt and 3.md~ have none.

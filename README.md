@@ -56,6 +56,7 @@ or were outvoted.
 file there has a number that the batch would give out, the whole batch is refused until you move it. But
 one that has the very name and bytes of the copy serves as that copy. So you can repeat an `add` that was
 interrupted, or add files that you've numbered and put there yourself, if you name them in order of number.
+A batch that has an empty file, such as a failed download, is refused before any of that.
 
 `next --wait` sleeps until there's a useful pair, and `release` gives one back. `circles` shows the
 editor any verdicts that contradict each other (it takes `--wait` too), and `strike` breaks a circle.
@@ -227,8 +228,8 @@ tested.
 - Reading the command line, who may join under which name, waiting, and all that's printed. The printed
   shortlist is read back and compared with the model. Every story's history is compared with it too,
   for each reader.
-- Copying manuscripts, which files are in the way of a batch, and that one which serves as a copy is
-  readable and durable.
+- Copying manuscripts, refusing an empty one, which files are in the way of a batch, and that one which
+  serves as a copy is readable and durable.
 - That a round reads back as it was saved, and that saved changes survive kills, power cuts and
   commands that run at once (in simulation, and with eight real processes). The files' modes are
   tested, but no test runs under a second real account.

@@ -1,5 +1,6 @@
 // What each command does to the round, and what it then says. People count from 1 where ids count
 // from 0, and their numbers are checked here.
+import cli
 import ./history
 import ./manuscripts { Manuscript }
 import ./office { Office }
@@ -78,7 +79,7 @@ pub fn join(edit round: Round, caller: Caller, name: Name) -> Text {
   "{name} is a reader.\n"
 }
 
-pub fn add(edit round: Round, caller: Caller, office: Office, files: [Path]) -> Text {
+pub fn add(edit round: Round, caller: Caller, office: Office, files: [cli.File]) -> Text {
   claim if succeeds { caller.reader_in(old round) == editor }
 
   caller.check_is_editor(round)

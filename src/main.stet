@@ -6,6 +6,7 @@ import system
 import unix { Process }
 import ./commands { Caller, Mistake }
 import ./history
+import ./manuscripts { EmptyFile }
 import ./office { Office, Trouble }
 import ./pairing { NoPair }
 import ./preferences { Web }
@@ -123,9 +124,7 @@ fn run(options: Options) -> Text {
     }
     :add(files) => {
       desk = office.open(folder)
-      desk.change(
-        (edit round) => commands.add(edit round, caller, desk, files.map(file => file.path()))
-      )
+      desk.change((edit round) => commands.add(edit round, caller, desk, files))
     }
     :join(name) => change(folder, round => commands.join(edit round, caller, name))
     :declare(story) => change(folder, round => commands.declare(edit round, caller, story))
@@ -243,6 +242,7 @@ fn main() -> u8 {
       Refusal(refusal) => complain(1, describe_refusal(refusal))
       Mistake(mistake) => complain(1, describe_mistake(mistake))
       Trouble(trouble) => complain(2, describe_trouble(trouble))
+      EmptyFile(file) => complain(2, "{file.as_typed} is empty")
       NoPair(reason) => complain(3, describe_no_pair(reason))
       io.Error(error) => complain(2, error.unquoted())
     }

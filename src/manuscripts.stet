@@ -1,4 +1,5 @@
 // Reads a submission that the editor names.
+import cli
 import codec
 import file_details
 import io
@@ -9,19 +10,24 @@ import ./round { Name, Story, StoryId }
 // Where the shared folder keeps its copies.
 pub const folder = "stories"
 
+const digest_of_nothing = codec.hex(sha256.sha256(""))
+
+pub data EmptyFile { as_typed: Text }
+
 // It doesn't hold its contents, so that a batch needn't fit in memory.
 pub data Manuscript { story: Story, source: Path }
 
 // `id` is the one that the story will have if it's added.
-pub fn examine(path: Path, id: StoryId) -> Manuscript {
-  file = file_details.open_regular_file(path)
+pub fn examine(named: cli.File, id: StoryId) -> Manuscript {
+  file = file_details.open_regular_file(named.path())
   story = Story {
     title: title_of(file),
     file: "{folder}/{id + 1}{title_and_extension(file.name).1}",
     digest: digest_of(file),
   }
 
-  Manuscript { story, source: path }
+  if story.digest == digest_of_nothing { fail EmptyFile { as_typed: named.text() } }
+  Manuscript { story, source: named.path() }
 }
 
 // Fails if the file has changed since it was examined.
