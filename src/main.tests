@@ -846,6 +846,32 @@ test "the editor leaves a circle to its readers if she's connected to one of its
   })
 }
 
+test "a declaration says which stories it has put back in contention, if any" with scenarios {
+  with_saved_round(1, 3, [], [(2, 1), (2, 3)], () => {
+    declared = "Ann is connected to 2 \"Birch\", and has no say on it.\n"
+    expect said("--as Ann declare 2") == declared + "  1 \"Ash\" is back in contention.\n"
+    expect said("--as Ann declare 2") == declared
+  })
+}
+
+test "a declaration that decides a pair says if that closes a circle" with scenarios {
+  with_saved_round(1, 3, [], [(1, 2), (1, 2), (2, 3), (2, 3), (3, 1), (3, 1)], () => {
+    run_all(["join Cy", "quorum 2"])
+    edit_saved(
+      `"weaker":0}]`,
+      `"weaker":0},{"reader":0,"stronger":0,"weaker":2},{"reader":3,"stronger":0,"weaker":2}]`,
+    )
+
+    expect said("--as Cy declare 3") == """
+      Cy is connected to 3 "Cedar", and has no say on it.
+        2 "Birch" is back in contention.
+        3 "Cedar" is back in contention.
+      That closes a circle, which goes to the editor.
+
+      """
+  })
+}
+
 test "a circle that's left to its readers is headed so, by the editor's lowest story"
     with scenarios {
   ties: List<(Str, StoryId)> = each([("Eve", 1)], [("Eve", 2), ("Eve", 1)])
