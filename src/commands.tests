@@ -144,6 +144,27 @@ fn is_decided(round: Round, pair: Pair) -> Bool {
 
 type FewSteps = List<Step> where it.size <= 20
 
+// A story that stays excluded isn't news here, whatever its exclusion now rests on.
+fn is_news(line: Str) -> Bool {
+  ["is back in contention.", "is now excluded.", "That closes a circle"].any(s => line.contains(s))
+}
+
+test "every command but `prefer` says whose exclusion it has changed, and if it closes a circle" (
+  places: FewPlaces,
+  steps: FewSteps,
+  reader: SomeReader,
+) {
+  before = played(places, steps, each(1, 2))
+  for action in Action.all {
+    if action is :prefer { continue }
+    for number in 1..=max(before.stories.size, before.verdicts.size) {
+      var after = copy before
+      said = act(edit after, reader, action, number) catch _ { continue }
+      expect said.lines().filter(is_news).join("\n") == model.news(before, after).join("\n")
+    }
+  }
+}
+
 // Another reader judges the pair after these steps, and then these stories are withdrawn.
 fn expect_no_sign_of_opinion(
   places: FewPlaces,

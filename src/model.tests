@@ -166,6 +166,34 @@ pub fn are_left_to_readers(round: Round, disputed: [Size]) -> Bool {
   disputed.all(id => not editors_stories_in_tangle(round, round.verdicts[id].weaker).is_empty())
 }
 
+fn excluded(round: Round) -> List<Bool> {
+  left = contenders(round)
+  List.filled_by(round.stories.size, id => not round.stories[id].is_withdrawn and not left.has(id))
+}
+
+// The lines that tell of each exclusion that a change has made or lifted, and of a circle it
+// closed.
+pub fn news(before: Round, after: Round) -> List<Text> {
+  (was_out, is_out) = (excluded(before), excluded(after))
+  var lines = List<Text>()
+  for story, details in after.stories {
+    if details.is_withdrawn or was_out[story] == is_out[story] { continue }
+    standing = if is_out[story] { "now excluded" } else { "back in contention" }
+    lines.push("  {label(after, story)} is {standing}.")
+  }
+
+  disputed = disputed_verdicts(before)
+  closed = disputed_verdicts(after).filter(id => not disputed.has(id))
+  if closed.is_empty() { return lines }
+  whose = if are_left_to_readers(after, closed) {
+    "is left to its readers"
+  } else {
+    "goes to the editor"
+  }
+
+  lines + ["That closes a circle, which {whose}."]
+}
+
 // The least of the useful pairs, if nobody may judge any.
 pub fn stuck_pair(round: Round) -> Pair? {
   useful = useful_pairs(round)
