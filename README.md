@@ -58,6 +58,9 @@ one that has the very name and bytes of the copy serves as that copy. So you can
 interrupted, or add files that you've numbered and put there yourself, if you name them in order of number.
 A batch that has an empty file, such as a failed download, is refused before any of that.
 
+`declare`, `strike`, `withdraw`, `reinstate` and `quorum` each say which exclusions they've changed, and
+whether they've closed a circle. `prefer` says only the second.
+
 `next --wait` sleeps until there's a useful pair, and `release` gives one back. `circles` shows the
 editor any verdicts that contradict each other (it takes `--wait` too), and `strike` breaks a circle.
 If the editor is connected to one of its stories, or to one on a circle that's tangled with it, the
@@ -227,7 +230,7 @@ tested.
 - That `release` needs `--as` on a shared account, and which refusal is given when several apply.
 - Reading the command line, who may join under which name, waiting, and all that's printed. The printed
   shortlist is read back and compared with the model. Every story's history is compared with it too,
-  for each reader.
+  for each reader, and so is what a command says that it has excluded or put back in contention.
 - Copying manuscripts, refusing an empty one, which files are in the way of a batch, and that one which
   serves as a copy is readable and durable.
 - That a round reads back as it was saved, and that saved changes survive kills, power cuts and

@@ -196,8 +196,10 @@ pub fn declare(edit round: Round, caller: Caller, number: Int) -> Text {
   caller.check_is_identified(round)
   reader = caller.reader_in(round)
   story = story_numbered(round, number)
+  before = copy round
   round.declare(reader, story)
   "{round.readers[reader].name} is connected to {story_label(round, story)}, and has no say on it.\n"
+    + reports.consequences(Web.of(before), Web.of(round))
 }
 
 pub fn withdraw(edit round: Round, caller: Caller, number: Int) -> Text {

@@ -42,6 +42,7 @@ assert run("reinstate", 5000).count("now excluded") == PLACES + 1
 assert run("strike", 7000).count("back in contention") == PLACES
 assert run("circles") == "There are no circles.\n"
 assert run("stories").count("\n") == STORIES
+assert run("declare", 3000).count("back in contention") == PLACES + 1
 
 # One circle runs through every story, so nobody is excluded until the editor breaks it.
 saved["verdicts"] = [{"reader": 0, "stronger": n, "weaker": (n + 1) % STORIES} for n in range(STORIES)]
