@@ -405,6 +405,20 @@ test "a damaged round is reported, and isn't written over" with scenarios {
   })
 }
 
+fn expect_damaged(arguments: Str) {
+  damaged = read_file("spring/round.json")
+  ended = run_command("spring {arguments}")
+  expect (ended.exit_code, ended.stdout) == (2, "")
+  expect ended.stderr.contains("the round's file is damaged")
+  expect read_file("spring/round.json") == damaged
+}
+
+test "a saved round in which a verdict was struck by no reader counts as damaged" with scenarios {
+  with_record([`{"reader":1,"stronger":1,"weaker":0,"struck_by":7}`], "", () => {
+    expect_damaged(each("history 1", "shortlist", "join Cy"))
+  })
+}
+
 test "a saved round in which a withdrawn story is held counts as damaged" with scenarios {
   with_round(() => {
     _ = said("--as Ann next")
