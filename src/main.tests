@@ -419,6 +419,45 @@ test "a saved round in which a verdict was struck by no reader counts as damaged
   })
 }
 
+const every_command: List<Text> = [
+  "init --editor Eve --places 1",
+  "add spring/round.json",
+  "join Cy",
+  "--as Ann declare 1",
+  "--as Ann next",
+  "--as Ann next --wait",
+  "--as Ann prefer 1 3",
+  "--as Ann release",
+  "stories",
+  "shortlist",
+  "why 1",
+  "history 1",
+  "withdraw 1",
+  "reinstate 4",
+  "quorum 2",
+  "circles",
+  "circles --wait",
+  "--as Ann strike 1",
+]
+
+// Any number that isn't listed as something else is taken for an id, so a new field is tried too.
+test "every command refuses a saved round in which any id stands for nothing" with scenarios {
+  round = json.decode_saved<Round>(saved_round)
+  pieces = json.encode(round).split_text(`":`).map(piece => "{piece}")
+  at = each(1..pieces.size)
+  field = try pieces[at - 1].cut_last('"').1
+  digits = pieces[at].bytes.find_where(byte => not byte.is_digit()) else pieces[at].size
+  if digits == 0 or ["places", "lease", "quorum", "account"].has(field) { return }
+
+  is_story = ["story", "first", "second", "stronger", "weaker"].has(field)
+  id = each(-1, if is_story { round.stories.size } else { round.readers.size })
+  var damaged = copy pieces
+  damaged[at] = "{id}{pieces[at][digits..]}"
+  with_round_file(damaged.join(`":`), () => {
+    for arguments in every_command { expect_damaged(arguments) }
+  })
+}
+
 test "a saved round in which a withdrawn story is held counts as damaged" with scenarios {
   with_round(() => {
     _ = said("--as Ann next")
