@@ -22,6 +22,7 @@ None.
 14. `history` changes nothing in the round.
 15. `add` never destroys or alters a manuscript, or any other file that someone put in the folder.
 16. Withdrawing a story shows no reader an opinion that was hidden from her.
+17. A saved round that names a reader or story that doesn't exist is refused.
 
 ## Other rules
 - The shortlist has no order, so two stories that are both sure of a place aren't compared.

@@ -213,7 +213,7 @@ tested.
   library finds. A proved check confirms it each time, and the command stops without saving if it's
   wrong. That the check accepts a right ordering is only tested.
 - A saved round is refused if it has an impossible id, or if a reader holds a story that's withdrawn
-  or that they're connected to. The id of whoever struck a verdict isn't checked yet (see REVIEWS.md).
+  or that they're connected to.
 
 ## What's only tested
 

@@ -101,6 +101,9 @@ pub type Round {
   claim every verdict in @verdicts {
     verdict.reader < @readers.size and max(verdict.stronger, verdict.weaker) < @stories.size
   }
+  claim every verdict in @verdicts {
+    if verdict.struck_by is some(striker) { striker < @readers.size }
+  }
   // Nobody holds a story that they've declared a connection to.
   // allow(slow-guard): there's at most one hold for each reader.
   claim every hold in @holds {
@@ -245,7 +248,7 @@ pub fn Round.release(edit self, reader: ReaderId) { @holds.retain(hold => hold.r
 // Answers the pair that the verdict's reader holds. Repeating a verdict that's already recorded, as
 // after a crash, changes nothing.
 pub fn Round.answer(edit self, verdict: Verdict) -> VerdictId {
-  require max(verdict.stronger, verdict.weaker) < @stories.size
+  require max(verdict.stronger, verdict.weaker) < @stories.size, verdict.struck_by is none
   claim if succeeds { @verdicts.get(result) == verdict }
 
   // A reader who holds a pair can always answer it, and nobody else adds a verdict.
