@@ -42,6 +42,14 @@ pub fn entries(round: Round, story: StoryId, viewer: ReaderId?) -> List<Entry> {
   proof secrets_are_undecided(round, reinstated)
   var found = List<Entry>()
   for id, verdict in round.verdicts {
+    invariant every entry in found { entry.id < id }
+    invariant every done in 0..id {
+      earlier = round.verdicts[done]
+      (any entry in found { entry.id == done })
+        == ((earlier.stronger == story or earlier.weaker == story)
+          and (viewer == earlier.reader or not terms.is_secret(round, earlier)))
+    }
+
     if verdict.pair().has(story) and (viewer == verdict.reader or not tally.is_undecided(verdict)) {
       found.push(Entry { id, outcome: outcome_for(round, verdict, story) })
     }
@@ -62,6 +70,7 @@ proof fn secrets_are_undecided(round: Round, reinstated: Round) {
         terms.is_undecided(reinstated, verdict)
       }
     } by {
+      // Neither story gains or loses support, so the pair stays undecided.
       have_same_support(other, reinstated, verdict.stronger, verdict.weaker)
       have_same_support(other, reinstated, verdict.weaker, verdict.stronger)
     }

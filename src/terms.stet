@@ -70,7 +70,7 @@ pub spec fn are_alike_but_for_withdrawals(one: Round, other: Round) -> Bool {
     and one.verdicts == other.verdicts
 }
 
-// It's an opinion on an undecided pair, or would be if other stories were withdrawn, or none.
+// It's an opinion on an undecided pair, or would be after some withdrawals and reinstatements.
 pub spec fn is_secret(round: Round, verdict: Verdict) -> Bool {
   any other: Round {
     are_alike_but_for_withdrawals(round, other) and is_undecided(other, verdict)
