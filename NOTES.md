@@ -1,7 +1,9 @@
 # Notes
 
 ## Open questions
-None.
+- **May `add` change the mode and group of a file that serves as a copy?** Rule 15 says that it alters no
+  file, but the copy has to be as readable as any other. Here the rule is taken to be about a file's name and
+  bytes, so a private file is opened to the readers, as is a private stories/. Otherwise it would be refused.
 
 ## Rules that must always hold
 1. No story is excluded unless enough others to fill the shortlist stand above it, each by a chain of
@@ -70,8 +72,8 @@ None.
 - A file that serves as a copy keeps its bytes and its date, but gets a copy's mode and the readers' group.
   A colleague's, which the editor can't change, serves only if the readers can already read it. If they
   can't get into stories/, that's opened to them too.
+- If a manuscript changes between being numbered and being copied, `add` is cut short, and adds no story.
 - A command that changes nothing, such as adding only duplicates, leaves round.json with the same bytes.
-- If a manuscript changes between being numbered and being copied, `add` stops and adds none of the batch.
 - A withdrawn story's manuscript stays in the folder. If it's reinstated, its verdicts count again.
 - `next` and `stories` show no standings, but any reader may run `shortlist` or `history`.
 

@@ -230,7 +230,7 @@ tested.
 - That `release` needs `--as` on a shared account, and which refusal is given when several apply.
 - Reading the command line, who may join under which name, waiting, and all that's printed. The printed
   shortlist is read back and compared with the model. Every story's history is compared with it too,
-  for each reader, and so is what a command says that it has excluded or put back in contention.
+  for each reader. So are the lines that say that a story is now excluded, or back in contention.
 - Copying manuscripts, refusing an empty one, which files are in the way of a batch, and that one which
   serves as a copy is readable and durable.
 - That a round reads back as it was saved, and that saved changes survive kills, power cuts and
