@@ -1,10 +1,5 @@
 # Notes
 
-## Open questions
-- **May `add` change the mode and group of a file that serves as a copy?** Rule 15 says that it alters no
-  file, but the copy has to be as readable as any other. Here the rule is taken to be about a file's name and
-  bytes, so a private file is opened to the readers, as is a private stories/. Otherwise it would be refused.
-
 ## Rules that must always hold
 1. No story is excluded unless enough others to fill the shortlist stand above it, each by a chain of
    verdicts that nothing contradicts.
@@ -22,7 +17,9 @@
 12. Every line of a story's history is a verdict that was really given, with its own number and reader.
 13. The counts in a history's heading agree with the lines below it.
 14. `history` changes nothing in the round.
-15. `add` never destroys or alters a manuscript, or any other file that someone put in the folder.
+15. `add` never destroys or alters a manuscript, or any other file that someone put in the folder. A file
+    that serves as a copy keeps its name, bytes and date, but `add` may change its mode and group, and
+    those of stories/, so that the readers can read it.
 16. Withdrawing a story shows no reader an opinion that was hidden from her.
 17. A saved round that names a reader or story that doesn't exist is refused.
 
