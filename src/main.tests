@@ -6,20 +6,20 @@ import server/scenarios {
 }
 import ./round { Story, StoryId }
 import ./samples { judge }
+import ./scenes/sketches { Person, Sketch, holding, inbox, text_of }
 
-fn with_inbox(scene: fn()) {
-  scenarios.run(
-    main,
-    autostart: false,
-    files: [
-      ("in/Ash.txt", "a"),
-      ("in/Birch.txt", "b"),
-      ("in/Cedar.txt", "c"),
-      ("in/Damson.txt", "d"),
-      ("in/Elm.pdf", "e"),
-    ],
-    scene,
-  )
+fn with_files(files: [(Text, Text)], scene: fn()) {
+  scenarios.run(main, autostart: false, files: files.map(file => (file.0[..], file.1.bytes)), scene)
+}
+
+// There are manuscripts in in/, and no round yet.
+fn with_inbox(scene: fn()) { with_files(inbox(), scene) }
+
+// The round is in spring/, beside the inbox.
+fn with_round(sketch: Sketch, scene: fn()) { with_files(inbox() + sketch.files(), scene) }
+
+fn round_file() -> Text {
+  read_file("spring/round.json") else panic("the round has been started")
 }
 
 // Runs a command that has to succeed, and returns what it printed.
@@ -40,27 +40,24 @@ fn expect_failure(arguments: Str, exit_code: Int, message: Str) {
   expect read_file("spring/round.json") == before
 }
 
-// Four stories compete for two places.
-fn with_round(scene: fn()) {
-  with_inbox(() => {
-    run_all([
-      "init --editor Eve --places 2",
-      "add in/Ash.txt in/Birch.txt in/Cedar.txt in/Damson.txt",
-      "join Ann",
-      "join Bo",
-    ])
-    scene()
-  })
-}
-
 fn edit_saved(old_text: Str, new_text: Str) {
   saved = read_file("spring/round.json") else panic("the round has been started")
   expect saved.contains(old_text)
   write_file("spring/round.json", saved.replace(old_text, new_text))
 }
 
+test "`init`, `add` and `join` make the round that a sketch stands for" with scenarios {
+  (option, lease) = each(("", 72h), (" --lease 25m", 25m))
+  with_inbox(() => {
+    expect said("init --editor Eve --places 2{option}")
+      == "Started a round with 2 places on its shortlist.\n"
+    run_all(["add in/Ash.txt in/Birch.txt in/Cedar.txt in/Dogwood.txt", "join Ann", "join Bob"])
+    for (path, text) in Sketch { lease }.files() { expect read_file(path) == text }
+  })
+}
+
 test "a round starts only in a folder that has nothing else in it" with scenarios {
-  with_round(() => {
+  with_round(Sketch {}, () => {
     expect_failure("init --editor Eve --places 2", 2, "a round needs a folder that's new or empty")
     expect run_command("in init --editor Eve --places 2").exit_code == 2
     expect run_command("new init --editor Eve --places 0").exit_code == 2
@@ -69,8 +66,7 @@ test "a round starts only in a folder that has nothing else in it" with scenario
 }
 
 test "a round that has no stories yet isn't started over either" with scenarios {
-  with_inbox(() => {
-    run_all(["init --editor Eve --places 2", "join Ann"])
+  with_round(Sketch { stories: 0, readers: 2 }, () => {
     expect_failure(
       "init --editor {each("Eve", "Fay")} --places 2",
       2,
@@ -86,33 +82,33 @@ test "of two editors who start a round at once, only one does" with scenarios {
 }
 
 test "a manuscript that's named twice in one batch is added once" with scenarios {
-  with_round(() => {
+  with_round(Sketch {}, () => {
     expect said("add in/Elm.pdf in/Elm.pdf")
       == "Added 5 \"Elm\"\nElm is here already, as 5 \"Elm\"\n"
   })
 }
 
 test "a manuscript is copied in once, and a batch is added whole or not at all" with scenarios {
-  with_round(() => {
-    expect_failure("add in/Elm.pdf in/Fir", 2, "in/Fir: no such file or folder")
+  with_round(Sketch {}, () => {
+    expect_failure("add in/Elm.pdf in/Yew", 2, "in/Yew: no such file or folder")
     expect said("add in/Elm.pdf in/Ash.txt")
       == "Added 5 \"Elm\"\nAsh is here already, as 1 \"Ash\"\n"
-    expect read_file("spring/stories/5.pdf") == "e"
+    expect read_file("spring/stories/5.pdf") == text_of(5)
     expect_failure("--as Ann add in/Elm.pdf", 1, "only the editor can do that")
   })
 }
 
 test "a batch that's refused leaves no manuscript under another story's number" with scenarios {
-  with_round(() => {
-    expect_failure("add in/Elm.pdf in/Fir.txt", 2, "in/Fir.txt: no such file or folder")
-    write_file("in/Fir.txt", "f")
-    expect said("add in/Fir.txt") == "Added 5 \"Fir\"\n"
-    expect (read_file("spring/stories/5.txt"), read_file("spring/stories/5.pdf")) == ("f", none)
+  with_round(Sketch {}, () => {
+    expect_failure("add in/Elm.pdf in/Yew.txt", 2, "in/Yew.txt: no such file or folder")
+    write_file("in/Yew.txt", "y")
+    expect said("add in/Yew.txt") == "Added 5 \"Yew\"\n"
+    expect (read_file("spring/stories/5.txt"), read_file("spring/stories/5.pdf")) == ("y", none)
   })
 }
 
 test "adding a story removes none of the editor's own files from the shelf" with scenarios {
-  with_round(() => {
+  with_round(Sketch {}, () => {
     own = "spring/stories/{each("4.pdf", "5.notes.txt", "6.txt", "notes")}"
     write_file(own, "mine")
     _ = said("add in/Elm.pdf")
@@ -139,11 +135,8 @@ fn in_the_way(name: Str) -> Text {
 
 test "manuscripts that the editor has numbered and shelved herself are added as they are"
     with scenarios {
-  with_inbox(() => {
-    _ = said("init --editor Eve --places 1")
-    for number in 1..=3 {
-      write_file("spring/stories/{number}.txt", "Story {number}\n")
-    }
+  with_round(Sketch { stories: 0 }, () => {
+    for number in 1..=3 { write_file("spring/stories/{number}.txt", text_of(number)) }
 
     before = other_files()
     expect said("add spring/stories/1.txt spring/stories/2.txt spring/stories/3.txt")
@@ -154,21 +147,20 @@ test "manuscripts that the editor has numbered and shelved herself are added as 
 
 test "after an older round is restored, the stories that it lacks can be added from the shelf"
     with scenarios {
-  with_round(() => {
-    backup = read_file("spring/round.json") else panic("the round has been started")
+  with_round(Sketch {}, () => {
+    backup = round_file()
     _ = said("add in/Elm.pdf")
     write_file("spring/round.json", backup)
     before = other_files()
     expect said("add spring/stories/4.txt spring/stories/5.pdf")
-      == "4 is here already, as 4 \"Damson\"\nAdded 5 \"5\"\n"
+      == "4 is here already, as 4 \"Dogwood\"\nAdded 5 \"5\"\n"
     expect other_files() == before
   })
 }
 
 test "notes that have the next number block a new story, but not a duplicate or themselves"
     with scenarios {
-  with_inbox(() => {
-    run_all(["init --editor Eve --places 1", "add in/Ash.txt in/Birch.txt"])
+  with_round(Sketch { stories: 2 }, () => {
     write_file("spring/stories/3.md", "My notes\n")
     expect_refused_batch("in/Cedar.txt", in_the_way("3.md"))
     expect said("add in/Ash.txt") == "Ash is here already, as 1 \"Ash\"\n"
@@ -179,17 +171,17 @@ test "notes that have the next number block a new story, but not a duplicate or 
 }
 
 test "a batch that adds no story leaves even the round's file as it was written" with scenarios {
-  with_round(() => {
-    edit_saved(`"places":2`, `"places": 2`)
-    before = read_file("spring/round.json")
+  with_round(Sketch {}, () => {
+    by_hand = " {round_file()}"
+    write_file("spring/round.json", by_hand)
     expect said("add in/Ash.txt") == "Ash is here already, as 1 \"Ash\"\n"
-    expect read_file("spring/round.json") == before
+    expect round_file() == by_hand
   })
 }
 
 test "a batch with an empty file is refused, before anything is said to be in the way"
     with scenarios {
-  with_round(() => {
+  with_round(Sketch {}, () => {
     for name in ["Yew.docx", "Oak.pdf"] { write_file(name, "") }
     if each(false, true) { write_file("spring/stories/5.md", "My notes\n") }
     expect_refused_batch("Yew.docx Oak.pdf", "Yew.docx is empty")
@@ -199,12 +191,8 @@ test "a batch with an empty file is refused, before anything is said to be in th
 }
 
 test "a round that already has an empty story still works, but takes no other" with scenarios {
-  with_round(() => {
-    edit_saved(
-      "ca978112ca1bbdcafac231b39a23dc4da786eff8147c4e72b9807785afee48bb",  // The digest of "a"
-      "e3b0c44298fc1c149afbf4c8996fb92427ae41e4649b934ca495991b7852b855",  // and of ""
-    )
-    for path in ["spring/stories/1.txt", "Oak.pdf"] { write_file(path, "") }
+  with_round(Sketch { empty: [1] }, () => {
+    write_file("Oak.pdf", "")
     settle()
     expect said("add in/Elm.pdf") == "Added 5 \"Elm\"\n"
     expect_refused_batch("Oak.pdf", "Oak.pdf is empty")
@@ -235,8 +223,7 @@ fn copies_of(number: Int) -> List<(Text, Text)> {
 test "whichever batches fail, a story's number is on its own manuscript and no other" (
   batches: Batches,
 ) with scenarios {
-  with_inbox(() => {
-    _ = said("init --editor Eve --places 1")
+  with_round(Sketch { stories: 0 }, () => {
     for file in Submission.all {
       if file is not :gone { write_file("in/{file.title}{file.extension}", file.title) }
     }
@@ -313,15 +300,9 @@ test "whatever is on the shelf, a batch is added or refused, and every file keep
   blanks: Papers,
 ) with scenarios {
   if batch.is_empty() { return }
-  with_inbox(() => {
-    var texts = List.filled_by(8, id => "Story {id + 1}")
-    for id, text in texts { write_file("in/first/{id}.md", text) }
-    run_all([
-      "init --editor Eve --places 1",
-      "add {List.filled_by(8, id => "in/first/{id}.md").join(" ")}",
-    ])
-
-    for paper in strays + batch { write_file(paper.path(), "Story {paper.story}") }
+  with_round(Sketch { stories: 8 }, () => {
+    var texts = List.filled_by(8, id => text_of(id + 1))
+    for paper in strays + batch { write_file(paper.path(), text_of(paper.story)) }
     for paper in blanks { write_file(paper.path(), "") }
     paths = batch.map(paper => paper.path()).join(" ")
     if batch.first_where(paper => read_file(paper.path()) == "") is some(blank) {
@@ -349,8 +330,7 @@ test "whatever is on the shelf, a batch is added or refused, and every file keep
 }
 
 test "nobody can act as a reader on another account" with scenarios {
-  with_round(() => {
-    edit_saved(`"account":0`, `"account":1001`)
+  with_round(Sketch { on_another_account: [:eve, :ann, :bob] }, () => {
     expect_failure("add in/Elm.pdf", 1, "you aren't a reader here yet; `join NAME` makes you one")
     expect_failure("--as Eve add in/Elm.pdf", 1, "your account has no reader of that name")
     expect_failure("join Ann", 1, "another reader has that name")
@@ -393,7 +373,7 @@ test "a round that was saved earlier can be read to its end" with scenarios {
 }
 
 test "a damaged round is reported, and isn't written over" with scenarios {
-  with_round(() => {
+  with_round(Sketch {}, () => {
     edit_saved(
       `"verdicts":[]`,
       each(`"verdicts":[`, `"verdicts":[{"reader":0,"stronger":0,"weaker":4}]`),
@@ -459,7 +439,7 @@ test "every command refuses a saved round in which any id stands for nothing" wi
 }
 
 test "a saved round in which a withdrawn story is held counts as damaged" with scenarios {
-  with_round(() => {
+  with_round(Sketch {}, () => {
     _ = said("--as Ann next")
     edit_saved(`"is_withdrawn":false`, `"is_withdrawn":true`)
     ended = run_command("spring --as Ann prefer 1 2")
@@ -468,7 +448,7 @@ test "a saved round in which a withdrawn story is held counts as damaged" with s
 }
 
 test "two readers can join at once" with scenarios {
-  with_round(() => check_concurrent("spring join Cy", "spring join Di"))
+  with_round(Sketch {}, () => check_concurrent("spring join Cy", "spring join Di"))
 }
 
 test "a round is started whole or not at all" with scenarios {
@@ -476,7 +456,7 @@ test "a round is started whole or not at all" with scenarios {
 }
 
 test "a reader claims a pair, keeps it, and answers it" with scenarios {
-  with_round(() => {
+  with_round(Sketch {}, () => {
     pair = said("--as Ann next")
     expect pair.starts_with("""
       Which is stronger?
@@ -485,8 +465,8 @@ test "a reader claims a pair, keeps it, and answers it" with scenarios {
       Answer `prefer 1 2` or `prefer 2 1`, stronger first. The pair is yours until 20
       """)
     expect said("--as Ann next") == pair
-    expect said("--as Bo next").contains("`prefer 3 4`")
-    expect_failure("--as Bo prefer 1 2", 1, "you don't hold that pair; `next` shows yours")
+    expect said("--as Bob next").contains("`prefer 3 4`")
+    expect_failure("--as Bob prefer 1 2", 1, "you don't hold that pair; `next` shows yours")
     expect_failure("--as Ann prefer 1 1", 1, "name two different stories")
     expect_failure("--as Ann prefer 1 5", 1, "there's no story 5")
     expect_failure("--as Ann prefer 0 1", 1, "there's no story 0")
@@ -496,30 +476,30 @@ test "a reader claims a pair, keeps it, and answers it" with scenarios {
 
 test "a pair goes to another reader once it's released, lapses or meets a connection"
     with scenarios {
-  with_round(() => {
+  with_round(Sketch {}, () => {
     _ = said("--as Ann next")
     match each("release", "declare 2", "") {
       "" => scenarios.move_clock(72h)
       command => _ = said("--as Ann {command}")
     }
 
-    expect said("--as Bo next").contains("`prefer 1 2`")
+    expect said("--as Bob next").contains("`prefer 1 2`")
   })
 }
 
 test "a pair that's been taken over stays so if the clock is set back" with scenarios {
-  with_round(() => {
+  with_round(Sketch {}, () => {
     _ = said("--as Ann next")
     scenarios.move_clock(72h)
-    expect said("--as Bo next").contains("`prefer 1 2`")
+    expect said("--as Bob next").contains("`prefer 1 2`")
     scenarios.move_clock(-1h)
-    expect said("--as Bo next").contains("`prefer 1 2`")
+    expect said("--as Bob next").contains("`prefer 1 2`")
     expect said("--as Ann next").contains("`prefer 3 4`")
   })
 }
 
 test "a connected reader can't answer, and is dealt other stories" with scenarios {
-  with_round(() => {
+  with_round(Sketch {}, () => {
     run_all(["--as Ann next", "--as Ann declare 2"])
     expect_failure("--as Ann prefer 2 1", 1, "you've declared a connection to story 2")
     expect said("--as Ann next").contains("`prefer 1 3`")
@@ -528,7 +508,7 @@ test "a connected reader can't answer, and is dealt other stories" with scenario
 
 test "a reader can't leave their connections behind by spelling their name another way"
     with scenarios {
-  with_round(() => {
+  with_round(Sketch {}, () => {
     run_all(["join Zo\u{eb}", "--as Zo\u{eb} declare 1", "--as Ann declare 1"])
     expect_failure(
       "join {each("ann", "ANN", "Ann\u{a0}", "Zoe\u{308}")}",
@@ -543,14 +523,14 @@ const who_are_you = "several readers share your account; say who you are with --
 
 test "a reader who forgets `--as` is asked who she is, and isn't taken for the editor"
     with scenarios {
-  with_round(() => {
+  with_round(Sketch {}, () => {
     _ = said("--as Ann declare 1")
     expect_failure(each("next", "declare 2"), 1, who_are_you)
   })
 }
 
 test "on a shared account, being asked who you are comes before any other refusal" with scenarios {
-  with_round(() => {
+  with_round(Sketch {}, () => {
     if each(true, false) { _ = said("--as Eve next") } else { settle() }
     command = each(
       "declare 9",
@@ -571,8 +551,7 @@ test "on a shared account, being asked who you are comes before any other refusa
 
 test "a reader who has an account to herself needs no `--as`, though others share one"
     with scenarios {
-  with_round(() => {
-    edit_saved(`"account":0`, `"account":1001`)
+  with_round(Sketch { on_another_account: [:eve, :ann, :bob] }, () => {
     expect_failure("prefer 1 1", 1, "name two different stories")
     expect_failure("strike 1", 1, "there's no verdict 1")
     run_all(["join Cy", "declare 4", "next", "release", "next"])
@@ -583,8 +562,7 @@ test "a reader who has an account to herself needs no `--as`, though others shar
 
 test "a command without `--as` takes its turn with the join that makes the account shared"
     with scenarios {
-  with_inbox(() => {
-    run_all(["init --editor Eve --places 1", "add in/Ash.txt in/Birch.txt"])
+  with_round(Sketch { places: 1, stories: 2, readers: 1 }, () => {
     check_concurrent("spring join Ann", "spring {each("next", "declare 1")}")
   })
 }
@@ -593,7 +571,7 @@ table Concurrent | arguments: Str {
   answer         | "spring --as Ann prefer 1 2"
   declare        | "spring --as Ann declare 1"
   release        | "spring --as Ann release"
-  deal_to_bo     | "spring --as Bo next"
+  deal_to_bob    | "spring --as Bob next"
   deal_to_eve    | "spring --as Eve next"
   add            | "spring add in/Elm.pdf"
   withdraw       | "spring withdraw 1"
@@ -606,26 +584,26 @@ test "two commands at once act as if one ran after the other" (
   first: Concurrent,
   second: Concurrent,
 ) with scenarios {
-  with_round(() => {
+  with_round(Sketch {}, () => {
     _ = said("--as Ann next")
     check_concurrent(first.arguments, second.arguments)
   })
 }
 
 test "whatever fails, a verdict or a declaration is kept once it's acknowledged" with scenarios {
-  with_round(() => {
+  with_round(Sketch {}, () => {
     _ = said("--as Ann next")
     check_all_or_nothing("spring --as Ann {each("prefer 1 2", "declare 1")}")
   })
 }
 
-// Ash and Cedar are left, and Damson's exclusion runs through Cedar.
+// Ash and Cedar are left, and Dogwood's exclusion runs through Cedar.
 fn settle() {
   run_all([
     "--as Ann next",
-    "--as Bo next",
+    "--as Bob next",
     "--as Ann prefer 1 2",
-    "--as Bo prefer 3 4",
+    "--as Bob prefer 3 4",
     "--as Ann next",
     "--as Ann prefer 1 3",
     "--as Ann next",
@@ -634,7 +612,7 @@ fn settle() {
 }
 
 test "the shortlist comes with the chains behind every exclusion" with scenarios {
-  with_round(() => {
+  with_round(Sketch {}, () => {
     expect said("shortlist").starts_with("Still in contention: 4 stories for 2 places\n")
     settle()
     expect_failure("--as Eve next", 3, "there's nothing to compare: the shortlist is settled")
@@ -647,8 +625,8 @@ test "the shortlist comes with the chains behind every exclusion" with scenarios
         1 "Ash" over 2 "Birch" (verdict 1, Ann)
         3 "Cedar" over 2 "Birch" (verdict 4, Ann)
 
-      4 "Damson" is excluded:
-        3 "Cedar" over 4 "Damson" (verdict 2, Bo)
+      4 "Dogwood" is excluded:
+        3 "Cedar" over 4 "Dogwood" (verdict 2, Bob)
           1 "Ash" over 3 "Cedar" (verdict 3, Ann)
 
       """
@@ -656,35 +634,37 @@ test "the shortlist comes with the chains behind every exclusion" with scenarios
 }
 
 test "a late declaration lifts the exclusions that rested on the reader's say" with scenarios {
-  with_round(() => {
+  with_round(Sketch {}, () => {
     settle()
-    _ = said("--as Bo declare 3")
-    expect said("why 4") == "4 \"Damson\" isn't excluded.\n"
+    _ = said("--as Bob declare 3")
+    expect said("why 4") == "4 \"Dogwood\" isn't excluded.\n"
     expect said("why 2").contains("is excluded")
   })
 }
 
 test "whatever fails, a story is added with its manuscript or not at all" with scenarios {
-  with_round(() => check_all_or_nothing("spring add in/Elm.pdf", reads: ["spring stories"]))
+  with_round(Sketch {}, () => check_all_or_nothing("spring add in/Elm.pdf", reads: [
+    "spring stories",
+  ]))
 }
 
 test "whatever fails, a copy that was on the shelf already is kept, and serves" with scenarios {
-  with_round(() => {
+  with_round(Sketch {}, () => {
     write_file("spring/stories/5.txt", "f")
     check_all_or_nothing("spring add spring/stories/5.txt in/Elm.pdf", reads: ["spring stories"])
   })
 }
 
 test "a copy that hadn't reached the disk survives a power cut once it serves" with scenarios {
-  with_round(() => {
+  with_round(Sketch {}, () => {
     machine = scenarios.main_host()
-    machine.run_function(() => io.save("spring/stories/5.pdf", "e", durable: false) catch e {
+    machine.run_function(() => io.save("spring/stories/5.pdf", text_of(5), durable: false) catch e {
       panic("the disk works")
     })
 
     expect said("add in/Elm.pdf") == "Added 5 \"Elm\"\n"
     machine.edit_disk(disk => disk.restart(each(0..10)))
-    expect read_file("spring/stories/5.pdf") == "e"
+    expect read_file("spring/stories/5.pdf") == text_of(5)
   })
 }
 
@@ -695,7 +675,7 @@ test "a colleague's file serves as a copy only if the readers can already read i
     run_all(["init --editor Eve --places 1", "add in/Ash.txt"])
     mode = each(0o664, 0o604)
     machine.edit_disk(disk => { disk.user = 0 })
-    write_file("spring/stories/2.pdf", "e")
+    write_file("spring/stories/2.pdf", text_of(5))
     machine.run_function(() => {
       folder = io.Folder.open_to_edit("spring") catch _ { panic("the round has been started") }
       file_details.set_metadata(folder, "stories/2.pdf", mode: mode, user: 1002) catch _ {
@@ -713,7 +693,7 @@ test "a colleague's file serves as a copy only if the readers can already read i
 }
 
 test "a manuscript that changes while its batch is being copied isn't added" with scenarios {
-  with_round(() => {
+  with_round(Sketch {}, () => {
     scenarios.set_disk_fault(:slow(1s))
     adding = start_command("spring add in/Elm.pdf")
     scenarios.wait(500ms)
@@ -725,66 +705,66 @@ test "a manuscript that changes while its batch is being copied isn't added" wit
 
 test "a withdrawal lifts the exclusions that depended on the story, and can be undone"
     with scenarios {
-  with_round(() => {
+  with_round(Sketch {}, () => {
     settle()
     settled = said("shortlist")
     expect_failure("--as Ann withdraw 3", 1, "only the editor can do that")
     expect said("withdraw 3") == """
       3 "Cedar" is withdrawn.
         2 "Birch" is back in contention.
-        4 "Damson" is back in contention.
+        4 "Dogwood" is back in contention.
 
       """
     expect said("add in/Cedar.txt") == "Cedar is here already, as 3 \"Cedar\" (withdrawn)\n"
 
-    // Ash stood above Damson only by way of Cedar.
-    expect said("--as Bo next").contains("`prefer 1 4`")
+    // Ash stood above Dogwood only by way of Cedar.
+    expect said("--as Bob next").contains("`prefer 1 4`")
     expect_failure("--as Ann reinstate 3", 1, "only the editor can do that")
-    expect said("reinstate 3").contains("4 \"Damson\" is now excluded")
+    expect said("reinstate 3").contains("4 \"Dogwood\" is now excluded")
     expect said("shortlist") == settled
-    expect said("--as Bo next").contains("doesn't need this answer")
+    expect said("--as Bob next").contains("doesn't need this answer")
   })
 }
 
 test "asking why a withdrawn story isn't on the shortlist gets the reason" with scenarios {
-  with_round(() => {
+  with_round(Sketch {}, () => {
     settle()
     _ = said("withdraw 4")
-    expect said("why 4") == "4 \"Damson\" is withdrawn.\n"
+    expect said("why 4") == "4 \"Dogwood\" is withdrawn.\n"
   })
 }
 
 test "a withdrawal takes the story from the reader who holds it" with scenarios {
-  with_round(() => {
+  with_round(Sketch {}, () => {
     run_all(["--as Ann next", "withdraw 2"])
     expect_failure("--as Ann prefer 1 2", 1, "story 2 has been withdrawn")
     expect said("--as Ann next").contains("`prefer 1 3`")
   })
 }
 
-// Ann answers late, after Bo has taken the pair over and said the opposite.
+// Ann answers late, after Bob has taken the pair over and said the opposite.
 fn disagree() {
   _ = said("--as Ann next")
   scenarios.move_clock(72h)
-  run_all(["--as Bo next", "--as Bo prefer 2 1"])
+  run_all(["--as Bob next", "--as Bob prefer 2 1"])
   expect said("--as Ann prefer 1 2").ends_with("That closes a circle, which goes to the editor.\n")
 }
 
 test "a circle goes to the editor, who breaks it" with scenarios {
-  with_round(() => {
+  with_round(Sketch {}, () => {
     disagree()
     circles = said("circles")
     expect circles == """
       A circle for the editor:
         1 "Ash" over 2 "Birch" (verdict 2, Ann)
-        2 "Birch" over 1 "Ash" (verdict 1, Bo)
+        2 "Birch" over 1 "Ash" (verdict 1, Bob)
       `strike VERDICT` breaks a circle.
 
       """
     expect said("shortlist").ends_with(circles)
     expect_failure("--as Ann strike 1", 1, "that's another reader's verdict")
     expect_failure("--as Eve strike 3", 1, "there's no verdict 3")
-    expect said(each("--as Eve strike 1", "--as Bo strike 1"))
+    expect said(each("--as Eve strike 1", "--as Bob strike 1"))
       .starts_with("Struck 2 \"Birch\" over 1")
     expect said("circles") == "There are no circles.\n"
     expect_failure(
@@ -796,18 +776,8 @@ test "a circle goes to the editor, who breaks it" with scenarios {
 }
 
 test "the editor is told when reinstating a story closes a circle" with scenarios {
-  with_inbox(() => {
-    run_all([
-      "init --editor Eve --places 1",
-      "add in/Ash.txt in/Birch.txt in/Cedar.txt",
-      "next",
-      "prefer 2 1",
-      "next",
-      "prefer 3 2",
-      "withdraw 2",
-      "next",
-      "prefer 1 3",
-    ])
+  with_round(Sketch { places: 1, stories: 3, readers: 1 }, () => {
+    run_all(["next", "prefer 2 1", "next", "prefer 3 2", "withdraw 2", "next", "prefer 1 3"])
     expect said("reinstate 2") == """
       2 "Birch" is reinstated.
         3 "Cedar" is back in contention.
@@ -818,14 +788,14 @@ test "the editor is told when reinstating a story closes a circle" with scenario
 }
 
 test "whatever fails, a strike or a withdrawal is kept once it's acknowledged" with scenarios {
-  with_round(() => {
+  with_round(Sketch {}, () => {
     disagree()
     check_all_or_nothing("spring {each("--as Eve strike 1", "withdraw 1")}")
   })
 }
 
 test "the editor's strike takes its turn with whatever else breaks the circle" with scenarios {
-  with_round(() => {
+  with_round(Sketch {}, () => {
     disagree()
     other = each("--as Ann strike 2", "--as Ann declare 1", "--as Eve declare 1", "withdraw 2")
     check_concurrent("spring --as Eve strike 1", "spring {other}")
@@ -833,9 +803,9 @@ test "the editor's strike takes its turn with whatever else breaks the circle" w
 }
 
 test "the editor can't strike another's verdict once its circle has gone" with scenarios {
-  with_round(() => {
+  with_round(Sketch {}, () => {
     disagree()
-    _ = said(each("--as Ann strike 2", "--as Ann declare 1", "--as Bo declare 2", "withdraw 1"))
+    _ = said(each("--as Ann strike 2", "--as Ann declare 1", "--as Bob declare 2", "withdraw 1"))
     expect_failure(
       "--as Eve strike 1",
       1,
@@ -845,7 +815,7 @@ test "the editor can't strike another's verdict once its circle has gone" with s
 }
 
 test "the editor can't rule on a story that they're connected to" with scenarios {
-  with_round(() => {
+  with_round(Sketch {}, () => {
     disagree()
     _ = said("--as Eve declare 1")
     expect_failure("--as Eve strike {each(1, 2)}", 1, "you've declared a connection to story 1")
@@ -1004,14 +974,8 @@ test "the editor's strike takes its turn with her declaration in the same tangle
 }
 
 test "the shortlist says when no reader may judge the pairs that are left" with scenarios {
-  with_inbox(() => {
-    run_all([
-      "init --editor Eve --places 1",
-      "add in/Ash.txt in/Birch.txt in/Cedar.txt",
-      "join Ann",
-      "--as Eve declare 1",
-      "--as Ann declare 2",
-    ])
+  with_round(Sketch { places: 1, stories: 3, readers: 2 }, () => {
+    run_all(["--as Eve declare 1", "--as Ann declare 2"])
     expect_failure("declare 2", 1, who_are_you)
     expect said("shortlist") == """
       Still in contention: 3 stories for 1 place
@@ -1034,9 +998,9 @@ test "the shortlist says when no reader may judge the pairs that are left" with 
 
       """
 
-    _ = said("join Bo")
+    _ = said("join Bob")
     expect not said("shortlist").contains("No reader")
-    expect said("--as Bo next").contains("`prefer 1 2`")
+    expect said("--as Bob next").contains("`prefer 1 2`")
   })
 }
 
@@ -1088,7 +1052,7 @@ test "a quorum that's raised mid-round asks for second opinions" with scenarios 
 }
 
 test "only the editor sets the quorum, to no more than there are readers" with scenarios {
-  with_round(() => {
+  with_round(Sketch {}, () => {
     expect_failure("--as Ann quorum {each(0, 2, 9)}", 1, "only the editor can do that")
     expect_failure("quorum {each(0, -1)}", 1, "the quorum can't be lowered")
     expect_failure("quorum 4", 1, "there aren't that many readers")
@@ -1097,7 +1061,7 @@ test "only the editor sets the quorum, to no more than there are readers" with s
 }
 
 test "whatever fails, a quorum is kept once it's acknowledged" with scenarios {
-  with_round(() => check_all_or_nothing("spring quorum 2"))
+  with_round(Sketch {}, () => check_all_or_nothing("spring quorum 2"))
 }
 
 // The quorum is 2, and Ann has given the first opinion on the only pair.
@@ -1153,13 +1117,8 @@ test "a reader who waits on another's opinion is let go when it settles the shor
 
 // Ann holds the only useful pair.
 fn with_last_pair(scene: fn()) {
-  with_inbox(() => {
-    run_all([
-      "init --editor Eve --places 1 --lease 25m",
-      "add in/Ash.txt in/Birch.txt",
-      "join Ann",
-      "--as Ann next",
-    ])
+  with_round(Sketch { places: 1, lease: 25m, stories: 2, readers: 2 }, () => {
+    _ = said("--as Ann next")
     scene()
   })
 }
@@ -1182,8 +1141,8 @@ test "a reader is told why there's no pair, and may take a risky one anyway" wit
     )
 
     scenarios.move_clock(25m)
-    run_all(["join Bo", "--as Bo next", "--as Bo prefer 2 1", "--as Ann prefer 1 2"])
-    expect_failure("--as Bo next", 3, "no pair for now: a circle is left to its readers")
+    run_all(["join Bob", "--as Bob next", "--as Bob prefer 2 1", "--as Ann prefer 1 2"])
+    expect_failure("--as Bob next", 3, "no pair for now: a circle is left to its readers")
   })
 }
 
@@ -1210,8 +1169,8 @@ test "a waiting reader is let go when the shortlist is settled" with scenarios {
 
 test "a reader who waits without `--as` is asked who she is once her account is shared"
     with scenarios {
-  with_inbox(() => {
-    run_all(["init --editor Eve --places 1", "add in/Ash.txt in/Birch.txt", "declare 1"])
+  with_round(Sketch { places: 1, stories: 2, readers: 1 }, () => {
+    _ = said("declare 1")
     waiter = start_command("spring next --wait")
     scenarios.wait(1m)
     _ = said("join Ann")
@@ -1221,7 +1180,7 @@ test "a reader who waits without `--as` is asked who she is once her account is 
 }
 
 test "a waiting editor hears of a circle as it closes" with scenarios {
-  with_round(() => {
+  with_round(Sketch {}, () => {
     waiter = start_command("spring circles --wait")
     scenarios.wait(1m)
     disagree()
