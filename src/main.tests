@@ -4,9 +4,7 @@ import server/scenarios {
   CommandResult, check_all_or_nothing, check_concurrent, read_file, run_command, start_command,
   write_file,
 }
-import ./round { Story, StoryId }
-import ./samples { judge }
-import ./scenes/sketches { Person, Sketch, holding, inbox, text_of }
+import ./scenes/sketches { Sketch, connected, holding, inbox, prefers, text_of }
 
 fn with_files(files: [(Text, Text)], scene: fn()) {
   scenarios.run(main, autostart: false, files: files.map(file => (file.0[..], file.1.bytes)), scene)
@@ -17,6 +15,11 @@ fn with_inbox(scene: fn()) { with_files(inbox(), scene) }
 
 // The round is in spring/, beside the inbox.
 fn with_round(sketch: Sketch, scene: fn()) { with_files(inbox() + sketch.files(), scene) }
+
+// There's nothing but the round's file, with just these bytes.
+fn with_round_file(contents: Str, scene: fn()) {
+  with_files([("spring/round.json", "{contents}")], scene)
+}
 
 fn round_file() -> Text {
   read_file("spring/round.json") else panic("the round has been started")
@@ -38,12 +41,6 @@ fn expect_failure(arguments: Str, exit_code: Int, message: Str) {
   expect run_command("spring {arguments}")
     == CommandResult { exit_code, stderr: "twostories: {message}\n" }
   expect read_file("spring/round.json") == before
-}
-
-fn edit_saved(old_text: Str, new_text: Str) {
-  saved = read_file("spring/round.json") else panic("the round has been started")
-  expect saved.contains(old_text)
-  write_file("spring/round.json", saved.replace(old_text, new_text))
 }
 
 test "`init`, `add` and `join` make the round that a sketch stands for" with scenarios {
@@ -354,7 +351,7 @@ const saved_round = `{"places":1,"lease":0.000001,"stories":[`
 
 // `stet test --thorough` also runs this on damaged copies of the file.
 test "a round that was saved earlier can be read to its end" with scenarios {
-  scenarios.run(main, autostart: false, files: [("spring/round.json", saved_round)], () => {
+  with_round_file(saved_round, () => {
     expect said("shortlist").starts_with("Still in contention: 2 stories for 1 place\n")
     expect said("--as Ann next").contains("`prefer 1 3`")
     run_all(["--as Ann prefer 3 1", "reinstate 4", "withdraw 4"])
@@ -372,19 +369,6 @@ test "a round that was saved earlier can be read to its end" with scenarios {
   })
 }
 
-test "a damaged round is reported, and isn't written over" with scenarios {
-  with_round(Sketch {}, () => {
-    edit_saved(
-      `"verdicts":[]`,
-      each(`"verdicts":[`, `"verdicts":[{"reader":0,"stronger":0,"weaker":4}]`),
-    )
-    damaged = read_file("spring/round.json")
-    ended = run_command("spring join Cy")
-    expect ended.exit_code == 2 and ended.stderr.contains("is damaged")
-    expect read_file("spring/round.json") == damaged
-  })
-}
-
 fn expect_damaged(arguments: Str) {
   damaged = read_file("spring/round.json")
   ended = run_command("spring {arguments}")
@@ -393,8 +377,14 @@ fn expect_damaged(arguments: Str) {
   expect read_file("spring/round.json") == damaged
 }
 
+test "a damaged round is reported, and isn't written over" with scenarios {
+  unclosed = Sketch {}.round_file().replace("[]}", "[}")
+  with_fifth_story = Sketch { stories: 4, verdicts: [prefers(:eve, 1, 5)] }.round_file()
+  with_round_file(each(unclosed, with_fifth_story), () => expect_damaged("join Cy"))
+}
+
 test "a saved round in which a verdict was struck by no reader counts as damaged" with scenarios {
-  with_record([`{"reader":1,"stronger":1,"weaker":0,"struck_by":7}`], "", () => {
+  with_round(Sketch { readers: 3, verdicts: [prefers(:ann, 2, 1, struck_by: :cy)] }, () => {
     expect_damaged(each("history 1", "shortlist", "join Cy"))
   })
 }
@@ -439,11 +429,8 @@ test "every command refuses a saved round in which any id stands for nothing" wi
 }
 
 test "a saved round in which a withdrawn story is held counts as damaged" with scenarios {
-  with_round(Sketch {}, () => {
-    _ = said("--as Ann next")
-    edit_saved(`"is_withdrawn":false`, `"is_withdrawn":true`)
-    ended = run_command("spring --as Ann prefer 1 2")
-    expect ended.exit_code == 2 and ended.stderr.contains("is damaged")
+  with_round(Sketch { withdrawn: [each(1, 2)], holds: [holding(:ann, 1, 2)] }, () => {
+    expect_damaged("--as Ann prefer 1 2")
   })
 }
 
@@ -822,34 +809,8 @@ test "the editor can't rule on a story that they're connected to" with scenarios
   })
 }
 
-// Eve, Ann and Bob share an account, and Ann and Bob gave these verdicts in turn. A connection is
-// a reader's name and a story, and stories have the numbers that people see.
-fn with_saved_round(
-  places: Places,
-  stories: Size,
-  connections: [(Str, StoryId)],
-  verdicts: [(StoryId, StoryId)],
-  scene: fn(),
-) {
-  var round = Round(places, 72h, Reader { name: "Eve", account: 0 })
-  for name in ["Ann", "Bob"] { round.join(Reader { name, account: 0 }) }
-  for title in ["Ash", "Birch", "Cedar", "Dogwood", "Elm", "Fir", "Gum", "Hazel"][..stories] {
-    _ = round.add_story(Story { title, file: "stories/{title}", digest: title })
-  }
-
-  for at, (stronger, weaker) in verdicts {
-    judge(edit round, stronger - 1, weaker - 1, reader: 1 + at % 2)
-  }
-
-  for (name, story) in connections {
-    round.declare(Caller { account: 0, name }.reader_in(round), story - 1)
-  }
-
-  with_round_file(json.encode(round), scene)
-}
-
-fn with_round_file(contents: Str, scene: fn()) {
-  scenarios.run(main, autostart: false, files: [("spring/round.json", contents)], scene)
+const circle_of_four = Sketch {
+  verdicts: [prefers(:ann, 1, 2), prefers(:bob, 2, 3), prefers(:ann, 3, 4), prefers(:bob, 4, 1)],
 }
 
 const left_to_readers =
@@ -857,7 +818,7 @@ const left_to_readers =
 
 test "the editor leaves a circle to its readers if she's connected to one of its stories"
     with scenarios {
-  with_saved_round(2, 4, [("Eve", 1)], [(1, 2), (2, 3), (3, 4), (4, 1)], () => {
+  with_round(Sketch { ..circle_of_four, connections: [connected(:eve, 1)] }, () => {
     expect_failure("--as Eve strike {each(3, 2)}", 1, left_to_readers)
     expect_failure("--as Eve strike 4", 1, "you've declared a connection to story 1")
     expect said("--as Ann strike 3") == """
@@ -870,7 +831,8 @@ test "the editor leaves a circle to its readers if she's connected to one of its
 }
 
 test "a declaration says which stories it has put back in contention, if any" with scenarios {
-  with_saved_round(1, 3, [], [(2, 1), (2, 3)], () => {
+  verdicts = [prefers(:ann, 2, 1), prefers(:bob, 2, 3)]
+  with_round(Sketch { places: 1, stories: 3, verdicts }, () => {
     declared = "Ann is connected to 2 \"Birch\", and has no say on it.\n"
     expect said("--as Ann declare 2") == declared + "  1 \"Ash\" is back in contention.\n"
     expect said("--as Ann declare 2") == declared
@@ -878,13 +840,17 @@ test "a declaration says which stories it has put back in contention, if any" wi
 }
 
 test "a declaration that decides a pair says if that closes a circle" with scenarios {
-  with_saved_round(1, 3, [], [(1, 2), (1, 2), (2, 3), (2, 3), (3, 1), (3, 1)], () => {
-    run_all(["join Cy", "quorum 2"])
-    edit_saved(
-      `"weaker":0}]`,
-      `"weaker":0},{"reader":0,"stronger":0,"weaker":2},{"reader":3,"stronger":0,"weaker":2}]`,
-    )
-
+  verdicts = [
+    prefers(:ann, 1, 2),
+    prefers(:bob, 1, 2),
+    prefers(:ann, 2, 3),
+    prefers(:bob, 2, 3),
+    prefers(:ann, 3, 1),
+    prefers(:bob, 3, 1),
+    prefers(:eve, 1, 3),
+    prefers(:cy, 1, 3),
+  ]
+  with_round(Sketch { places: 1, quorum: 2, stories: 3, readers: 4, verdicts }, () => {
     expect said("--as Cy declare 3") == """
       Cy is connected to 3 "Cedar", and has no say on it.
         2 "Birch" is back in contention.
@@ -897,8 +863,9 @@ test "a declaration that decides a pair says if that closes a circle" with scena
 
 test "a circle that's left to its readers is headed so, by the editor's lowest story"
     with scenarios {
-  ties: List<(Str, StoryId)> = each([("Eve", 1)], [("Eve", 2), ("Eve", 1)])
-  with_saved_round(2, 4, ties, [(1, 2), (2, 3), (3, 4), (4, 1)], () => {
+  declared: List<Int> = each([1], [2, 1])
+  connections = declared.map(story => connected(:eve, story))
+  with_round(Sketch { ..circle_of_four, connections }, () => {
     circles = said("circles")
     expect circles == """
       A circle for its readers, since the editor is connected to 1 "Ash":
@@ -916,14 +883,20 @@ test "a circle that's left to its readers is headed so, by the editor's lowest s
 
 test "`prefer`, `reinstate` and `next` say whose a circle is" with scenarios {
   is_connected = each(true, false)
-  ties: List<(Str, StoryId)> = if is_connected { [("Eve", 2)] } else { [] }
   (closes, no_pair) = if is_connected {
     ("which is left to its readers", "a circle is left to its readers")
   } else {
     ("which goes to the editor", "the editor has a circle to break")
   }
 
-  with_saved_round(1, 3, ties, [(1, 2), (2, 3)], () => {
+  sketch = Sketch {
+    places: 1,
+    stories: 3,
+    connections: if is_connected { [connected(:eve, 2)] } else { [] },
+    verdicts: [prefers(:ann, 1, 2), prefers(:bob, 2, 3)],
+  }
+
+  with_round(sketch, () => {
     run_all(["withdraw 2", "--as Ann next", "reinstate 2"])
     expect said("--as Ann prefer 3 1") == """
       Recorded 3 "Cedar" over 1 "Ash" (verdict 3, Ann)
@@ -937,24 +910,26 @@ test "`prefer`, `reinstate` and `next` say whose a circle is" with scenarios {
 }
 
 // Two circles share story 3, and a third lies below them.
-fn with_two_tangles(scene: fn()) {
-  verdicts: List<(StoryId, StoryId)> = [
-    (1, 2),
-    (2, 3),
-    (3, 1),
-    (3, 4),
-    (4, 5),
-    (5, 3),
-    (5, 6),
-    (6, 7),
-    (7, 8),
-    (8, 6),
-  ]
-  with_saved_round(3, 8, [("Eve", 1)], verdicts, scene)
+const two_tangles = Sketch {
+  places: 3,
+  stories: 8,
+  connections: [connected(:eve, 1)],
+  verdicts: [
+    prefers(:ann, 1, 2),
+    prefers(:bob, 2, 3),
+    prefers(:ann, 3, 1),
+    prefers(:bob, 3, 4),
+    prefers(:ann, 4, 5),
+    prefers(:bob, 5, 3),
+    prefers(:ann, 5, 6),
+    prefers(:bob, 6, 7),
+    prefers(:ann, 7, 8),
+    prefers(:bob, 8, 6),
+  ],
 }
 
 test "the editor's connection bars her from its whole tangle, and from no other" with scenarios {
-  with_two_tangles(() => {
+  with_round(two_tangles, () => {
     for_readers = "A circle for its readers, since the editor is connected to 1 \"Ash\":"
     expect said("circles").lines().filter(line => line.starts_with("A circle"))
       == ["A circle for the editor:", for_readers, for_readers]
@@ -968,7 +943,7 @@ test "the editor's connection bars her from its whole tangle, and from no other"
 }
 
 test "the editor's strike takes its turn with her declaration in the same tangle" with scenarios {
-  with_saved_round(2, 4, [], [(1, 2), (2, 3), (3, 4), (4, 1)], () => {
+  with_round(circle_of_four, () => {
     check_concurrent("spring --as Eve strike 3", "spring --as Eve declare 1")
   })
 }
@@ -1064,20 +1039,15 @@ test "whatever fails, a quorum is kept once it's acknowledged" with scenarios {
   with_round(Sketch {}, () => check_all_or_nothing("spring quorum 2"))
 }
 
-// The quorum is 2, and Ann has given the first opinion on the only pair.
-fn with_one_opinion(scene: fn()) {
-  with_saved_round(1, 2, [], [(1, 2)], () => {
-    _ = said("quorum 2")
-    scene()
-  })
-}
+// Ann has given the first opinion on the only pair.
+const one_opinion = Sketch { places: 1, quorum: 2, stories: 2, verdicts: [prefers(:ann, 1, 2)] }
 
 test "an awaiting pair looks like any other, and has one holder at a time" with scenarios {
-  with_one_opinion(() => {
+  with_round(one_opinion, () => {
     expect said("--as Bob next").starts_with("""
       Which is stronger?
-        1 "Ash"  spring/stories/Ash
-        2 "Birch"  spring/stories/Birch
+        1 "Ash"  spring/stories/1.txt
+        2 "Birch"  spring/stories/2.txt
       Answer `prefer 1 2` or `prefer 2 1`, stronger first. The pair is yours until 20
       """)
     expect_failure("--as Eve next", 3, "no pair for now: other readers hold the ones that are left")
@@ -1088,14 +1058,14 @@ test "an awaiting pair looks like any other, and has one holder at a time" with 
 }
 
 test "readers who want the same awaiting pair at once take turns" with scenarios {
-  with_one_opinion(() => {
+  with_round(one_opinion, () => {
     other = each("--as Eve next", "--as Ann strike 1", "--as Ann declare 1", "quorum 3")
     check_concurrent("spring --as Bob next", "spring {other}")
   })
 }
 
 test "a late answer counts as an opinion, even at the same time as the holder's" with scenarios {
-  with_one_opinion(() => {
+  with_round(one_opinion, () => {
     _ = said("--as Bob next")
     scenarios.move_clock(72h)
     _ = said("--as Eve next")
@@ -1105,7 +1075,7 @@ test "a late answer counts as an opinion, even at the same time as the holder's"
 
 test "a reader who waits on another's opinion is let go when it settles the shortlist"
     with scenarios {
-  with_one_opinion(() => {
+  with_round(one_opinion, () => {
     waiter = start_command("spring --as Ann next --wait")
     run_all(["--as Bob next", "--as Bob prefer 2 1", "--as Eve next"])
     scenarios.wait(1m)
@@ -1189,39 +1159,23 @@ test "a waiting editor hears of a circle as it closes" with scenarios {
   })
 }
 
-// Eve, Ann and Bob share an account. Verdicts and connections are as they're saved, counting
-// from 0.
-fn with_record(verdicts: [Str], connections: Str, scene: fn()) {
-  stories = ["Ash", "Birch", "Cedar", "Elm", "Fir"].map(
-    title => "\{\"title\":\"{title}\",\"file\":\"{title}\",\"digest\":\"{title}\"}"
-  )
-
-  with_round_file(
-    `{"places":2,"lease":259200,"quorum":1,"holds":[],"readers":[`
-      + `{"name":"Eve","account":0},{"name":"Ann","account":0},{"name":"Bob","account":0}],`
-      + "\"stories\":[{stories.join(",")}],"
-      + "\"connections\":[{connections}],\"verdicts\":[{verdicts.join(",")}]}",
-    scene,
-  )
-}
-
 test "anyone may see a story's history, which changes nothing" with scenarios {
   verdicts = [
-    `{"reader":1,"stronger":1,"weaker":0}`,
-    `{"reader":2,"stronger":2,"weaker":1,"struck_by":2}`,
-    `{"reader":2,"stronger":2,"weaker":4}`,
-    `{"reader":0,"stronger":2,"weaker":1}`,
-    `{"reader":1,"stronger":1,"weaker":3}`,
+    prefers(:ann, 2, 1),
+    prefers(:bob, 3, 2, struck_by: :bob),
+    prefers(:bob, 3, 5),
+    prefers(:eve, 3, 2),
+    prefers(:ann, 2, 4),
   ]
-  with_record(verdicts, "", () => {
-    if each(false, true) { edit_saved(`"account":0`, `"account":1001`) }
-    before = read_file("spring/round.json")
+  sketch = Sketch { stories: 5, verdicts, on_another_account: each([], [:eve, :ann, :bob]) }
+  with_round(sketch, () => {
+    before = round_file()
     expect said("history 2") == """
       2 "Birch" has 2 wins and 1 loss.
         2 "Birch" over 1 "Ash" (verdict 1, Ann)
         3 "Cedar" over 2 "Birch" (verdict 2, Bob) [struck by Bob]
         3 "Cedar" over 2 "Birch" (verdict 4, Eve)
-        2 "Birch" over 4 "Elm" (verdict 5, Ann)
+        2 "Birch" over 4 "Dogwood" (verdict 5, Ann)
 
       """
     expect said("--as Bob history 1") == """
@@ -1233,33 +1187,34 @@ test "anyone may see a story's history, which changes nothing" with scenarios {
       expect_failure("history {number}", 1, "there's no story {number}")
     }
 
-    expect read_file("spring/round.json") == before
+    expect round_file() == before
   })
 }
 
 test "a story that has no verdicts gets just a heading" with scenarios {
-  with_saved_round(1, 3, [], [(2, 1)], () => {
+  with_round(Sketch { places: 1, stories: 3, verdicts: [prefers(:ann, 2, 1)] }, () => {
     expect said("history 3") == "3 \"Cedar\" has 0 wins and 0 losses.\n"
   })
 }
 
 test "a verdict gets the first mark that applies, and is then no win or loss" with scenarios {
   verdicts = [
-    `{"reader":1,"stronger":0,"weaker":1,"struck_by":0}`,
-    `{"reader":1,"stronger":1,"weaker":0}`,
-    `{"reader":1,"stronger":0,"weaker":2}`,
-    `{"reader":2,"stronger":3,"weaker":0}`,
-    `{"reader":2,"stronger":0,"weaker":4}`,
+    prefers(:ann, 1, 2, struck_by: :eve),
+    prefers(:ann, 2, 1),
+    prefers(:ann, 1, 3),
+    prefers(:bob, 4, 1),
+    prefers(:bob, 1, 5),
   ]
-  with_record(verdicts, `{"reader":1,"story":0},{"reader":2,"story":3}`, () => {
+  connections = [connected(:ann, 1), connected(:bob, 4)]
+  with_round(Sketch { stories: 5, connections, verdicts }, () => {
     _ = said("withdraw 2")
     expect said("history 1") == """
       1 "Ash" has 1 win and 0 losses.
         1 "Ash" over 2 "Birch" (verdict 1, Ann) [struck by Eve]
         2 "Birch" over 1 "Ash" (verdict 2, Ann) [a story is withdrawn]
         1 "Ash" over 3 "Cedar" (verdict 3, Ann) [its reader is connected]
-        4 "Elm" over 1 "Ash" (verdict 4, Bob) [its reader is connected]
-        1 "Ash" over 5 "Fir" (verdict 5, Bob)
+        4 "Dogwood" over 1 "Ash" (verdict 4, Bob) [its reader is connected]
+        1 "Ash" over 5 "Elm" (verdict 5, Bob)
 
       """
     expect said("history 2") == """
@@ -1272,12 +1227,8 @@ test "a verdict gets the first mark that applies, and is then no win or loss" wi
 }
 
 test "a history lists a verdict on a circle like any other" with scenarios {
-  verdicts = [
-    `{"reader":1,"stronger":0,"weaker":1}`,
-    `{"reader":2,"stronger":1,"weaker":2}`,
-    `{"reader":0,"stronger":2,"weaker":0}`,
-  ]
-  with_record(verdicts, "", () => {
+  verdicts = [prefers(:ann, 1, 2), prefers(:bob, 2, 3), prefers(:eve, 3, 1)]
+  with_round(Sketch { verdicts }, () => {
     expect said("history 3") == """
       3 "Cedar" has 1 win and 1 loss.
         2 "Birch" over 3 "Cedar" (verdict 2, Bob)
@@ -1289,7 +1240,8 @@ test "a history lists a verdict on a circle like any other" with scenarios {
 
 test "a history lists a pair's opinions, even outvoted ones, only while it's decided"
     with scenarios {
-  with_saved_round(1, 2, [], [(2, 1), (1, 2)], () => {
+  verdicts = [prefers(:ann, 2, 1), prefers(:bob, 1, 2)]
+  with_round(Sketch { places: 1, stories: 2, verdicts }, () => {
     _ = said("quorum 2")
     expect said("history 1") == "1 \"Ash\" has 0 wins and 0 losses.\n"
     run_all(["--as Eve next", "--as Eve prefer 2 1"])
@@ -1310,7 +1262,7 @@ test "a history lists a pair's opinions, even outvoted ones, only while it's dec
 }
 
 test "an opinion on an undecided pair is in the history for its own reader alone" with scenarios {
-  with_saved_round(1, 2, [], [(1, 2)], () => {
+  with_round(Sketch { places: 1, stories: 2, verdicts: [prefers(:ann, 1, 2)] }, () => {
     run_all(["quorum 2", "--as Eve next", "--as Eve prefer 2 1"])
     expect said("--as Ann history 1") == """
       1 "Ash" has 1 win and 0 losses.
@@ -1326,15 +1278,20 @@ test "an opinion on an undecided pair is in the history for its own reader alone
     // A caller who gives no name on the shared account isn't taken for the editor.
     nothing = "1 \"Ash\" has 0 wins and 0 losses.\n"
     for who in ["--as Bob ", "--as Cy ", ""] { expect said("{who}history 1") == nothing }
+  })
+}
 
-    edit_saved(`"name":"Ann","account":0`, `"name":"Ann","account":1001`)
-    expect said("--as Ann history 1") == nothing
+test "a reader's name doesn't get her hidden opinion for a caller on another account"
+    with scenarios {
+  verdicts = [prefers(:ann, 1, 2), prefers(:eve, 2, 1)]
+  with_round(Sketch { quorum: 2, on_another_account: [:ann], verdicts }, () => {
+    expect said("--as Ann history 1") == "1 \"Ash\" has 0 wins and 0 losses.\n"
   })
 }
 
 test "a withdrawal doesn't show a reader the opinion on a pair that she may yet be dealt"
     with scenarios {
-  with_saved_round(1, 2, [], [(2, 1)], () => {
+  with_round(Sketch { places: 1, stories: 2, verdicts: [prefers(:ann, 2, 1)] }, () => {
     run_all(["quorum 2", "withdraw {each(1, 2)}"])
     nothing = "1 \"Ash\" has 0 wins and 0 losses.\n"
     for who in ["--as Bob ", "--as Eve ", ""] { expect said("{who}history 1") == nothing }
@@ -1345,19 +1302,14 @@ test "a withdrawal doesn't show a reader the opinion on a pair that she may yet 
 
 test "a withdrawn story's history still has its decided pairs, and verdicts that are no opinions"
     with scenarios {
-  verdicts = [
-    `{"reader":1,"stronger":1,"weaker":0}`,
-    `{"reader":1,"stronger":2,"weaker":1}`,
-    `{"reader":0,"stronger":2,"weaker":1}`,
-    `{"reader":0,"stronger":1,"weaker":3}`,
-  ]
-  with_record(verdicts, `{"reader":0,"story":3}`, () => {
+  verdicts = [prefers(:ann, 2, 1), prefers(:ann, 3, 2), prefers(:eve, 3, 2), prefers(:eve, 2, 4)]
+  with_round(Sketch { connections: [connected(:eve, 4)], verdicts }, () => {
     run_all(["quorum 2", "withdraw 2"])
     heading = "2 \"Birch\" has 0 wins and 0 losses.\n"
     for_anyone = """
         3 "Cedar" over 2 "Birch" (verdict 2, Ann) [a story is withdrawn]
         3 "Cedar" over 2 "Birch" (verdict 3, Eve) [a story is withdrawn]
-        2 "Birch" over 4 "Elm" (verdict 4, Eve) [a story is withdrawn]
+        2 "Birch" over 4 "Dogwood" (verdict 4, Eve) [a story is withdrawn]
 
       """
     for_ann = "  2 \"Birch\" over 1 \"Ash\" (verdict 1, Ann) [a story is withdrawn]\n"
