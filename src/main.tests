@@ -196,83 +196,8 @@ test "a round that already has an empty story still works, but takes no other" w
   })
 }
 
-// Each manuscript's text is its title. Gone.txt doesn't exist.
-table Submission | title: Str | extension: Str {
-  fir            | "Fir"      | ".txt"
-  gorse          | "Gorse"    | ".pdf"
-  hazel          | "Hazel"    | ""
-  gone           | "Gone"     | ".txt"
-}
-
-type FewSyncs = Int where 0 <= it <= 8
-
-data Batch { files: List<Submission>, disk_fails_after: FewSyncs? } where 1 <= files.size <= 3
-
-type Batches = List<Batch> where it.size <= 4
-
-// The extension and the text of each copy that has this number.
-fn copies_of(number: Int) -> List<(Text, Text)> {
-  ["", ".pdf", ".txt"].filter_map(
-    extension => ("{extension}", try read_file("spring/stories/{number}{extension}"))
-  )
-}
-
-test "whichever batches fail, a story's number is on its own manuscript and no other" (
-  batches: Batches,
-) with scenarios {
-  with_round(Sketch { stories: 0 }, () => {
-    for file in Submission.all {
-      if file is not :gone { write_file("in/{file.title}{file.extension}", file.title) }
-    }
-
-    for batch in batches {
-      before = List.filled_by(3, id => copies_of(id + 1))
-      obstacle = first_in_the_way(
-        said("stories").lines().filter_map(line => "{try line.split('"').get(1)}"),
-        batch.files.map(file => ("{file.extension}", "{file.title}")),
-      )
-
-      if batch.disk_fails_after is some(syncs) {
-        scenarios.set_disk_fault(:error_after(syncs), optional: true)
-      }
-
-      names = batch.files.map(file => "in/{file.title}{file.extension}")
-      ended = run_command("spring add {names.join(" ")}")
-      scenarios.set_disk_fault(:ok)
-      if batch.files.has(:gone) {
-        expect List.filled_by(3, id => copies_of(id + 1)) == before
-      } else if obstacle is some(name) {
-        expect ended.exit_code == 2 and List.filled_by(3, id => copies_of(id + 1)) == before
-        if batch.disk_fails_after is none { expect ended.stderr.contains(in_the_way(name)) }
-      } else if batch.disk_fails_after is none {
-        expect ended.exit_code == 0
-      }
-
-      for id, line in said("stories").lines() {
-        file = Submission.all.first_where(file => line == "{id + 1} \"{file.title}\"")
-          else panic("only these were submitted")
-        expect copies_of(id + 1) == [("{file.extension}", "{file.title}")]
-      }
-    }
-  })
-}
-
-// The name of the first file that stands where this batch's copies would go, in a round whose
-// stories have these texts. Each of the batch's files is an extension and a text.
-fn first_in_the_way(known: [Text], batch: [(Text, Text)]) -> Text? {
-  var texts = copy known
-  for file in batch {
-    if texts.has(file.1) { continue }
-    texts.push(file.1)
-    if copies_of(texts.size).first_where(found => found != file) is some((extension, _)) {
-      return "{texts.size}{extension}"
-    }
-  }
-
-  none
-}
-
-// These follow a round of eight stories, where 9 comes before 10 by number but not by name.
+// The two drawn tests below make their files from these. After a round of eight stories, 9 comes
+// before 10 by number but not by name.
 type NearbyNumber = Int where 8 <= it <= 11
 
 table Ending | text: Str    | extension: Str {
@@ -285,11 +210,46 @@ table Ending | text: Str    | extension: Str {
 // A file that's named by a number, and whose text is that of a story with some number.
 data Paper { is_shelved: Bool, number: NearbyNumber, ending: Ending, story: NearbyNumber }
 
-type Papers = List<Paper> where it.size <= 4
-
 fn Paper.path(self) -> Text {
   "{if @is_shelved { "spring/stories" } else { "in" }}/{@number}{@ending.text}"
 }
+
+fn Paper.write(self) { write_file(@path(), text_of(@story)) }
+
+fn paths_of(papers: [Paper]) -> Text { papers.map(paper => paper.path()).join(" ") }
+
+// What matters about a copy, apart from its number.
+data Contents { extension: Text, text: Text }
+
+// What a copy of the file would have, if the file is there. Another paper may have overwritten it.
+fn Paper.contents(self) -> Contents? {
+  Contents { extension: @ending.extension, text: try read_file(@path()) }
+}
+
+// The files on the shelf that have this number.
+fn copies_of(number: Int) -> List<Contents> {
+  ["", ".pdf", ".txt"].filter_map(extension => Contents {
+    extension,
+    text: try read_file("spring/stories/{number}{extension}"),
+  })
+}
+
+// The name of the first file that stands where this batch's copies would go, in a round whose
+// stories have these texts.
+fn first_in_the_way(known: [Text], batch: [Paper]) -> Text? {
+  var texts = copy known
+  for wanted in batch.filter_map(paper => paper.contents()) {
+    if texts.has(wanted.text) { continue }
+    texts.push(wanted.text)
+    if copies_of(texts.size).first_where(found => found != wanted) is some(obstacle) {
+      return "{texts.size}{obstacle.extension}"
+    }
+  }
+
+  none
+}
+
+type Papers = List<Paper> where it.size <= 4
 
 test "whatever is on the shelf, a batch is added or refused, and every file keeps its bytes" (
   strays: Papers,
@@ -298,31 +258,93 @@ test "whatever is on the shelf, a batch is added or refused, and every file keep
 ) with scenarios {
   if batch.is_empty() { return }
   with_round(Sketch { stories: 8 }, () => {
-    var texts = List.filled_by(8, id => text_of(id + 1))
-    for paper in strays + batch { write_file(paper.path(), text_of(paper.story)) }
+    for paper in strays + batch { paper.write() }
     for paper in blanks { write_file(paper.path(), "") }
-    paths = batch.map(paper => paper.path()).join(" ")
     if batch.first_where(paper => read_file(paper.path()) == "") is some(blank) {
-      expect_refused_batch(paths, "{blank.path()} is empty")
+      expect_refused_batch(paths_of(batch), "{blank.path()} is empty")
       return
     }
 
-    files = batch.filter_map(paper => ("{paper.ending.extension}", try read_file(paper.path())))
-    if first_in_the_way(texts, files) is some(name) {
-      expect_refused_batch(paths, in_the_way(name))
+    var texts = List.filled_by(8, id => text_of(id + 1))
+    if first_in_the_way(texts, batch) is some(name) {
+      expect_refused_batch(paths_of(batch), in_the_way(name))
       return
     }
 
     var expected = other_files()
-    for (extension, text) in files {
+    for Contents { extension, text } in batch.filter_map(paper => paper.contents()) {
       if texts.has(text) { continue }
       texts.push(text)
       _ = expected.get_or_insert("spring/stories/{texts.size}{extension}", copy text.bytes)
     }
 
-    _ = said("add {paths}")
+    _ = said("add {paths_of(batch)}")
     expect other_files() == expected
     expect said("stories").lines().size == texts.size
+  })
+}
+
+// With so few to choose from, a batch often repeats one that was cut short.
+const on_offer: List<Paper> = [
+  Paper { is_shelved: false, number: 8, ending: :txt, story: 8 },
+  Paper { is_shelved: false, number: 9, ending: :pdf, story: 9 },
+  Paper { is_shelved: false, number: 10, ending: :bare, story: 10 },
+  missing,
+]
+
+const missing = Paper { is_shelved: false, number: 11, ending: :txt, story: 11 }
+
+type Choice = Int where 0 <= it < 4
+type FewSyncs = Int where 0 <= it <= 8
+
+data Batch { choices: List<Choice>, disk_fails_after: FewSyncs? } where 1 <= choices.size <= 3
+
+type Batches = List<Batch> where it.size <= 4
+
+// The paper behind each of the round's stories, going by the titles that `stories` lists.
+fn added_papers() -> List<Paper> {
+  var papers = List<Paper>()
+  for id, line in said("stories").lines() {
+    paper = on_offer.first_where(paper => line == "{id + 1} \"{paper.number}\"")
+      else panic("only these were submitted")
+    papers.push(paper)
+  }
+
+  papers
+}
+
+test "whichever batches fail, a story's number is on its own manuscript and no other" (
+  batches: Batches,
+) with scenarios {
+  with_round(Sketch { stories: 0 }, () => {
+    for paper in on_offer {
+      if paper != missing { paper.write() }
+    }
+
+    for batch in batches {
+      papers = batch.choices.map(choice => on_offer[choice])
+      before = List.filled_by(3, id => copies_of(id + 1))
+      obstacle = first_in_the_way(added_papers().map(paper => text_of(paper.story)), papers)
+      if batch.disk_fails_after is some(syncs) {
+        scenarios.set_disk_fault(:error_after(syncs), optional: true)
+      }
+
+      ended = run_command("spring add {paths_of(papers)}")
+      scenarios.set_disk_fault(:ok)
+      if papers.has(missing) {
+        expect List.filled_by(3, id => copies_of(id + 1)) == before
+      } else if obstacle is some(name) {
+        expect ended.exit_code == 2 and List.filled_by(3, id => copies_of(id + 1)) == before
+        if batch.disk_fails_after is none { expect ended.stderr.contains(in_the_way(name)) }
+      } else if batch.disk_fails_after is none {
+        expect ended.exit_code == 0
+      }
+
+      for id, paper in added_papers() {
+        expect copies_of(id + 1)
+          == [Contents { extension: paper.ending.extension, text: text_of(paper.story) }]
+      }
+    }
   })
 }
 
