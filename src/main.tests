@@ -4,72 +4,71 @@ import server/scenarios {
   CommandResult, check_all_or_nothing, check_concurrent, read_file, run_command, start_command,
   write_file,
 }
-import ./scenes/sketches { Sketch, connected, holding, inbox, prefers, text_of }
+import ./scenes/sketches {
+  Sketch, circle_of_four, connected, holding, inbox, one_opinion, one_pair, prefers, text_of,
+}
 
 fn with_files(files: [(Text, Text)], scene: fn()) {
   scenarios.run(main, autostart: false, files: files.map(file => (file.0[..], file.1.bytes)), scene)
 }
 
 // There are manuscripts in in/, and no round yet.
-fn with_inbox(scene: fn()) { with_files(inbox(), scene) }
+pub fn with_inbox(scene: fn()) { with_files(inbox(), scene) }
 
 // The round is in spring/, beside the inbox.
-fn with_round(sketch: Sketch, scene: fn()) { with_files(inbox() + sketch.files(), scene) }
+pub fn with_round(sketch: Sketch, scene: fn()) { with_files(inbox() + sketch.files(), scene) }
 
 // There's nothing but the round's file, with just these bytes.
-fn with_round_file(contents: Str, scene: fn()) {
+pub fn with_round_file(contents: Str, scene: fn()) {
   with_files([("spring/round.json", "{contents}")], scene)
 }
 
-fn round_file() -> Text {
+pub fn round_file() -> Text {
   read_file("spring/round.json") else panic("the round has been started")
 }
 
 // Runs a command that has to succeed, and returns what it printed.
-fn said(arguments: Str) -> Text {
+pub fn said(arguments: Str) -> Text {
   ended = run_command("spring {arguments}")
   expect (ended.exit_code, ended.stderr) == (0, "")
   ended.stdout
 }
 
-fn run_all(commands: [Str]) {
+pub fn run_all(commands: [Str]) {
   for arguments in commands { _ = said(arguments) }
 }
 
-fn expect_failure(arguments: Str, exit_code: Int, message: Str) {
+pub fn expect_failure(arguments: Str, exit_code: Int, message: Str) {
   before = read_file("spring/round.json")
   expect run_command("spring {arguments}")
     == CommandResult { exit_code, stderr: "twostories: {message}\n" }
   expect read_file("spring/round.json") == before
 }
 
-test "`init`, `add` and `join` make the round that a sketch stands for" with scenarios {
-  (option, lease) = each(("", 72h), (" --lease 25m", 25m))
-  with_inbox(() => {
-    expect said("init --editor Eve --places 2{option}")
-      == "Started a round with 2 places on its shortlist.\n"
-    run_all(["add in/Ash.txt in/Birch.txt in/Cedar.txt in/Dogwood.txt", "join Ann", "join Bob"])
-    for (path, text) in Sketch { lease }.files() { expect read_file(path) == text }
-  })
+pub const who_are_you = "several readers share your account; say who you are with --as NAME"
+
+// Plays the default sketch to its end. Ash and Cedar are left, and Dogwood's exclusion runs through
+// Cedar.
+pub fn settle() {
+  run_all([
+    "--as Ann next",
+    "--as Bob next",
+    "--as Ann prefer 1 2",
+    "--as Bob prefer 3 4",
+    "--as Ann next",
+    "--as Ann prefer 1 3",
+    "--as Ann next",
+    "--as Ann prefer 3 2",
+  ])
 }
 
-test "a round starts only in a folder that has nothing else in it" with scenarios {
-  with_round(Sketch {}, () => {
-    expect_failure("init --editor Eve --places 2", 2, "a round needs a folder that's new or empty")
-    expect run_command("in init --editor Eve --places 2").exit_code == 2
-    expect run_command("new init --editor Eve --places 0").exit_code == 2
-    expect run_command("in join Ann").stderr.contains("that folder has no round")
-  })
-}
-
-test "a round that has no stories yet isn't started over either" with scenarios {
-  with_round(Sketch { stories: 0, readers: 2 }, () => {
-    expect_failure(
-      "init --editor {each("Eve", "Fay")} --places 2",
-      2,
-      "a round needs a folder that's new or empty",
-    )
-  })
+// Makes a circle in the default sketch. Ann answers late, after Bob has taken the pair over and
+// said the opposite.
+pub fn disagree() {
+  _ = said("--as Ann next")
+  scenarios.move_clock(72h)
+  run_all(["--as Bob next", "--as Bob prefer 2 1"])
+  expect said("--as Ann prefer 1 2").ends_with("That closes a circle, which goes to the editor.\n")
 }
 
 test "of two editors who start a round at once, only one does" with scenarios {
@@ -528,8 +527,6 @@ test "a reader can't leave their connections behind by spelling their name anoth
   })
 }
 
-const who_are_you = "several readers share your account; say who you are with --as NAME"
-
 test "a reader who forgets `--as` is asked who she is, and isn't taken for the editor"
     with scenarios {
   with_round(Sketch {}, () => {
@@ -604,20 +601,6 @@ test "whatever fails, a verdict or a declaration is kept once it's acknowledged"
     _ = said("--as Ann next")
     check_all_or_nothing("spring --as Ann {each("prefer 1 2", "declare 1")}")
   })
-}
-
-// Ash and Cedar are left, and Dogwood's exclusion runs through Cedar.
-fn settle() {
-  run_all([
-    "--as Ann next",
-    "--as Bob next",
-    "--as Ann prefer 1 2",
-    "--as Bob prefer 3 4",
-    "--as Ann next",
-    "--as Ann prefer 1 3",
-    "--as Ann next",
-    "--as Ann prefer 3 2",
-  ])
 }
 
 test "the shortlist comes with the chains behind every exclusion" with scenarios {
@@ -751,14 +734,6 @@ test "a withdrawal takes the story from the reader who holds it" with scenarios 
   })
 }
 
-// Ann answers late, after Bob has taken the pair over and said the opposite.
-fn disagree() {
-  _ = said("--as Ann next")
-  scenarios.move_clock(72h)
-  run_all(["--as Bob next", "--as Bob prefer 2 1"])
-  expect said("--as Ann prefer 1 2").ends_with("That closes a circle, which goes to the editor.\n")
-}
-
 test "a circle goes to the editor, who breaks it" with scenarios {
   with_round(Sketch {}, () => {
     disagree()
@@ -829,10 +804,6 @@ test "the editor can't rule on a story that they're connected to" with scenarios
     _ = said("--as Eve declare 1")
     expect_failure("--as Eve strike {each(1, 2)}", 1, "you've declared a connection to story 1")
   })
-}
-
-const circle_of_four = Sketch {
-  verdicts: [prefers(:ann, 1, 2), prefers(:bob, 2, 3), prefers(:ann, 3, 4), prefers(:bob, 4, 1)],
 }
 
 const left_to_readers =
@@ -1061,9 +1032,6 @@ test "whatever fails, a quorum is kept once it's acknowledged" with scenarios {
   with_round(Sketch {}, () => check_all_or_nothing("spring quorum 2"))
 }
 
-// Ann has given the first opinion on the only pair.
-const one_opinion = Sketch { places: 1, quorum: 2, stories: 2, verdicts: [prefers(:ann, 1, 2)] }
-
 test "an awaiting pair looks like any other, and has one holder at a time" with scenarios {
   with_round(one_opinion, () => {
     expect said("--as Bob next").starts_with("""
@@ -1107,16 +1075,9 @@ test "a reader who waits on another's opinion is let go when it settles the shor
   })
 }
 
-// Ann holds the only useful pair.
-fn with_last_pair(scene: fn()) {
-  with_round(Sketch { places: 1, lease: 25m, stories: 2, readers: 2 }, () => {
-    _ = said("--as Ann next")
-    scene()
-  })
-}
-
 test "a reader is told why there's no pair, and may take a risky one anyway" with scenarios {
-  with_last_pair(() => {
+  with_round(one_pair, () => {
+    _ = said("--as Ann next")
     _ = said("add in/Cedar.txt")
     expect_failure(
       "--as Eve next",
@@ -1139,7 +1100,8 @@ test "a reader is told why there's no pair, and may take a risky one anyway" wit
 }
 
 test "a waiting reader gets a pair as soon as it's released or lapses" with scenarios {
-  with_last_pair(() => {
+  with_round(one_pair, () => {
+    _ = said("--as Ann next")
     expect_failure("--as Eve next", 3, "no pair for now: other readers hold the ones that are left")
     waiter = start_command("spring --as Eve next --wait")
     scenarios.wait(24m)
@@ -1151,7 +1113,8 @@ test "a waiting reader gets a pair as soon as it's released or lapses" with scen
 }
 
 test "a waiting reader is let go when the shortlist is settled" with scenarios {
-  with_last_pair(() => {
+  with_round(one_pair, () => {
+    _ = said("--as Ann next")
     waiter = start_command("spring --as Eve next --wait")
     scenarios.wait(1m)
     _ = said("--as Ann prefer 1 2")

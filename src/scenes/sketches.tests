@@ -65,6 +65,17 @@ pub fn holding(reader: Person, a: Int, b: Int) -> Hold {
   Hold { reader: Int(reader), pair: pair_of(a - 1, b - 1), until: Moment.from_seconds(4070908800) }
 }
 
+// These are the rounds that scenes on several subjects begin with.
+
+pub const one_pair = Sketch { places: 1, lease: 25m, stories: 2, readers: 2 }
+
+// Ann has given the first opinion on the only pair.
+pub const one_opinion = Sketch { places: 1, quorum: 2, stories: 2, verdicts: [prefers(:ann, 1, 2)] }
+
+pub const circle_of_four = Sketch {
+  verdicts: [prefers(:ann, 1, 2), prefers(:bob, 2, 3), prefers(:ann, 3, 4), prefers(:bob, 4, 1)],
+}
+
 // Every manuscript is in the editor's inbox, as a path and a text, whether or not it has been
 // added.
 pub fn inbox() -> List<(Text, Text)> {
