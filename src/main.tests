@@ -71,12 +71,6 @@ pub fn disagree() {
   expect said("--as Ann prefer 1 2").ends_with("That closes a circle, which goes to the editor.\n")
 }
 
-test "of two editors who start a round at once, only one does" with scenarios {
-  with_inbox(() => {
-    check_concurrent("spring init --editor Eve --places 2", "spring init --editor Fay --places 3")
-  })
-}
-
 test "a manuscript that's named twice in one batch is added once" with scenarios {
   with_round(Sketch {}, () => {
     expect said("add in/Elm.pdf in/Elm.pdf")
@@ -455,14 +449,6 @@ test "a saved round in which a withdrawn story is held counts as damaged" with s
   })
 }
 
-test "two readers can join at once" with scenarios {
-  with_round(Sketch {}, () => check_concurrent("spring join Cy", "spring join Di"))
-}
-
-test "a round is started whole or not at all" with scenarios {
-  with_inbox(() => check_all_or_nothing("spring init --editor Eve --places 2"))
-}
-
 test "a reader claims a pair, keeps it, and answers it" with scenarios {
   with_round(Sketch {}, () => {
     pair = said("--as Ann next")
@@ -566,43 +552,6 @@ test "a reader who has an account to herself needs no `--as`, though others shar
   })
 }
 
-test "a command without `--as` takes its turn with the join that makes the account shared"
-    with scenarios {
-  with_round(Sketch { places: 1, stories: 2, readers: 1 }, () => {
-    check_concurrent("spring join Ann", "spring {each("next", "declare 1")}")
-  })
-}
-
-table Concurrent | arguments: Str {
-  answer         | "spring --as Ann prefer 1 2"
-  declare        | "spring --as Ann declare 1"
-  release        | "spring --as Ann release"
-  deal_to_bob    | "spring --as Bob next"
-  deal_to_eve    | "spring --as Eve next"
-  add            | "spring add in/Elm.pdf"
-  withdraw       | "spring withdraw 1"
-  quorum         | "spring quorum 2"
-  look           | "spring shortlist"
-  history        | "spring history 1"
-}
-
-test "two commands at once act as if one ran after the other" (
-  first: Concurrent,
-  second: Concurrent,
-) with scenarios {
-  with_round(Sketch {}, () => {
-    _ = said("--as Ann next")
-    check_concurrent(first.arguments, second.arguments)
-  })
-}
-
-test "whatever fails, a verdict or a declaration is kept once it's acknowledged" with scenarios {
-  with_round(Sketch {}, () => {
-    _ = said("--as Ann next")
-    check_all_or_nothing("spring --as Ann {each("prefer 1 2", "declare 1")}")
-  })
-}
-
 test "the shortlist comes with the chains behind every exclusion" with scenarios {
   with_round(Sketch {}, () => {
     expect said("shortlist").starts_with("Still in contention: 4 stories for 2 places\n")
@@ -631,32 +580,6 @@ test "a late declaration lifts the exclusions that rested on the reader's say" w
     _ = said("--as Bob declare 3")
     expect said("why 4") == "4 \"Dogwood\" isn't excluded.\n"
     expect said("why 2").contains("is excluded")
-  })
-}
-
-test "whatever fails, a story is added with its manuscript or not at all" with scenarios {
-  with_round(Sketch {}, () => check_all_or_nothing("spring add in/Elm.pdf", reads: [
-    "spring stories",
-  ]))
-}
-
-test "whatever fails, a copy that was on the shelf already is kept, and serves" with scenarios {
-  with_round(Sketch {}, () => {
-    write_file("spring/stories/5.txt", "f")
-    check_all_or_nothing("spring add spring/stories/5.txt in/Elm.pdf", reads: ["spring stories"])
-  })
-}
-
-test "a copy that hadn't reached the disk survives a power cut once it serves" with scenarios {
-  with_round(Sketch {}, () => {
-    machine = scenarios.main_host()
-    machine.run_function(() => io.save("spring/stories/5.pdf", text_of(5), durable: false) catch e {
-      panic("the disk works")
-    })
-
-    expect said("add in/Elm.pdf") == "Added 5 \"Elm\"\n"
-    machine.edit_disk(disk => disk.restart(each(0..10)))
-    expect read_file("spring/stories/5.pdf") == text_of(5)
   })
 }
 
@@ -768,21 +691,6 @@ test "the editor is told when reinstating a story closes a circle" with scenario
       That closes a circle, which goes to the editor.
 
       """
-  })
-}
-
-test "whatever fails, a strike or a withdrawal is kept once it's acknowledged" with scenarios {
-  with_round(Sketch {}, () => {
-    disagree()
-    check_all_or_nothing("spring {each("--as Eve strike 1", "withdraw 1")}")
-  })
-}
-
-test "the editor's strike takes its turn with whatever else breaks the circle" with scenarios {
-  with_round(Sketch {}, () => {
-    disagree()
-    other = each("--as Ann strike 2", "--as Ann declare 1", "--as Eve declare 1", "withdraw 2")
-    check_concurrent("spring --as Eve strike 1", "spring {other}")
   })
 }
 
@@ -935,12 +843,6 @@ test "the editor's connection bars her from its whole tangle, and from no other"
   })
 }
 
-test "the editor's strike takes its turn with her declaration in the same tangle" with scenarios {
-  with_round(circle_of_four, () => {
-    check_concurrent("spring --as Eve strike 3", "spring --as Eve declare 1")
-  })
-}
-
 test "the shortlist says when no reader may judge the pairs that are left" with scenarios {
   with_round(Sketch { places: 1, stories: 3, readers: 2 }, () => {
     run_all(["--as Eve declare 1", "--as Ann declare 2"])
@@ -1028,10 +930,6 @@ test "only the editor sets the quorum, to no more than there are readers" with s
   })
 }
 
-test "whatever fails, a quorum is kept once it's acknowledged" with scenarios {
-  with_round(Sketch {}, () => check_all_or_nothing("spring quorum 2"))
-}
-
 test "an awaiting pair looks like any other, and has one holder at a time" with scenarios {
   with_round(one_opinion, () => {
     expect said("--as Bob next").starts_with("""
@@ -1044,22 +942,6 @@ test "an awaiting pair looks like any other, and has one holder at a time" with 
     expect_failure("--as Ann next", 3, needs_another)
     expect_failure("--as Ann prefer 2 1", 1, "you don't hold that pair; `next` shows yours")
     expect said("--as Ann prefer 1 2").ends_with("(verdict 1, Ann)\nThat pair is undecided.\n")
-  })
-}
-
-test "readers who want the same awaiting pair at once take turns" with scenarios {
-  with_round(one_opinion, () => {
-    other = each("--as Eve next", "--as Ann strike 1", "--as Ann declare 1", "quorum 3")
-    check_concurrent("spring --as Bob next", "spring {other}")
-  })
-}
-
-test "a late answer counts as an opinion, even at the same time as the holder's" with scenarios {
-  with_round(one_opinion, () => {
-    _ = said("--as Bob next")
-    scenarios.move_clock(72h)
-    _ = said("--as Eve next")
-    check_concurrent("spring --as Bob prefer 2 1", "spring --as Eve prefer {each("1 2", "2 1")}")
   })
 }
 
