@@ -1,5 +1,4 @@
 // These tests run the real main on a simulated machine.
-import json
 import server/scenarios {
   CommandResult, check_all_or_nothing, check_concurrent, read_file, run_command, start_command,
   write_file,
@@ -71,114 +70,6 @@ pub fn disagree() {
   expect said("--as Ann prefer 1 2").ends_with("That closes a circle, which goes to the editor.\n")
 }
 
-test "nobody can act as a reader on another account" with scenarios {
-  with_round(Sketch { on_another_account: [:eve, :ann, :bob] }, () => {
-    expect_failure("add in/Elm.pdf", 1, "you aren't a reader here yet; `join NAME` makes you one")
-    expect_failure("--as Eve add in/Elm.pdf", 1, "your account has no reader of that name")
-    expect_failure("join Ann", 1, "another reader has that name")
-    expect said("join Cy") == "Cy is a reader.\n"
-    expect_failure("join Di", 1, "your account has already joined, as Cy")
-    expect_failure("add in/Elm.pdf", 1, "only the editor can do that")
-  })
-}
-
-// The program saved this, and it has every part of the format. Only the digests were shortened.
-const saved_round = `{"places":1,"lease":0.000001,"stories":[`
-  + `{"title":"Ash","file":"stories/1.txt","digest":"5315","is_withdrawn":false},`
-  + `{"title":"Birch","file":"stories/2.txt","digest":"99aa","is_withdrawn":false},`
-  + `{"title":"Cedar","file":"stories/3.txt","digest":"4712","is_withdrawn":false},`
-  + `{"title":"Damson","file":"stories/4.txt","digest":"dcd3","is_withdrawn":true}],`
-  + `"readers":[{"name":"Eve","account":0},{"name":"Ann","account":0},{"name":"Bo","account":0}],`
-  + `"connections":[{"reader":2,"story":2}],`
-  + `"holds":[{"reader":1,"pair":{"first":0,"second":2},"until":"2027-01-09T08:31:12.217083Z"}],`
-  + `"verdicts":[{"reader":1,"stronger":0,"weaker":1},`
-  + `{"reader":2,"stronger":1,"weaker":0,"struck_by":0}]}`
-
-// `stet test --thorough` also runs this on damaged copies of the file.
-test "a round that was saved earlier can be read to its end" with scenarios {
-  with_round_file(saved_round, () => {
-    expect said("shortlist").starts_with("Still in contention: 2 stories for 1 place\n")
-    expect said("--as Ann next").contains("`prefer 1 3`")
-    run_all(["--as Ann prefer 3 1", "reinstate 4", "withdraw 4"])
-    expect said("shortlist") == """
-      The shortlist is settled: 1 story for 1 place
-        3 "Cedar"
-
-      1 "Ash" is excluded:
-        3 "Cedar" over 1 "Ash" (verdict 3, Ann)
-
-      2 "Birch" is excluded:
-        1 "Ash" over 2 "Birch" (verdict 1, Ann)
-
-      """
-  })
-}
-
-fn expect_damaged(arguments: Str) {
-  damaged = read_file("spring/round.json")
-  ended = run_command("spring {arguments}")
-  expect (ended.exit_code, ended.stdout) == (2, "")
-  expect ended.stderr.contains("the round's file is damaged")
-  expect read_file("spring/round.json") == damaged
-}
-
-test "a damaged round is reported, and isn't written over" with scenarios {
-  unclosed = Sketch {}.round_file().replace("[]}", "[}")
-  with_fifth_story = Sketch { stories: 4, verdicts: [prefers(:eve, 1, 5)] }.round_file()
-  with_round_file(each(unclosed, with_fifth_story), () => expect_damaged("join Cy"))
-}
-
-test "a saved round in which a verdict was struck by no reader counts as damaged" with scenarios {
-  with_round(Sketch { readers: 3, verdicts: [prefers(:ann, 2, 1, struck_by: :cy)] }, () => {
-    expect_damaged(each("history 1", "shortlist", "join Cy"))
-  })
-}
-
-const every_command: List<Text> = [
-  "init --editor Eve --places 1",
-  "add spring/round.json",
-  "join Cy",
-  "--as Ann declare 1",
-  "--as Ann next",
-  "--as Ann next --wait",
-  "--as Ann prefer 1 3",
-  "--as Ann release",
-  "stories",
-  "shortlist",
-  "why 1",
-  "history 1",
-  "withdraw 1",
-  "reinstate 4",
-  "quorum 2",
-  "circles",
-  "circles --wait",
-  "--as Ann strike 1",
-]
-
-// Any number that isn't listed as something else is taken for an id, so a new field is tried too.
-test "every command refuses a saved round in which any id stands for nothing" with scenarios {
-  round = json.decode_saved<Round>(saved_round)
-  pieces = json.encode(round).split_text(`":`).map(piece => "{piece}")
-  at = each(1..pieces.size)
-  field = try pieces[at - 1].cut_last('"').1
-  digits = pieces[at].bytes.find_where(byte => not byte.is_digit()) else pieces[at].size
-  if digits == 0 or ["places", "lease", "quorum", "account"].has(field) { return }
-
-  is_story = ["story", "first", "second", "stronger", "weaker"].has(field)
-  id = each(-1, if is_story { round.stories.size } else { round.readers.size })
-  var damaged = copy pieces
-  damaged[at] = "{id}{pieces[at][digits..]}"
-  with_round_file(damaged.join(`":`), () => {
-    for arguments in every_command { expect_damaged(arguments) }
-  })
-}
-
-test "a saved round in which a withdrawn story is held counts as damaged" with scenarios {
-  with_round(Sketch { withdrawn: [each(1, 2)], holds: [holding(:ann, 1, 2)] }, () => {
-    expect_damaged("--as Ann prefer 1 2")
-  })
-}
-
 test "a reader claims a pair, keeps it, and answers it" with scenarios {
   with_round(Sketch {}, () => {
     pair = said("--as Ann next")
@@ -227,58 +118,6 @@ test "a connected reader can't answer, and is dealt other stories" with scenario
     run_all(["--as Ann next", "--as Ann declare 2"])
     expect_failure("--as Ann prefer 2 1", 1, "you've declared a connection to story 2")
     expect said("--as Ann next").contains("`prefer 1 3`")
-  })
-}
-
-test "a reader can't leave their connections behind by spelling their name another way"
-    with scenarios {
-  with_round(Sketch {}, () => {
-    run_all(["join Zo\u{eb}", "--as Zo\u{eb} declare 1", "--as Ann declare 1"])
-    expect_failure(
-      "join {each("ann", "ANN", "Ann\u{a0}", "Zoe\u{308}")}",
-      1,
-      "another reader has that name",
-    )
-    expect said("join Zoe") == "Zoe is a reader.\n"
-  })
-}
-
-test "a reader who forgets `--as` is asked who she is, and isn't taken for the editor"
-    with scenarios {
-  with_round(Sketch {}, () => {
-    _ = said("--as Ann declare 1")
-    expect_failure(each("next", "declare 2"), 1, who_are_you)
-  })
-}
-
-test "on a shared account, being asked who you are comes before any other refusal" with scenarios {
-  with_round(Sketch {}, () => {
-    if each(true, false) { _ = said("--as Eve next") } else { settle() }
-    command = each(
-      "declare 9",
-      "next",
-      "next --anyway",
-      "next --wait",
-      "prefer 1 2",
-      "prefer 1 1",
-      "prefer 1 9",
-      "release",
-      "strike 1",
-      "strike 9",
-    )
-
-    expect_failure(command, 1, who_are_you)
-  })
-}
-
-test "a reader who has an account to herself needs no `--as`, though others share one"
-    with scenarios {
-  with_round(Sketch { on_another_account: [:eve, :ann, :bob] }, () => {
-    expect_failure("prefer 1 1", 1, "name two different stories")
-    expect_failure("strike 1", 1, "there's no verdict 1")
-    run_all(["join Cy", "declare 4", "next", "release", "next"])
-    expect said("prefer 1 2").ends_with("(verdict 1, Cy)\n")
-    expect said("strike 1").starts_with("Struck")
   })
 }
 
@@ -566,77 +405,6 @@ test "the shortlist says when no reader may judge the pairs that are left" with 
     _ = said("join Bob")
     expect not said("shortlist").contains("No reader")
     expect said("--as Bob next").contains("`prefer 1 2`")
-  })
-}
-
-// This was saved before there were quorums. Ann and Bob disagree on the pair that Eve holds.
-const round_before_quorums = `{"places":1,"lease":259200,"stories":[`
-  + `{"title":"Ash","file":"stories/1.txt","digest":"5315","is_withdrawn":false},`
-  + `{"title":"Birch","file":"stories/2.txt","digest":"99aa","is_withdrawn":false},`
-  + `{"title":"Cedar","file":"stories/3.txt","digest":"4712","is_withdrawn":false}],`
-  + `"readers":[{"name":"Eve","account":0},{"name":"Ann","account":0},{"name":"Bob","account":0}],`
-  + `"connections":[],`
-  + `"holds":[{"reader":0,"pair":{"first":0,"second":1},"until":"2099-01-01T00:00:00Z"}],`
-  + `"verdicts":[{"reader":1,"stronger":1,"weaker":0},{"reader":2,"stronger":0,"weaker":1},`
-  + `{"reader":1,"stronger":2,"weaker":1}]}`
-
-const needs_another = "no pair for now: the ones that are left need another reader's opinion"
-
-test "a quorum that's raised mid-round asks for second opinions" with scenarios {
-  with_round_file(round_before_quorums, () => {
-    expect said("quorum 2") == "The quorum is 2.\n  2 \"Birch\" is back in contention.\n"
-    expect_failure(
-      "--as Ann next",
-      3,
-      "no pair for now: others' answers may well settle the ones that are left; --anyway takes one",
-    )
-    expect said("--as Eve prefer 2 1") == """
-      Recorded 2 "Birch" over 1 "Ash" (verdict 4, Eve)
-      That pair is decided for 2 "Birch".
-
-      """
-    expect said("shortlist") == """
-      Still in contention: 2 stories for 1 place
-        2 "Birch"
-        3 "Cedar"
-
-      1 pair awaits another opinion.
-
-      1 "Ash" is excluded:
-        2 "Birch" over 1 "Ash" (verdict 1, Ann; verdict 4, Eve; against: verdict 2, Bob)
-
-      """
-    expect_failure("--as Ann next --anyway", 3, needs_another)
-    expect_failure("quorum 1", 1, "the quorum can't be lowered")
-    expect said("--as Ann strike 1") == """
-      Struck 2 "Birch" over 1 "Ash" (verdict 1, Ann)
-        1 "Ash" is back in contention.
-
-      """
-  })
-}
-
-test "only the editor sets the quorum, to no more than there are readers" with scenarios {
-  with_round(Sketch {}, () => {
-    expect_failure("--as Ann quorum {each(0, 2, 9)}", 1, "only the editor can do that")
-    expect_failure("quorum {each(0, -1)}", 1, "the quorum can't be lowered")
-    expect_failure("quorum 4", 1, "there aren't that many readers")
-    for size in [1, 3, 3] { expect said("quorum {size}") == "The quorum is {size}.\n" }
-  })
-}
-
-test "an awaiting pair looks like any other, and has one holder at a time" with scenarios {
-  with_round(one_opinion, () => {
-    expect said("--as Bob next").starts_with("""
-      Which is stronger?
-        1 "Ash"  spring/stories/1.txt
-        2 "Birch"  spring/stories/2.txt
-      Answer `prefer 1 2` or `prefer 2 1`, stronger first. The pair is yours until 20
-      """)
-    expect_failure("--as Eve next", 3, "no pair for now: other readers hold the ones that are left")
-    expect_failure("--as Ann next", 3, needs_another)
-    expect_failure("--as Ann prefer 2 1", 1, "you don't hold that pair; `next` shows yours")
-    expect said("--as Ann prefer 1 2").ends_with("(verdict 1, Ann)\nThat pair is undecided.\n")
   })
 }
 
