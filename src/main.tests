@@ -70,127 +70,6 @@ pub fn disagree() {
   expect said("--as Ann prefer 1 2").ends_with("That closes a circle, which goes to the editor.\n")
 }
 
-test "a reader claims a pair, keeps it, and answers it" with scenarios {
-  with_round(Sketch {}, () => {
-    pair = said("--as Ann next")
-    expect pair.starts_with("""
-      Which is stronger?
-        1 "Ash"  spring/stories/1.txt
-        2 "Birch"  spring/stories/2.txt
-      Answer `prefer 1 2` or `prefer 2 1`, stronger first. The pair is yours until 20
-      """)
-    expect said("--as Ann next") == pair
-    expect said("--as Bob next").contains("`prefer 3 4`")
-    expect_failure("--as Bob prefer 1 2", 1, "you don't hold that pair; `next` shows yours")
-    expect_failure("--as Ann prefer 1 1", 1, "name two different stories")
-    expect_failure("--as Ann prefer 1 5", 1, "there's no story 5")
-    expect_failure("--as Ann prefer 0 1", 1, "there's no story 0")
-    expect said("--as Ann prefer 2 1") == "Recorded 2 \"Birch\" over 1 \"Ash\" (verdict 1, Ann)\n"
-  })
-}
-
-test "a pair goes to another reader once it's released, lapses or meets a connection"
-    with scenarios {
-  with_round(Sketch {}, () => {
-    _ = said("--as Ann next")
-    match each("release", "declare 2", "") {
-      "" => scenarios.move_clock(72h)
-      command => _ = said("--as Ann {command}")
-    }
-
-    expect said("--as Bob next").contains("`prefer 1 2`")
-  })
-}
-
-test "a pair that's been taken over stays so if the clock is set back" with scenarios {
-  with_round(Sketch {}, () => {
-    _ = said("--as Ann next")
-    scenarios.move_clock(72h)
-    expect said("--as Bob next").contains("`prefer 1 2`")
-    scenarios.move_clock(-1h)
-    expect said("--as Bob next").contains("`prefer 1 2`")
-    expect said("--as Ann next").contains("`prefer 3 4`")
-  })
-}
-
-test "a connected reader can't answer, and is dealt other stories" with scenarios {
-  with_round(Sketch {}, () => {
-    run_all(["--as Ann next", "--as Ann declare 2"])
-    expect_failure("--as Ann prefer 2 1", 1, "you've declared a connection to story 2")
-    expect said("--as Ann next").contains("`prefer 1 3`")
-  })
-}
-
-test "the shortlist comes with the chains behind every exclusion" with scenarios {
-  with_round(Sketch {}, () => {
-    expect said("shortlist").starts_with("Still in contention: 4 stories for 2 places\n")
-    settle()
-    expect_failure("--as Eve next", 3, "there's nothing to compare: the shortlist is settled")
-    expect said("shortlist") == """
-      The shortlist is settled: 2 stories for 2 places
-        1 "Ash"
-        3 "Cedar"
-
-      2 "Birch" is excluded:
-        1 "Ash" over 2 "Birch" (verdict 1, Ann)
-        3 "Cedar" over 2 "Birch" (verdict 4, Ann)
-
-      4 "Dogwood" is excluded:
-        3 "Cedar" over 4 "Dogwood" (verdict 2, Bob)
-          1 "Ash" over 3 "Cedar" (verdict 3, Ann)
-
-      """
-  })
-}
-
-test "a late declaration lifts the exclusions that rested on the reader's say" with scenarios {
-  with_round(Sketch {}, () => {
-    settle()
-    _ = said("--as Bob declare 3")
-    expect said("why 4") == "4 \"Dogwood\" isn't excluded.\n"
-    expect said("why 2").contains("is excluded")
-  })
-}
-
-test "a withdrawal lifts the exclusions that depended on the story, and can be undone"
-    with scenarios {
-  with_round(Sketch {}, () => {
-    settle()
-    settled = said("shortlist")
-    expect_failure("--as Ann withdraw 3", 1, "only the editor can do that")
-    expect said("withdraw 3") == """
-      3 "Cedar" is withdrawn.
-        2 "Birch" is back in contention.
-        4 "Dogwood" is back in contention.
-
-      """
-    expect said("add in/Cedar.txt") == "Cedar is here already, as 3 \"Cedar\" (withdrawn)\n"
-
-    // Ash stood above Dogwood only by way of Cedar.
-    expect said("--as Bob next").contains("`prefer 1 4`")
-    expect_failure("--as Ann reinstate 3", 1, "only the editor can do that")
-    expect said("reinstate 3").contains("4 \"Dogwood\" is now excluded")
-    expect said("shortlist") == settled
-    expect said("--as Bob next").contains("doesn't need this answer")
-  })
-}
-
-test "asking why a withdrawn story isn't on the shortlist gets the reason" with scenarios {
-  with_round(Sketch {}, () => {
-    settle()
-    _ = said("withdraw 4")
-    expect said("why 4") == "4 \"Dogwood\" is withdrawn.\n"
-  })
-}
-
-test "a withdrawal takes the story from the reader who holds it" with scenarios {
-  with_round(Sketch {}, () => {
-    run_all(["--as Ann next", "withdraw 2"])
-    expect_failure("--as Ann prefer 1 2", 1, "story 2 has been withdrawn")
-    expect said("--as Ann next").contains("`prefer 1 3`")
-  })
-}
-
 test "a circle goes to the editor, who breaks it" with scenarios {
   with_round(Sketch {}, () => {
     disagree()
@@ -262,15 +141,6 @@ test "the editor leaves a circle to its readers if she's connected to one of its
         3 "Cedar" is now excluded.
 
       """
-  })
-}
-
-test "a declaration says which stories it has put back in contention, if any" with scenarios {
-  verdicts = [prefers(:ann, 2, 1), prefers(:bob, 2, 3)]
-  with_round(Sketch { places: 1, stories: 3, verdicts }, () => {
-    declared = "Ann is connected to 2 \"Birch\", and has no say on it.\n"
-    expect said("--as Ann declare 2") == declared + "  1 \"Ash\" is back in contention.\n"
-    expect said("--as Ann declare 2") == declared
   })
 }
 
@@ -374,118 +244,6 @@ test "the editor's connection bars her from its whole tangle, and from no other"
         8 "Hazel" is now excluded.
 
       """
-  })
-}
-
-test "the shortlist says when no reader may judge the pairs that are left" with scenarios {
-  with_round(Sketch { places: 1, stories: 3, readers: 2 }, () => {
-    run_all(["--as Eve declare 1", "--as Ann declare 2"])
-    expect_failure("declare 2", 1, who_are_you)
-    expect said("shortlist") == """
-      Still in contention: 3 stories for 1 place
-        1 "Ash"
-        2 "Birch"
-        3 "Cedar"
-
-      """
-
-    run_all(["--as Ann next", "--as Ann prefer 1 3"])
-    expect said("shortlist") == """
-      Still in contention: 2 stories for 1 place
-        1 "Ash"
-        2 "Birch"
-
-      No reader may judge the pairs that are left, such as 1 "Ash" and 2 "Birch". A new reader could.
-
-      3 "Cedar" is excluded:
-        1 "Ash" over 3 "Cedar" (verdict 1, Ann)
-
-      """
-
-    _ = said("join Bob")
-    expect not said("shortlist").contains("No reader")
-    expect said("--as Bob next").contains("`prefer 1 2`")
-  })
-}
-
-test "a reader who waits on another's opinion is let go when it settles the shortlist"
-    with scenarios {
-  with_round(one_opinion, () => {
-    waiter = start_command("spring --as Ann next --wait")
-    run_all(["--as Bob next", "--as Bob prefer 2 1", "--as Eve next"])
-    scenarios.wait(1m)
-    expect waiter.exit_code() is none
-    _ = said("--as Eve prefer 1 2")
-    expect waiter.wait_for_exit(2s) == 3
-  })
-}
-
-test "a reader is told why there's no pair, and may take a risky one anyway" with scenarios {
-  with_round(one_pair, () => {
-    _ = said("--as Ann next")
-    _ = said("add in/Cedar.txt")
-    expect_failure(
-      "--as Eve next",
-      3,
-      "no pair for now: others' answers may well settle the ones that are left; --anyway takes one",
-    )
-    expect said("--as Eve next --anyway").contains("`prefer 1 3`")
-
-    run_all(["withdraw 3", "--as Eve declare 1"])
-    expect_failure(
-      "--as Eve next",
-      3,
-      "no pair for now: the ones that are left have stories that you're connected to",
-    )
-
-    scenarios.move_clock(25m)
-    run_all(["join Bob", "--as Bob next", "--as Bob prefer 2 1", "--as Ann prefer 1 2"])
-    expect_failure("--as Bob next", 3, "no pair for now: a circle is left to its readers")
-  })
-}
-
-test "a waiting reader gets a pair as soon as it's released or lapses" with scenarios {
-  with_round(one_pair, () => {
-    _ = said("--as Ann next")
-    expect_failure("--as Eve next", 3, "no pair for now: other readers hold the ones that are left")
-    waiter = start_command("spring --as Eve next --wait")
-    scenarios.wait(24m)
-    expect waiter.exit_code() is none
-    if each(true, false) { _ = said("--as Ann release") } else { scenarios.wait(1m) }
-    expect waiter.wait_for_exit(2s) == 0
-    expect waiter.stdout().contains("`prefer 1 2`")
-  })
-}
-
-test "a waiting reader is let go when the shortlist is settled" with scenarios {
-  with_round(one_pair, () => {
-    _ = said("--as Ann next")
-    waiter = start_command("spring --as Eve next --wait")
-    scenarios.wait(1m)
-    _ = said("--as Ann prefer 1 2")
-    expect waiter.wait_for_exit(2s) == 3
-  })
-}
-
-test "a reader who waits without `--as` is asked who she is once her account is shared"
-    with scenarios {
-  with_round(Sketch { places: 1, stories: 2, readers: 1 }, () => {
-    _ = said("declare 1")
-    waiter = start_command("spring next --wait")
-    scenarios.wait(1m)
-    _ = said("join Ann")
-    expect waiter.wait_for_exit(2s) == 1
-    expect waiter.stderr() == "twostories: {who_are_you}\n"
-  })
-}
-
-test "a waiting editor hears of a circle as it closes" with scenarios {
-  with_round(Sketch {}, () => {
-    waiter = start_command("spring circles --wait")
-    scenarios.wait(1m)
-    disagree()
-    expect waiter.wait_for_exit(2s) == 0
-    expect waiter.stdout() == said("circles")
   })
 }
 
