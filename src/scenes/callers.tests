@@ -14,6 +14,12 @@ test "nobody can act as a reader on another account" with scenarios {
   })
 }
 
+test "the editor's account can't take her name again in another case" with scenarios {
+  with_round(Sketch { stories: 0, readers: 1 }, () => {
+    expect_failure("join eve", 1, "another reader has that name")
+  })
+}
+
 test "a reader can't leave their connections behind by spelling their name another way"
     with scenarios {
   with_round(Sketch {}, () => {

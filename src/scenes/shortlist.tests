@@ -1,7 +1,7 @@
 // The shortlist and its exclusions, and how declarations and withdrawals change them.
 import server/scenarios
 import ../main { expect_failure, run_all, said, settle, who_are_you, with_round }
-import ./sketches { Sketch, prefers }
+import ./sketches { Sketch, holding, prefers }
 
 test "the shortlist comes with the chains behind every exclusion" with scenarios {
   with_round(Sketch {}, () => {
@@ -102,5 +102,48 @@ test "asking why a withdrawn story isn't on the shortlist gets the reason" with 
     settle()
     _ = said("withdraw 4")
     expect said("why 4") == "4 \"Dogwood\" is withdrawn.\n"
+  })
+}
+
+test "a withdrawal leaves an exclusion that other verdicts support, and a pair that's held"
+    with scenarios {
+  verdicts = [
+    prefers(:ann, 1, 3),
+    prefers(:bob, 3, 4),
+    prefers(:ann, 3, 5),
+    prefers(:eve, 2, 5),
+    prefers(:bob, 1, 2),
+  ]
+  with_round(Sketch { stories: 5, holds: [holding(:bob, 2, 4)], verdicts }, () => {
+    expect said("why 4") == """
+      4 "Dogwood" is excluded:
+        3 "Cedar" over 4 "Dogwood" (verdict 2, Bob)
+          1 "Ash" over 3 "Cedar" (verdict 1, Ann)
+
+      """
+    expect said("withdraw 3") == """
+      3 "Cedar" is withdrawn.
+        4 "Dogwood" is back in contention.
+        5 "Elm" is still excluded, by other verdicts.
+
+      """
+    expect said("stories") == """
+      1 "Ash"
+      2 "Birch"
+      3 "Cedar" (withdrawn)
+      4 "Dogwood"
+      5 "Elm"
+
+      """
+    expect said("reinstate 3") == "3 \"Cedar\" is reinstated.\n  4 \"Dogwood\" is now excluded.\n"
+    expect said("--as Bob next") == """
+      Which is stronger?
+        2 "Birch"  spring/stories/2.txt
+        4 "Dogwood"  spring/stories/4.txt
+      Answer `prefer 2 4` or `prefer 4 2`, stronger first. The pair is yours until 2099-01-01 00:00 UTC.
+      The shortlist doesn't need this answer now. You may still give it, or `release` the pair.
+
+      """
+    expect said("--as Bob release") == "You hold no pair now.\n"
   })
 }
