@@ -1,9 +1,9 @@
 // What each command does to the round, and what it then says. People count from 1 where ids count
 // from 0, and their numbers are checked here.
 import cli
+import io
 import ./history
 import ./manuscripts { Manuscript }
-import ./office { Office }
 import ./pairing
 import ./preferences { Web }
 import ./reports { story_label, verdict_label }
@@ -79,7 +79,7 @@ pub fn join(edit round: Round, caller: Caller, name: Name) -> Text {
   "{name} is a reader.\n"
 }
 
-pub fn add(edit round: Round, caller: Caller, office: Office, files: [cli.File]) -> Text {
+pub fn add(edit round: Round, caller: Caller, folder: io.Folder, files: [cli.File]) -> Text {
   claim if succeeds { caller.reader_in(old round) == editor }
 
   caller.check_is_editor(round)
@@ -100,7 +100,7 @@ pub fn add(edit round: Round, caller: Caller, office: Office, files: [cli.File])
     said += "Added {story_label(round, id)}\n"
   }
 
-  office.shelve(batch)
+  manuscripts.shelve(folder, batch)
   said
 }
 

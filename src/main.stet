@@ -6,7 +6,7 @@ import system
 import unix { Process }
 import ./commands { Caller, Mistake }
 import ./history
-import ./manuscripts { EmptyFile }
+import ./manuscripts { BadBatch }
 import ./office { Office, Trouble }
 import ./pairing { NoPair }
 import ./preferences { Web }
@@ -124,7 +124,7 @@ fn run(options: Options) -> Text {
     }
     :add(files) => {
       desk = office.open(folder)
-      desk.change((edit round) => commands.add(edit round, caller, desk, files))
+      desk.change((edit round) => commands.add(edit round, caller, desk.folder, files))
     }
     :join(name) => change(folder, round => commands.join(edit round, caller, name))
     :declare(story) => change(folder, round => commands.declare(edit round, caller, story))
@@ -217,6 +217,12 @@ fn describe_trouble(trouble: Trouble) -> Text {
     :no_round => "that folder has no round; `init` starts one"
     :in_use => "a round needs a folder that's new or empty"
     :damaged(cause) => "the round's file is damaged, and has been left as it is: {cause}"
+  }
+}
+
+fn describe_bad_batch(reason: BadBatch) -> Text {
+  match reason {
+    :empty_file(as_typed) => "{as_typed} is empty"
     :in_the_way(path) => "{path} is in the way; move it out of the round's folder"
   }
 }
@@ -242,7 +248,7 @@ fn main() -> u8 {
       Refusal(refusal) => complain(1, describe_refusal(refusal))
       Mistake(mistake) => complain(1, describe_mistake(mistake))
       Trouble(trouble) => complain(2, describe_trouble(trouble))
-      EmptyFile(file) => complain(2, "{file.as_typed} is empty")
+      BadBatch(reason) => complain(2, describe_bad_batch(reason))
       NoPair(reason) => complain(3, describe_no_pair(reason))
       io.Error(error) => complain(2, error.unquoted())
     }

@@ -6,26 +6,20 @@ import file_watch
 import io
 import json
 import tasks
-import unix { Metadata, ProcessControl }
-import ./manuscripts { Manuscript }
+import unix { ProcessControl }
+import ./manuscripts
+import ./modes
 import ./round { Round }
 
 const round_file = "round.json"
 
-// The readers may read the copies, and only the editor may change them.
-const shelf_mode = 0o750
-const copy_mode = 0o640
-
-// With this bit, a folder's new files belong to its group and not their maker's.
-const set_group_id = 0o2000
-
 // A timer doesn't follow the date when that's reset or the machine sleeps, so waiters look again.
 const longest_wait = 10m
 
-pub type Trouble = no_round | in_use | damaged(json.Error) | in_the_way(path: Text)
+pub type Trouble = no_round | in_use | damaged(json.Error)
 
 // An io.Folder follows no links, so one reader can't plant one to redirect another's writes.
-pub type Office { folder: io.Folder }
+pub type Office { pub readonly folder: io.Folder }
 
 // Starts a round in a folder that's new or empty, and opens it to the folder's group alone.
 pub fn start(path: Path, round: Round) {
@@ -34,7 +28,7 @@ pub fn start(path: Path, round: Round) {
   _lock = office.folder.lock()
   if not office.is_free_for(round) { fail Trouble.in_use }
 
-  file_details.set_metadata(office.folder, mode: set_group_id | 0o770)
+  file_details.set_metadata(office.folder, mode: modes.round_folder)
   office.save(round)
 }
 
@@ -50,7 +44,7 @@ pub fn open(path: Path) -> Office {
 }
 
 // Whatever the caller's own umask, the group can use what's made, and nobody else can.
-fn share_new_files() { _ = ProcessControl.umask(0o007) }
+fn share_new_files() { _ = ProcessControl.umask(modes.umask) }
 
 pub fn look(path: Path) -> Round { load(io.Folder.open_to_read(path)) }
 
@@ -68,74 +62,12 @@ pub fn Office.change<R: Owned, E>(self, apply: fn(edit Round) -> R fails E) -> R
   outcome
 }
 
-// Gives each of these new stories its copy, by id. Call this inside `change`, so that the copies
-// are on the disk before the round names them.
-pub fn Office.shelve(self, batch: Map<Int, Manuscript>) {
-  @folder.make_folders(manuscripts.folder, mode: shelf_mode)
-  found = @find_copies(batch)
-  if not found.is_empty() { @adopt(found.keys()) }
-  for _, manuscript in batch {
-    if found.has(manuscript.story.file) { continue }
-    @folder.save_new(manuscript.story.file, manuscript.contents(), mode: copy_mode)
-  }
-}
-
-// The paths of the batch's copies that are on the shelf already. It fails if anything else there
-// has one of the batch's numbers.
-fn Office.find_copies(self, batch: Map<Int, Manuscript>) -> Set<Text> {
-  numbered = @folder.list_names(manuscripts.folder)
-    .filter_map(name => (try manuscripts.id_of_copy(name), "{manuscripts.folder}/{name}"))
-
-  var found = Set<Text>()
-  for (id, path) in numbered.sorted() {
-    manuscript = batch.get(id) else continue
-    is_copy = path == manuscript.story.file
-      and @folder.stat(path)?.kind == :file
-      and manuscripts.digest_of(@folder.open(path)) == manuscript.story.digest
-    if not is_copy { fail Trouble.in_the_way(path) }
-    found.add(path)
-  }
-
-  found
-}
-
-// Makes these files as readable and durable as a new copy. The editor may have put them there
-// herself, and made the shelf too.
-fn Office.adopt(self, paths: [Text]) {
-  group = file_details.metadata_of(@folder).group
-  shelf = @folder.subfolder(manuscripts.folder)
-  if not lets_group(file_details.metadata_of(shelf), group, read_access | search_access) {
-    file_details.set_metadata(shelf, mode: set_group_id | shelf_mode, group: group)
-  }
-
-  for path in paths {
-    file = @folder.open(path)
-    file_details.set_metadata(file, mode: copy_mode, group: group) catch e {
-      // Only its owner can do that, but a colleague's file will serve if the readers can read it.
-      is_readable = lets_group(file_details.metadata_of(file), group, read_access)
-      if e.reason is not :denied or not is_readable { fail e }
-    }
-
-    file.sync()
-  }
-
-  shelf.sync()
-}
-
-const read_access = 0o4
-const search_access = 0o1
-
-fn lets_group(file: Metadata, group: Int, access: Int) -> Bool {
-  granted = if file.group == group { file.mode >> 3 } else { file.mode }
-  granted & access == access
-}
-
 // Calls `attempt` until it returns something. In between, it holds no lock, and sleeps until
 // inotify reports a change or a hold lapses. An attempt that returns none mustn't save, or it wakes
 // itself.
 pub fn wait_for<E>(path: Path, attempt: fn() -> Text? fails E) -> Text {
   // The watch starts first, so that it can't miss a change that follows an attempt.
-  var watch = file_watch.watch_tree(path, [manuscripts.folder])
+  var watch = file_watch.watch_tree(path, [manuscripts.shelf_name])
   loop {
     began = Clock.now()
     if attempt() is some(found) { return found }
