@@ -22,7 +22,7 @@ claim before Office.save(_, now) inside Office.change, office.start {
 }
 
 claim never uses Office.is_free_for except [office.start]
-claim never uses io.Folder.save except [Office.save]
+claim never uses io.Folder.save except [Office.save, Office.save_as_it_is]
 
 // The round's is the only file that's ever replaced.
 claim before io.Folder.save(_, path) { path == "round.json" }
@@ -112,7 +112,7 @@ fn run(options: Options) -> Text {
   }
 
   // `history` doesn't save the round.
-  claim if options.command is :history(_) { Office.save never called }
+  claim if options.command is :history(_) { io.Folder.save never called }
 
   folder = options.folder.path()
   caller = Caller { account: Process.identity().real_user, name: options.reader }
@@ -154,19 +154,20 @@ fn claim_pair(folder: Path, folder_name: Str, caller: Caller, next: Next) -> Tex
   }
 
   if not next.wait {
-    // The clock is read once the lock is held, since the wait for it may be long.
-    return change(
-      folder,
-      round => commands.next(edit round, caller, Clock.now(), next.anyway, folder_name),
-    )
+    return try_for_pair(folder, folder_name, caller, next.anyway)
   }
 
   office.wait_for(folder, () => {
-    claim_pair(folder, folder_name, caller, Next { ..next, wait: false }) catch NoPair(reason) {
+    try_for_pair(folder, folder_name, caller, next.anyway) catch NoPair(reason) {
       if reason is :settled { fail reason }
       return none
     }
   })
+}
+
+fn try_for_pair(folder: Path, folder_name: Str, caller: Caller, accepts_risk: Bool) -> Text {
+  // The clock is read once the lock is held, since the wait for it may be long.
+  change(folder, round => commands.next(edit round, caller, Clock.now(), accepts_risk, folder_name))
 }
 
 fn show_circles(folder: Path, circles: Circles) -> Text {

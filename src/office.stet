@@ -52,13 +52,13 @@ pub fn look(path: Path) -> Round { load(io.Folder.open_to_read(path)) }
 pub fn Office.change<R: Owned, E>(self, apply: fn(edit Round) -> R fails E) -> R {
   // It takes the lock before it reads the round, and only returns once that's durably saved.
   claim before load(_) { io.Folder.lock(shared: false) returned _ }
-  claim if succeeds { Office.save returned _ }
+  claim if succeeds { io.Folder.save(path: round_file, durable: true) returned _ }
 
   _lock = @folder.lock()
   before = load(@folder)
   var round = copy before
   outcome = apply(edit round)
-  @save(round, is_unchanged: round == before)
+  if round == before { @save_as_it_is() } else { @save(round) }
   outcome
 }
 
@@ -86,11 +86,18 @@ fn load(folder: io.Folder) -> Round {
   json.decode_saved<Round>(saved) catch e { fail Trouble.damaged(e) }
 }
 
-// An unchanged round keeps its bytes. It's still saved, since the command may be repeating one that
-// was cut short before its save was durable.
-fn Office.save(self, round: Round, is_unchanged: Bool = false) {
+fn Office.save(self, round: Round) {
   claim if succeeds { io.Folder.save(path: round_file, durable: true) returned _ }
 
-  contents = if is_unchanged { @folder.read(round_file) } else { json.encode(round).into_bytes() }
-  @folder.save(round_file, contents)
+  @folder.save(round_file, json.encode(round))
+}
+
+// An unchanged round keeps its bytes. It's still saved, since the command may be repeating one that
+// was cut short before its save was durable.
+fn Office.save_as_it_is(self) {
+  claim before io.Folder.save(_, _, saved) {
+    last io.Folder.read(path: round_file) returned found and saved == found
+  }
+
+  @folder.save(round_file, @folder.read(round_file))
 }
