@@ -104,7 +104,7 @@ pub fn add(edit round: Round, caller: Caller, folder: io.Folder, files: [cli.Fil
   said
 }
 
-// Shows the reader's pair, after claiming one if they have none.
+// Shows the reader's pair, after dealing one if they have none.
 pub fn next(
   edit round: Round,
   caller: Caller,
@@ -112,7 +112,7 @@ pub fn next(
   accepts_risk: Bool,
   folder: Str,
 ) -> Text {
-  // The caller ends with a pair, and nobody else gains or loses a running claim.
+  // The caller ends with a pair, and nobody else gains or loses a live hold.
   claim if succeeds {
     reader = caller.reader_in(old round)
     any hold in round.holds { hold.reader == reader }
@@ -211,7 +211,7 @@ pub fn withdraw(edit round: Round, caller: Caller, number: Int) -> Text {
 
   // What was hidden stays so.
   claim every verdict in round.verdicts {
-    if terms.is_secret(old round, verdict) { terms.is_secret(round, verdict) }
+    if terms.is_hidden(old round, verdict) { terms.is_hidden(round, verdict) }
   }
 
   caller.check_is_editor(round)
@@ -272,7 +272,7 @@ pub fn strike(edit round: Round, caller: Caller, number: Int) -> Text {
       and not caller.is_anonymous_in(old round)
       and reader == editor
       and (old round).verdicts.get(number - 1) is some(verdict)
-      and terms.is_valid(old round, verdict)
+      and terms.counts(old round, verdict)
       and terms.is_contradicted(old round, verdict)
       and terms.is_clear_of_tangle(old round, editor, verdict.stronger) {
     succeeds
@@ -306,10 +306,10 @@ pub fn show_history(round: Round, caller: Caller, number: Int) -> Text {
 
   // Whatever has been withdrawn, an opinion on an undecided pair goes only to its reader's account,
   // and if that's shared, only to a caller who gave her name.
-  claim before reports.record(_, _, listed) {
+  claim before reports.history(_, _, listed) {
     every entry in listed {
       verdict = round.verdicts[entry.id]
-      if terms.is_secret(round, verdict) {
+      if terms.is_hidden(round, verdict) {
         reader = round.readers[verdict.reader]
         reader.account == caller.account
           and (caller.name == reader.name or not terms.is_shared(round, caller.account))
@@ -319,5 +319,5 @@ pub fn show_history(round: Round, caller: Caller, number: Int) -> Text {
 
   story = story_numbered(round, number)
   entries = history.entries(round, story, caller.known_reader_in(round))
-  reports.record(round, story, entries)
+  reports.history(round, story, entries)
 }

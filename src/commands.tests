@@ -30,7 +30,7 @@ test "a strike is refused just when the rules say, and for the first reason that
 
   for story in declared { round.declare(editor, story) }
 
-  (valid, sound) = (model.valid_verdicts(round), model.uncontradicted_verdicts(round))
+  (counted, sound) = (model.counted_verdicts(round), model.uncontradicted_verdicts(round))
   for id, verdict in round.verdicts {
     for reader in 0..3 {
       var after = copy round
@@ -40,7 +40,7 @@ test "a strike is refused just when the rules say, and for the first reason that
         round.connections.has(Connection { reader, story }) or round.stories[story].is_withdrawn
       })
 
-      if overrules and (sound.has(verdict) or not valid.has(verdict)) {
+      if overrules and (sound.has(verdict) or not counted.has(verdict)) {
         expect strike(edit after, caller, id + 1) fails Mistake.not_on_a_circle
       } else if reader != editor and reader != verdict.reader {
         expect strike(edit after, caller, id + 1) fails Refusal.not_yours
@@ -139,7 +139,7 @@ fn act(edit round: Round, reader: ReaderId, action: Action, number: Int) -> Text
 }
 
 fn is_decided(round: Round, pair: Pair) -> Bool {
-  model.valid_verdicts(round).any(verdict => model.is_on(verdict, pair))
+  model.counted_verdicts(round).any(verdict => model.is_on(verdict, pair))
 }
 
 type FewSteps = List<Step> where it.size <= 20

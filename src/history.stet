@@ -30,16 +30,16 @@ pub fn entries(round: Round, story: StoryId, viewer: ReaderId?) -> List<Entry> {
   claim every entry in result { is_true_entry(round, story, entry) }
   claim every at in 1..result.size { result[at - 1].id < result[at].id }
 
-  // Every verdict on the story is there, unless it's another's secret.
+  // Every verdict on the story is there, unless it's another's and is hidden.
   claim every id, verdict in round.verdicts {
     (any entry in result { entry.id == id })
       == ((verdict.stronger == story or verdict.weaker == story)
-        and (viewer == verdict.reader or not terms.is_secret(round, verdict)))
+        and (viewer == verdict.reader or not terms.is_hidden(round, verdict)))
   }
 
   reinstated = round.with_all_reinstated()
   tally = Tally.of(reinstated)
-  proof secrets_are_undecided(round, reinstated)
+  proof hidden_is_undecided(round, reinstated)
   var found = List<Entry>()
   for id, verdict in round.verdicts {
     invariant every entry in found { entry.id < id }
@@ -47,7 +47,7 @@ pub fn entries(round: Round, story: StoryId, viewer: ReaderId?) -> List<Entry> {
       earlier = round.verdicts[done]
       (any entry in found { entry.id == done })
         == ((earlier.stronger == story or earlier.weaker == story)
-          and (viewer == earlier.reader or not terms.is_secret(round, earlier)))
+          and (viewer == earlier.reader or not terms.is_hidden(round, earlier)))
     }
 
     if verdict.pair().has(story) and (viewer == verdict.reader or not tally.is_undecided(verdict)) {
@@ -59,11 +59,11 @@ pub fn entries(round: Round, story: StoryId, viewer: ReaderId?) -> List<Entry> {
 }
 
 // Of all the choices of withdrawals, it's enough to look at the one that has none.
-proof fn secrets_are_undecided(round: Round, reinstated: Round) {
+proof fn hidden_is_undecided(round: Round, reinstated: Round) {
   require terms.are_alike_but_for_withdrawals(round, reinstated)
   require every story in reinstated.stories { not story.is_withdrawn }
   claim every verdict in round.verdicts {
-    terms.is_secret(round, verdict) == terms.is_undecided(reinstated, verdict)
+    terms.is_hidden(round, verdict) == terms.is_undecided(reinstated, verdict)
   } by {
     prove every other: Round {
       if terms.are_alike_but_for_withdrawals(round, other) and terms.is_undecided(other, verdict) {

@@ -46,8 +46,10 @@ claim never uses files except [
 claim never uses Round.add_story except [commands.add]
 claim never uses Round.withdraw except [commands.withdraw]
 claim never uses Round.reinstate except [commands.reinstate]
-claim never uses Round.with_all_reinstated except [history.entries]
 claim never uses Round.raise_quorum except [commands.quorum]
+
+// A round with its withdrawals undone is only for working out which verdicts are hidden.
+claim never uses Round.with_all_reinstated except [history.entries]
 
 // The caller's account is the one that the kernel reports.
 claim before Caller.reader_in(caller, _) {
@@ -128,7 +130,7 @@ fn run(options: Options) -> Text {
     }
     :join(name) => change(folder, round => commands.join(edit round, caller, name))
     :declare(story) => change(folder, round => commands.declare(edit round, caller, story))
-    :next(next) => claim_pair(folder, options.folder.text(), caller, next)
+    :next(next) => next_pair(folder, options.folder.text(), caller, next)
     :prefer(stronger, weaker) =>
       change(folder, round => commands.prefer(edit round, caller, stronger, weaker))
     :release => change(folder, round => commands.release(edit round, caller))
@@ -147,7 +149,7 @@ fn run(options: Options) -> Text {
   }
 }
 
-fn claim_pair(folder: Path, folder_name: Str, caller: Caller, next: Next) -> Text {
+fn next_pair(folder: Path, folder_name: Str, caller: Caller, next: Next) -> Text {
   claim before Caller.reader_in(asker, _) { asker.account == caller.account }
   claim before Office.save(_, now) {
     last office.load returned was and terms.acts_only_as_named(was, now, caller.name)

@@ -17,7 +17,7 @@ fn supporters(round: Round, stronger: Size, weaker: Size) -> Int {
     .count(verdict => given.has(verdict))
 }
 
-pub fn valid_verdicts(round: Round) -> List<Verdict> {
+pub fn counted_verdicts(round: Round) -> List<Verdict> {
   if round.quorum == 1 { return opinions(round) }
 
   opinions(round).filter(verdict => {
@@ -28,7 +28,7 @@ pub fn valid_verdicts(round: Round) -> List<Verdict> {
 
 // The opinions on pairs for which no verdict counts.
 pub fn undecided_opinions(round: Round) -> List<Verdict> {
-  decided = valid_verdicts(round).map(verdict => [verdict.stronger, verdict.weaker].sorted())
+  decided = counted_verdicts(round).map(verdict => [verdict.stronger, verdict.weaker].sorted())
   opinions(round).filter(verdict => not decided.has([verdict.stronger, verdict.weaker].sorted()))
 }
 
@@ -78,9 +78,9 @@ pub fn chains(story_count: Size, verdicts: [Verdict]) -> List<List<Bool>> {
 }
 
 pub fn uncontradicted_verdicts(round: Round) -> List<Verdict> {
-  valid = valid_verdicts(round)
-  leads = chains(round.stories.size, valid)
-  valid.filter(verdict => not leads[verdict.weaker][verdict.stronger])
+  counted = counted_verdicts(round)
+  leads = chains(round.stories.size, counted)
+  counted.filter(verdict => not leads[verdict.weaker][verdict.stronger])
 }
 
 pub fn contenders(round: Round) -> List<Size> {
@@ -97,7 +97,7 @@ pub fn contenders(round: Round) -> List<Size> {
 // The pairs of contenders that no chain joins, unless both are sure of a place. A story is sure of
 // one if too few contenders could still pass it to fill the shortlist.
 pub fn useful_pairs(round: Round) -> List<Pair> {
-  (left, leads) = (contenders(round), chains(round.stories.size, valid_verdicts(round)))
+  (left, leads) = (contenders(round), chains(round.stories.size, counted_verdicts(round)))
   unsure = left.filter(
     story => left.count(other => other != story and not leads[story][other]) >= round.places
   )
@@ -146,17 +146,17 @@ pub fn awaiting_pairs(round: Round) -> List<Pair> {
 
 // The stories that the editor is connected to, which lead down to this one and it to them.
 pub fn editors_stories_in_tangle(round: Round, story: Size) -> List<Size> {
-  leads = chains(round.stories.size, valid_verdicts(round))
+  leads = chains(round.stories.size, counted_verdicts(round))
   round.connections
     .filter(tie => tie.reader == 0 and leads[tie.story][story] and leads[story][tie.story])
     .map(tie => tie.story)
 }
 
 pub fn disputed_verdicts(round: Round) -> List<Size> {
-  (valid, sound) = (valid_verdicts(round), uncontradicted_verdicts(round))
+  (counted, sound) = (counted_verdicts(round), uncontradicted_verdicts(round))
   var ids = List<Size>()
   for id, verdict in round.verdicts {
-    if valid.has(verdict) and not sound.has(verdict) { ids.push(id) }
+    if counted.has(verdict) and not sound.has(verdict) { ids.push(id) }
   }
 
   ids

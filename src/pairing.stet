@@ -40,7 +40,7 @@ pub fn choose(web: Web, reader: ReaderId, now: Moment, accepts_risk: Bool = fals
   // Both stories are in contention, and no chain joins them.
   claim if succeeds { is_open_question(web.round, result) }
 
-  // The reader may judge both, and nobody has a running claim on the pair.
+  // The reader may judge both, and nobody has a live hold on the pair.
   claim if succeeds {
     not web.round.is_connected(reader, result.first)
       and not web.round.is_connected(reader, result.second)

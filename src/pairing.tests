@@ -127,7 +127,7 @@ test "a pair is free, unanswered, in contention and the reader's to judge" (
   pair = choose(Web.of(round), reader, noon, accepts_risk: true) catch reason {
     expect (reason is :settled) == (model.contenders(round).size <= places)
     if reason is :with_editor | :with_readers {
-      expect model.uncontradicted_verdicts(round) != model.valid_verdicts(round)
+      expect model.uncontradicted_verdicts(round) != model.counted_verdicts(round)
     }
 
     expect reason is not :in_progress or not round.holds.is_empty()
@@ -135,7 +135,7 @@ test "a pair is free, unanswered, in contention and the reader's to judge" (
     return
   }
 
-  leads = model.chains(round.stories.size, model.valid_verdicts(round))
+  leads = model.chains(round.stories.size, model.counted_verdicts(round))
   expect not leads[pair.first][pair.second] and not leads[pair.second][pair.first]
   expect model.contenders(round).count(story => pair.has(story)) == 2
   expect not round.holds.any(hold => hold.pair == pair)
@@ -162,7 +162,7 @@ test "a reader gets the oldest awaiting pair, or one of the least risk, or the t
   }
 
   // The forecast has its own model, in forecast.tests.
-  leads = model.chains(round.stories.size, model.valid_verdicts(round))
+  leads = model.chains(round.stories.size, model.counted_verdicts(round))
   pending = held + awaiting.filter(pair => not held.has(pair))
   forecast = Forecast.of(
     web,
@@ -241,7 +241,8 @@ test "whatever pair a reader holds, they're kept to it just when it's useful" (
 // was no longer open when it came.
 data Effort { comparisons: Int, readings: Int, needless: Int }
 
-// Readers who share one taste claim and answer in a random order, until the shortlist is settled.
+// Readers who share one taste are dealt pairs and answer in a random order, until the shortlist is
+// settled.
 fn read_to_the_end(
   places: Places,
   stories: Size,

@@ -10,7 +10,7 @@ import ./terms {
   Chain, Crowd, are_one_link, are_tangled, better_stories, crowd_out, follows_merit, is_chain,
   is_clear_of_tangle, is_contradicted, is_crowded_out, is_decided_for, is_opinion, is_opinion_on,
   supporters, is_sound, is_sound_chain, is_submitted, is_in_contention, is_known, is_link,
-  is_open_question, leads_to, is_valid, lead_up_from, stands_above,
+  is_open_question, leads_to, counts, lead_up_from, stands_above,
 }
 
 // `losses` has, for each story, the verdicts that count and call it the weaker. No such verdict
@@ -33,17 +33,17 @@ spec fn are_losses(round: Round, losses: [List<VerdictId>]) -> Bool {
       every id in ids {
         id < round.verdicts.size
           and round.verdicts[id].weaker == story
-          and is_valid(round, round.verdicts[id])
+          and counts(round, round.verdicts[id])
       }
     }
     and every id, verdict in round.verdicts {
-      if is_valid(round, verdict) { losses[verdict.weaker].has(id) }
+      if counts(round, verdict) { losses[verdict.weaker].has(id) }
     }
 }
 
 spec fn are_levels(round: Round, levels: [u32]) -> Bool {
   levels.size == round.stories.size and every verdict in round.verdicts {
-    if is_valid(round, verdict) { levels[verdict.stronger] >= levels[verdict.weaker] }
+    if counts(round, verdict) { levels[verdict.stronger] >= levels[verdict.weaker] }
   }
 }
 
@@ -73,20 +73,20 @@ fn confirms_levels(tally: Tally, levels: [u32]) -> Bool {
 
   round = tally.round
   if levels.size != round.stories.size { return false }
-  var knots = Map<u32, List<Verdict>>()
+  var links_by_level = Map<u32, List<Verdict>>()
   for at, verdict in round.verdicts {
-    invariant every _, knot in knots {
-      every link in knot { is_link(round, link) }
+    invariant every _, links in links_by_level {
+      every link in links { is_link(round, link) }
     }
 
     invariant every done in round.verdicts[..at] {
-      if is_valid(round, done) { levels[done.stronger] >= levels[done.weaker] }
+      if counts(round, done) { levels[done.stronger] >= levels[done.weaker] }
     }
 
     level = levels[verdict.weaker]
     if levels[verdict.stronger] > level or not tally.counts(verdict) { continue }
     if levels[verdict.stronger] < level { return false }
-    knots.get_or_insert(level, []).push(verdict)
+    links_by_level.get_or_insert(level, []).push(verdict)
   }
 
   // Most stories have a level to themselves, and a list for each would slow every command.
@@ -116,7 +116,7 @@ fn confirms_levels(tally: Tally, levels: [u32]) -> Bool {
   }
 
   for level, tangle in tangles {
-    if not chains.is_tangle(round, tangle, knots.get(level) else []) { return false }
+    if not chains.is_tangle(round, tangle, links_by_level.get(level) else []) { return false }
   }
 
   true
@@ -328,7 +328,8 @@ pub fn Web.at_or_above(self, story: StoryId) -> Set<StoryId> {
   above
 }
 
-// Whether a chain joins the two stories. If it's disputed, the question is the editor's.
+// Whether a chain joins the two stories. It may run along a circle, and then the pair waits for
+// that to be broken, by the editor or by its readers.
 pub fn Web.is_answered(self, pair: Pair) -> Bool {
   claim result == is_known(@round, pair)
 
@@ -429,17 +430,17 @@ fn Web.may_compare_any(
 pub fn Web.circles(self) -> List<List<VerdictId>> {
   // The editor is shown every verdict that's contradicted, and isn't called if there's none.
   claim every id, verdict in @round.verdicts {
-    if is_valid(@round, verdict) and is_contradicted(@round, verdict) {
+    if counts(@round, verdict) and is_contradicted(@round, verdict) {
       any circle in result { shows(@round, circle, id) }
     }
   }
 
   claim every circle in result {
-    every id in circle { terms.is_valid_id(@round, id) }
+    every id in circle { terms.counts_by_id(@round, id) }
   }
 
   claim result.is_empty() or any verdict in @round.verdicts {
-    is_valid(@round, verdict) and is_contradicted(@round, verdict)
+    counts(@round, verdict) and is_contradicted(@round, verdict)
   }
 
   beats = graph_of(@round, @losses)

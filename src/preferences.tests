@@ -88,9 +88,9 @@ test "the circles close, and have just the contradicted verdicts" (steps: List<S
     }
   }
 
-  (valid, sound) = (model.valid_verdicts(round), model.uncontradicted_verdicts(round))
+  (counted, sound) = (model.counted_verdicts(round), model.uncontradicted_verdicts(round))
   for id, verdict in round.verdicts {
-    expect shown.has(id) == (valid.has(verdict) and not sound.has(verdict))
+    expect shown.has(id) == (counted.has(verdict) and not sound.has(verdict))
   }
 }
 

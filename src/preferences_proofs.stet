@@ -245,7 +245,7 @@ spec fn Web.has_all_winners(self, ids: [VerdictId], above: Set<StoryId>) -> Bool
 
 spec fn is_closed_upward(round: Round, stories: Set<StoryId>) -> Bool {
   every verdict in round.verdicts {
-    if is_valid(round, verdict) and stories.has(verdict.weaker) { stories.has(verdict.stronger) }
+    if counts(round, verdict) and stories.has(verdict.weaker) { stories.has(verdict.stronger) }
   }
 }
 
@@ -299,13 +299,13 @@ proof fn sound_link_is_decided(round: Round, link: Verdict) {
 proof fn decided_is_known(round: Round, winner: Int, loser: Int) {
   claim if is_decided_for(round, winner, loser) { leads_to(round, winner, loser) }
   claim every verdict in round.verdicts {
-    if is_valid(round, verdict) { leads_to(round, verdict.stronger, verdict.weaker) }
+    if counts(round, verdict) { leads_to(round, verdict.stronger, verdict.weaker) }
   }
 
   prove every verdict in round.verdicts {
-    if is_valid(round, verdict) { leads_to(round, verdict.stronger, verdict.weaker) }
+    if counts(round, verdict) { leads_to(round, verdict.stronger, verdict.weaker) }
   } by {
-    if is_valid(round, verdict) { chains.one_link(round, verdict) }
+    if counts(round, verdict) { chains.one_link(round, verdict) }
   }
 
   if is_decided_for(round, winner, loser) {
@@ -332,7 +332,7 @@ proof fn one_critic_is_too_few(round: Round, critic: Int, story: Int) {
   claim not is_crowded_out(round, story)
 
   prove every verdict in round.verdicts {
-    if verdict.weaker == story { not is_valid(round, verdict) }
+    if verdict.weaker == story { not counts(round, verdict) }
   } by {
     tally.are_supporters(round, verdict.stronger, story)
     if verdict.weaker == story {
@@ -348,9 +348,7 @@ proof fn one_critic_is_too_few(round: Round, critic: Int, story: Int) {
 }
 
 proof fn no_chain_to_unbeaten(round: Round, chain: [Verdict], top: Int, story: Int) {
-  require every verdict in round.verdicts {
-    verdict.weaker != story or not is_valid(round, verdict)
-  }
+  require every verdict in round.verdicts { verdict.weaker != story or not counts(round, verdict) }
 
   claim top == story or not is_chain(round, chain, top, story)
 

@@ -21,7 +21,7 @@ pub fn verdict_label(round: Round, id: VerdictId) -> Text {
 // A verdict that counts. Above a quorum of 1, it comes with all the other opinions on its pair.
 fn link_label(tally: Tally, id: VerdictId) -> Text {
   // So no opinion on an undecided pair is shown this way.
-  proved require terms.is_valid_id(tally.round, id)
+  proved require terms.counts_by_id(tally.round, id)
 
   if tally.round.quorum == 1 { return verdict_label(tally.round, id) }
 
@@ -109,7 +109,7 @@ pub fn why(web: Web, story: StoryId) -> Text {
 
 // Lays an exclusion's links out as a tree, with each indented below the one that it continues.
 fn chains(tally: Tally, story: StoryId, grounds: [VerdictId]) -> Text {
-  proved require every id in grounds { terms.is_valid_id(tally.round, id) }
+  proved require every id in grounds { terms.counts_by_id(tally.round, id) }
 
   round = tally.round
   by_weaker = grounds.group_by(id => round.verdicts[id].weaker)
@@ -128,7 +128,7 @@ fn chains(tally: Tally, story: StoryId, grounds: [VerdictId]) -> Text {
 }
 
 // The heading counts only the entries that are listed, so it gives away no others.
-pub fn record(round: Round, story: StoryId, entries: [Entry]) -> Text {
+pub fn history(round: Round, story: StoryId, entries: [Entry]) -> Text {
   wins = entries.count(entry => entry.outcome is :win).with_noun("win", "wins")
   losses = entries.count(entry => entry.outcome is :loss).with_noun("loss", "losses")
   var text = "{story_label(round, story)} has {wins} and {losses}.\n"

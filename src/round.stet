@@ -53,7 +53,7 @@ pub fn Pair.has(self, story: StoryId) -> Bool {
   @first == story or @second == story
 }
 
-// A reader's claim on a pair. Once it lapses others may have the pair, but a late answer is taken.
+// Keeps a pair for one reader. Once it lapses others may have the pair, but a late answer is taken.
 pub data Hold { reader: ReaderId, pair: Pair, until: Moment }
 
 // What `until` becomes once another reader is dealt the pair. Otherwise setting the clock back

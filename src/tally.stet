@@ -39,7 +39,7 @@ pub fn Tally.of(round: Round) -> Tally {
 
 // Whether a verdict is part of the web of preferences.
 pub fn Tally.counts(self, verdict: Verdict) -> Bool {
-  claim result == terms.is_valid(@round, verdict)
+  claim result == terms.counts(@round, verdict)
 
   @round.is_opinion(verdict)
     and (@round.quorum == 1 or @is_decided_for(verdict.stronger, verdict.weaker))

@@ -47,5 +47,5 @@ test "a strike or a declaration can make a decision, or undo one" {
 test "the verdicts that count are the model's" (steps: List<Step>) {
   round = played(1, steps, each(1..=3))
   expect round.verdicts.filter(verdict => Tally.of(round).counts(verdict))
-    == model.valid_verdicts(round)
+    == model.counted_verdicts(round)
 }

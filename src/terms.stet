@@ -47,8 +47,8 @@ pub spec fn is_decided_for(round: Round, winner: Int, loser: Int) -> Bool {
   support >= round.quorum and support > supporters(round, loser, winner).size
 }
 
-// The verdict counts. Above a quorum of 1, only the winning opinions of a decided pair do.
-pub spec fn is_valid(round: Round, verdict: Verdict) -> Bool {
+// Above a quorum of 1, only the winning opinions of a decided pair count.
+pub spec fn counts(round: Round, verdict: Verdict) -> Bool {
   is_opinion(round, verdict)
     and (round.quorum == 1 or is_decided_for(round, verdict.stronger, verdict.weaker))
 }
@@ -71,14 +71,14 @@ pub spec fn are_alike_but_for_withdrawals(one: Round, other: Round) -> Bool {
 }
 
 // It's an opinion on an undecided pair, or would be after some withdrawals and reinstatements.
-pub spec fn is_secret(round: Round, verdict: Verdict) -> Bool {
+pub spec fn is_hidden(round: Round, verdict: Verdict) -> Bool {
   any other: Round {
     are_alike_but_for_withdrawals(round, other) and is_undecided(other, verdict)
   }
 }
 
 pub spec fn is_link(round: Round, verdict: Verdict) -> Bool {
-  round.verdicts.has(verdict) and is_valid(round, verdict)
+  round.verdicts.has(verdict) and counts(round, verdict)
 }
 
 // The two verdicts are shown on one line.
@@ -89,7 +89,7 @@ pub spec fn are_one_link(round: Round, a: VerdictId, b: VerdictId) -> Bool {
       and round.verdicts.get(a)?.weaker == round.verdicts.get(b)?.weaker)
 }
 
-// These are valid verdicts of the round's, and lead from `top` down to `bottom`.
+// These are verdicts of the round's that count, and they lead from `top` down to `bottom`.
 pub spec fn is_chain(round: Round, chain: [Verdict], top: Int, bottom: Int) -> Bool {
   link = chain.first() else return top == bottom
   is_link(round, link) and link.stronger == top and is_chain(round, chain[1..], link.weaker, bottom)
@@ -137,7 +137,7 @@ pub spec fn is_in_contention(round: Round, story: Int) -> Bool {
   is_submitted(round, story) and not is_crowded_out(round, story)
 }
 
-// A chain of valid verdicts joins the two stories, one way or the other.
+// A chain joins the two stories, one way or the other.
 pub spec fn is_known(round: Round, pair: Pair) -> Bool {
   leads_to(round, pair.first, pair.second) or leads_to(round, pair.second, pair.first)
 }
@@ -148,10 +148,10 @@ pub spec fn is_open_question(round: Round, pair: Pair) -> Bool {
     and not is_known(round, pair)
 }
 
-// Each story has some merit, and every valid verdict prefers the one that has more.
+// Each story has some merit, and every verdict that counts prefers the one that has more.
 pub spec fn follows_merit(round: Round, merit: [Int]) -> Bool {
   merit.size == round.stories.size and every verdict in round.verdicts {
-    if is_valid(round, verdict) { merit[verdict.stronger] > merit[verdict.weaker] }
+    if counts(round, verdict) { merit[verdict.stronger] > merit[verdict.weaker] }
   }
 }
 
@@ -162,14 +162,14 @@ pub spec fn better_stories(round: Round, merit: [Int], story: Int) -> [Int] {
     .filter(other => is_submitted(round, other) and merit[other] > merit[story])
 }
 
-pub spec fn is_valid_id(round: Round, id: VerdictId) -> Bool {
-  id < round.verdicts.size and is_valid(round, round.verdicts[id])
+pub spec fn counts_by_id(round: Round, id: VerdictId) -> Bool {
+  id < round.verdicts.size and counts(round, round.verdicts[id])
 }
 
-// A verdict on the record that's valid, and lies on no circle.
+// A verdict on the record that counts, and lies on no circle.
 pub spec fn is_sound(round: Round, id: VerdictId) -> Bool {
   id < round.verdicts.size
-    and is_valid(round, round.verdicts[id])
+    and counts(round, round.verdicts[id])
     and not is_contradicted(round, round.verdicts[id])
 }
 
@@ -232,7 +232,7 @@ pub spec fn overrules_only_on_circles(was: Round, now: Round) -> Bool {
     striker = now.verdicts[id].struck_by
     striker == verdict.struck_by
       or striker == verdict.reader
-      or (striker == editor and is_valid(was, verdict) and is_contradicted(was, verdict))
+      or (striker == editor and counts(was, verdict) and is_contradicted(was, verdict))
   }
 }
 

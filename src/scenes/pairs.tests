@@ -3,7 +3,7 @@ import server/scenarios
 import ../main { expect_failure, run_all, said, with_round }
 import ./sketches { Sketch, one_pair }
 
-test "a reader claims a pair, keeps it, and answers it" with scenarios {
+test "a reader is dealt a pair, keeps it, and answers it" with scenarios {
   with_round(Sketch {}, () => {
     pair = said("--as Ann next")
     expect pair.starts_with("""
