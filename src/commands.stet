@@ -272,8 +272,7 @@ pub fn strike(edit round: Round, caller: Caller, number: Int) -> Text {
       and not caller.is_anonymous_in(old round)
       and reader == editor
       and (old round).verdicts.get(number - 1) is some(verdict)
-      and terms.counts(old round, verdict)
-      and terms.is_contradicted(old round, verdict)
+      and terms.is_on_a_circle(old round, verdict)
       and terms.is_clear_of_tangle(old round, editor, verdict.stronger) {
     succeeds
   }

@@ -30,7 +30,7 @@ test "a strike is refused just when the rules say, and for the first reason that
 
   for story in declared { round.declare(editor, story) }
 
-  (counted, sound) = (model.counted_verdicts(round), model.uncontradicted_verdicts(round))
+  (counted, sound) = (model.counted_verdicts(round), model.sound_verdicts(round))
   for id, verdict in round.verdicts {
     for reader in 0..3 {
       var after = copy round

@@ -75,7 +75,7 @@ fn Forecast.losses_of(self, story: StoryId) -> List<Loss> {
   var losses = copy @possible_losses[story]
   for id in @web.losses[story] {
     verdict = @web.round.verdicts[id]
-    if not @web.is_disputed(verdict) {
+    if not @web.are_tangled(verdict.stronger, verdict.weaker) {
       losses.push(Loss { to: verdict.stronger, when: every_future })
     }
   }

@@ -29,7 +29,7 @@ test "a forecast agrees with trying every outcome" (places: FewPlaces, steps: Li
   pending = round.holds.map(hold => hold.pair)
   var needless = 0
   for outcome in 0..(1 << pending.size) {
-    var verdicts = model.uncontradicted_verdicts(round)
+    var verdicts = model.sound_verdicts(round)
     for at, pair in pending {
       (stronger, weaker) = if ((outcome >> at) & 1) == 1 {
         (pair.first, pair.second)

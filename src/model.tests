@@ -77,14 +77,15 @@ pub fn chains(story_count: Size, verdicts: [Verdict]) -> List<List<Bool>> {
   leads
 }
 
-pub fn uncontradicted_verdicts(round: Round) -> List<Verdict> {
+// The verdicts that count, and are on no circle.
+pub fn sound_verdicts(round: Round) -> List<Verdict> {
   counted = counted_verdicts(round)
   leads = chains(round.stories.size, counted)
   counted.filter(verdict => not leads[verdict.weaker][verdict.stronger])
 }
 
 pub fn contenders(round: Round) -> List<Size> {
-  above = chains(round.stories.size, uncontradicted_verdicts(round))
+  above = chains(round.stories.size, sound_verdicts(round))
   var left = List<Size>()
   for story in 0..round.stories.size {
     if round.stories[story].is_withdrawn { continue }
@@ -152,8 +153,8 @@ pub fn editors_stories_in_tangle(round: Round, story: Size) -> List<Size> {
     .map(tie => tie.story)
 }
 
-pub fn disputed_verdicts(round: Round) -> List<Size> {
-  (counted, sound) = (counted_verdicts(round), uncontradicted_verdicts(round))
+pub fn verdicts_on_circles(round: Round) -> List<Size> {
+  (counted, sound) = (counted_verdicts(round), sound_verdicts(round))
   var ids = List<Size>()
   for id, verdict in round.verdicts {
     if counted.has(verdict) and not sound.has(verdict) { ids.push(id) }
@@ -162,8 +163,8 @@ pub fn disputed_verdicts(round: Round) -> List<Size> {
   ids
 }
 
-pub fn are_left_to_readers(round: Round, disputed: [Size]) -> Bool {
-  disputed.all(id => not editors_stories_in_tangle(round, round.verdicts[id].weaker).is_empty())
+pub fn are_left_to_readers(round: Round, on_circles: [Size]) -> Bool {
+  on_circles.all(id => not editors_stories_in_tangle(round, round.verdicts[id].weaker).is_empty())
 }
 
 fn excluded(round: Round) -> List<Bool> {
@@ -182,8 +183,8 @@ pub fn news(before: Round, after: Round) -> List<Text> {
     lines.push("  {label(after, story)} is {standing}.")
   }
 
-  disputed = disputed_verdicts(before)
-  closed = disputed_verdicts(after).filter(id => not disputed.has(id))
+  were_on_circles = verdicts_on_circles(before)
+  closed = verdicts_on_circles(after).filter(id => not were_on_circles.has(id))
   if closed.is_empty() { return lines }
   whose = if are_left_to_readers(after, closed) {
     "is left to its readers"

@@ -79,7 +79,7 @@ pub fn choose(web: Web, reader: ReaderId, now: Moment, accepts_risk: Bool = fals
     if best_candidate(allowed, judged) is not none { fail NoPair.in_progress }
     if unfinished.any(pair => web.tally.has_heard_from(reader, pair)) { fail NoPair.has_spoken }
     if best_candidate(field, []) is not none { fail NoPair.connected }
-    if web.are_left_to_readers(web.disputed_verdicts()) { fail NoPair.with_readers }
+    if web.are_left_to_readers(web.verdicts_on_circles()) { fail NoPair.with_readers }
     fail NoPair.with_editor
   }
 

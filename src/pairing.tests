@@ -127,7 +127,7 @@ test "a pair is free, unanswered, in contention and the reader's to judge" (
   pair = choose(Web.of(round), reader, noon, accepts_risk: true) catch reason {
     expect (reason is :settled) == (model.contenders(round).size <= places)
     if reason is :with_editor | :with_readers {
-      expect model.uncontradicted_verdicts(round) != model.counted_verdicts(round)
+      expect model.sound_verdicts(round) != model.counted_verdicts(round)
     }
 
     expect reason is not :in_progress or not round.holds.is_empty()
@@ -176,7 +176,7 @@ test "a reader gets the oldest awaiting pair, or one of the least risk, or the t
   expected: NoPair? = if model.contenders(round).size <= places {
     :settled
   } else if useful.is_empty() {
-    if model.are_left_to_readers(round, model.disputed_verdicts(round)) {
+    if model.are_left_to_readers(round, model.verdicts_on_circles(round)) {
       :with_readers
     } else {
       :with_editor

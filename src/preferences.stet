@@ -8,7 +8,7 @@ import ./round { Connection, Pair, ReaderId, Round, StoryId, Verdict, VerdictId,
 import ./tally { Tally }
 import ./terms {
   Chain, Crowd, are_one_link, are_tangled, better_stories, crowd_out, follows_merit, is_chain,
-  is_clear_of_tangle, is_contradicted, is_crowded_out, is_decided_for, is_opinion, is_opinion_on,
+  is_clear_of_tangle, is_on_a_circle, is_crowded_out, is_decided_for, is_opinion, is_opinion_on,
   supporters, is_sound, is_sound_chain, is_submitted, is_in_contention, is_known, is_link,
   is_open_question, leads_to, counts, lead_up_from, stands_above,
 }
@@ -140,15 +140,6 @@ fn graph_of(round: Round, losses: [List<VerdictId>]) -> Graph {
     .reversed()
 }
 
-// Whether a verdict that counts lies on a circle.
-pub fn Web.is_disputed(self, verdict: Verdict) -> Bool {
-  claim if is_link(@round, verdict) { result == is_contradicted(@round, verdict) } by {
-    no_way_back(@round, @levels, verdict)
-  }
-
-  @levels[verdict.stronger] == @levels[verdict.weaker]
-}
-
 // The lowest story in this one's tangle that the editor is connected to. If there is one, the
 // tangle's circles are left to their readers.
 pub fn Web.editors_connection(self, story: StoryId) -> StoryId? {
@@ -169,25 +160,30 @@ pub fn Web.editors_connection(self, story: StoryId) -> StoryId? {
 }
 
 // Whether the editor has to leave the circles through all of these verdicts to their readers.
-pub fn Web.are_left_to_readers(self, disputed: [VerdictId]) -> Bool {
+pub fn Web.are_left_to_readers(self, on_circles: [VerdictId]) -> Bool {
   // Searching for her connections once for each verdict would be slow on a long circle.
   barred =
     Set.of(@round.connections.filter(tie => tie.reader == editor).map(tie => @levels[tie.story]))
-  disputed.all(id => barred.has(@levels[@round.verdicts[id].stronger]))
+  on_circles.all(id => barred.has(@levels[@round.verdicts[id].stronger]))
 }
 
-fn Web.are_tangled(self, a: StoryId, b: StoryId) -> Bool {
+// Whether a chain leads from each story down to the other. A verdict that counts is on a circle
+// just when its two stories are tangled.
+pub fn Web.are_tangled(self, a: StoryId, b: StoryId) -> Bool {
   claim result == are_tangled(@round, a, b) by { tangle_is_level(@round, @levels, a, b) }
 
   @levels[a] == @levels[b]
 }
 
-// Whether the round has such a verdict, which counts and is disputed.
 pub fn Web.is_on_a_circle(self, id: VerdictId) -> Bool {
-  @round.verdicts.get(id) is some(verdict) and @tally.counts(verdict) and @is_disputed(verdict)
+  claim result == (@round.verdicts.get(id) is some(given) and is_on_a_circle(@round, given))
+
+  verdict = @round.verdicts.get(id) else return false
+  proof circle_is_tangle(@round, verdict)
+  @tally.counts(verdict) and @are_tangled(verdict.stronger, verdict.weaker)
 }
 
-pub fn Web.disputed_verdicts(self) -> List<VerdictId> {
+pub fn Web.verdicts_on_circles(self) -> List<VerdictId> {
   var ids = List<VerdictId>()
   for id in 0..@round.verdicts.size {
     if @is_on_a_circle(id) { ids.push(id) }
@@ -226,7 +222,8 @@ pub fn Web.exclusion(self, story: StoryId) -> List<VerdictId>? {
       invariant @has_winners_of(@losses[lower][..done], above)
 
       verdict = @round.verdicts[id]
-      if @is_disputed(verdict) or above.has(verdict.stronger) { continue }
+      proof circle_is_tangle(@round, verdict)
+      if @are_tangled(verdict.stronger, verdict.weaker) or above.has(verdict.stronger) { continue }
       proof extend_chain(@round, verdict, story)
       above.add(verdict.stronger)
       grounds.push(id)
@@ -257,7 +254,7 @@ pub fn Web.contenders(self) -> List<StoryId> {
   claim every story in result { is_in_contention(@round, story) }
   claim every i in 1..result.size { result[i - 1] < result[i] }
 
-  // A story is left out only if enough others stand above it, without contradiction.
+  // A story is left out only if enough others stand above it, by verdicts that are on no circle.
   claim keeps_the_rest(@round, result)
 
   // If any story is excluded, enough are left to fill the shortlist.
@@ -296,7 +293,7 @@ pub proof fn one_reader_excludes_nobody(web: Web, critic: ReaderId, story: Story
   one_critic_is_too_few(web.round, critic, story)
 }
 
-// The story itself, and every story from which a chain leads down to it, disputed or not.
+// The story itself, and every story from which a chain leads down to it, even along a circle.
 pub fn Web.at_or_above(self, story: StoryId) -> Set<StoryId> {
   require story < @losses.size
   claim every top: StoryId { result.has(top) == leads_to(@round, top, story) }
@@ -425,12 +422,12 @@ fn Web.may_compare_any(
   })
 }
 
-// Short circles, the newest first, that between them have every disputed link. Each has one verdict
-// for each of its links, whose weaker story is the next one's stronger.
+// Short circles, the newest first, that between them have every link that's on one. Each has one
+// verdict for each of its links, whose weaker story is the next one's stronger.
 pub fn Web.circles(self) -> List<List<VerdictId>> {
-  // The editor is shown every verdict that's contradicted, and isn't called if there's none.
+  // The editor is shown every verdict that's on a circle, and isn't called if there's none.
   claim every id, verdict in @round.verdicts {
-    if counts(@round, verdict) and is_contradicted(@round, verdict) {
+    if is_on_a_circle(@round, verdict) {
       any circle in result { shows(@round, circle, id) }
     }
   }
@@ -439,9 +436,7 @@ pub fn Web.circles(self) -> List<List<VerdictId>> {
     every id in circle { terms.counts_by_id(@round, id) }
   }
 
-  claim result.is_empty() or any verdict in @round.verdicts {
-    counts(@round, verdict) and is_contradicted(@round, verdict)
-  }
+  claim result.is_empty() or any verdict in @round.verdicts { is_on_a_circle(@round, verdict) }
 
   beats = graph_of(@round, @losses)
   var circles = List<List<VerdictId>>(), covered = Set<VerdictId>()
@@ -450,10 +445,10 @@ pub fn Web.circles(self) -> List<List<VerdictId>> {
       any circle in circles { shows(@round, circle, shown) }
     }
 
-    if not @tally.counts(verdict) or not @is_disputed(verdict) or covered.has(id) { continue }
+    if not @is_on_a_circle(id) or covered.has(id) { continue }
 
     way_back = beats.shortest_path(verdict.weaker, story => story == verdict.stronger)
-      else panic("a disputed verdict lies on a circle")
+      else panic("a circle leads back to where it began")
     var circle: List<VerdictId> = [id]
     for at in 1..way_back.size {
       circle.push(@verdict_between(way_back[at - 1], way_back[at]))

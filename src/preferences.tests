@@ -60,7 +60,7 @@ test "the contenders are the model's, and can fill the shortlist" (
 
 test "each exclusion's grounds are unbroken chains" (places: FewPlaces, steps: List<Step>) {
   round = played(places, steps, each(1..=3))
-  sound = model.uncontradicted_verdicts(round)
+  sound = model.sound_verdicts(round)
   for story in 0..round.stories.size {
     grounds = Web.of(round).exclusion(story) else continue
     var reached: List<StoryId> = [story]
@@ -76,7 +76,7 @@ test "each exclusion's grounds are unbroken chains" (places: FewPlaces, steps: L
   }
 }
 
-test "the circles close, and have just the contradicted verdicts" (steps: List<Step>) {
+test "the circles close, and have just the verdicts that are on one" (steps: List<Step>) {
   round = played(1, steps, each(1..=3))
   web = Web.of(round)
   var shown = Set<VerdictId>()
@@ -88,7 +88,7 @@ test "the circles close, and have just the contradicted verdicts" (steps: List<S
     }
   }
 
-  (counted, sound) = (model.counted_verdicts(round), model.uncontradicted_verdicts(round))
+  (counted, sound) = (model.counted_verdicts(round), model.sound_verdicts(round))
   for id, verdict in round.verdicts {
     expect shown.has(id) == (counted.has(verdict) and not sound.has(verdict))
   }

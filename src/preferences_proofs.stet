@@ -60,17 +60,12 @@ proof fn chain_descends(round: Round, levels: [u32], chain: [Verdict], top: Int,
   }
 }
 
-proof fn no_way_back(round: Round, levels: [u32], link: Verdict) {
-  require are_levels(round, levels), is_link(round, link)
-  claim levels[link.stronger] == levels[link.weaker] or not is_contradicted(round, link)
-
-  prove every chain: Chain {
-    if is_chain(round, chain.links, link.weaker, link.stronger) {
-      levels[link.stronger] == levels[link.weaker]
-    }
-  } by {
-    chain_descends(round, levels, chain.links, link.weaker, link.stronger)
+proof fn circle_is_tangle(round: Round, verdict: Verdict) {
+  claim if is_link(round, verdict) {
+    is_on_a_circle(round, verdict) == are_tangled(round, verdict.stronger, verdict.weaker)
   }
+
+  if is_link(round, verdict) { chains.one_link(round, verdict) }
 }
 
 proof fn tangle_is_level(round: Round, levels: [u32], a: Int, b: Int) {
@@ -90,7 +85,7 @@ proof fn tangle_is_level(round: Round, levels: [u32], a: Int, b: Int) {
 }
 
 proof fn extend_chain(round: Round, link: Verdict, story: Int) {
-  require is_link(round, link), not is_contradicted(round, link)
+  require is_link(round, link), not is_on_a_circle(round, link)
   require link.weaker == story or stands_above(round, link.weaker, story)
   claim stands_above(round, link.stronger, story)
 
@@ -105,7 +100,7 @@ proof fn extend_chain(round: Round, link: Verdict, story: Int) {
 }
 
 proof fn longer_chain(round: Round, link: Verdict, chain: Chain, longer: Chain, story: Int) {
-  require is_link(round, link), not is_contradicted(round, link)
+  require is_link(round, link), not is_on_a_circle(round, link)
   require longer.links == [link] + chain.links
   claim if is_sound_chain(round, chain.links, link.weaker, story) {
     stands_above(round, link.stronger, story)
@@ -281,7 +276,7 @@ proof fn chain_stays_inside(
 
 // With a quorum of 1, an opinion against a link would put it on a circle.
 proof fn sound_link_is_decided(round: Round, link: Verdict) {
-  require is_link(round, link), not is_contradicted(round, link)
+  require is_link(round, link), not is_on_a_circle(round, link)
   claim is_decided_for(round, link.stronger, link.weaker)
 
   tally.are_supporters(round, link.stronger, link.weaker)

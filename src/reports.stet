@@ -149,10 +149,10 @@ fn mark(round: Round, outcome: Outcome) -> Text {
 }
 
 // What to say of a change that has put these verdicts on circles.
-pub fn new_circles(web: Web, disputed: [VerdictId]) -> Str {
-  if disputed.is_empty() {
+pub fn new_circles(web: Web, on_circles: [VerdictId]) -> Str {
+  if on_circles.is_empty() {
     ""
-  } else if web.are_left_to_readers(disputed) {
+  } else if web.are_left_to_readers(on_circles) {
     "That closes a circle, which is left to its readers.\n"
   } else {
     "That closes a circle, which goes to the editor.\n"
@@ -176,7 +176,7 @@ pub fn consequences(before: Web, after: Web) -> Text {
     }
   }
 
-  text + new_circles(after, after.disputed_verdicts().filter(id => not before.is_on_a_circle(id)))
+  text + new_circles(after, after.verdicts_on_circles().filter(id => not before.is_on_a_circle(id)))
 }
 
 fn loses_support(before: Web, after: Web, link: VerdictId) -> Bool {

@@ -72,7 +72,7 @@ fn listed(round: Round, stronger: StoryId, weaker: StoryId) -> Text {
 // indented, or else the excluded story.
 test "every exclusion is printed with enough sound chains" (places: FewPlaces, steps: List<Step>) {
   round = played(places, steps, each(1..=3))
-  (sound, contenders) = (model.uncontradicted_verdicts(round), model.contenders(round))
+  (sound, contenders) = (model.sound_verdicts(round), model.contenders(round))
   printed = shortlist(Web.of(round))
   for story, details in round.stories {
     name = "{story + 1} \"s{story}\""
@@ -145,7 +145,8 @@ test "a change's consequences mention a circle just when it has put a verdict on
 ) {
   quorum = each(1, 2)
   (before, after) = (played(1, steps, quorum), played(1, steps + more, quorum))
-  news = model.disputed_verdicts(after).filter(id => not model.disputed_verdicts(before).has(id))
+  news =
+    model.verdicts_on_circles(after).filter(id => not model.verdicts_on_circles(before).has(id))
   said = consequences(Web.of(before), Web.of(after))
   expect said.contains("closes a circle") == not news.is_empty()
   expect said.contains("left to its readers")

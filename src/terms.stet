@@ -102,16 +102,17 @@ pub spec fn leads_to(round: Round, top: Int, bottom: Int) -> Bool {
   any chain: Chain { is_chain(round, chain.links, top, bottom) }
 }
 
-pub spec fn is_contradicted(round: Round, verdict: Verdict) -> Bool {
-  leads_to(round, verdict.weaker, verdict.stronger)
+pub spec fn is_on_a_circle(round: Round, verdict: Verdict) -> Bool {
+  counts(round, verdict) and leads_to(round, verdict.weaker, verdict.stronger)
 }
 
 pub spec fn are_tangled(round: Round, a: Int, b: Int) -> Bool {
   leads_to(round, a, b) and leads_to(round, b, a)
 }
 
+// None of its links is on a circle.
 pub spec fn is_sound_chain(round: Round, chain: [Verdict], top: Int, bottom: Int) -> Bool {
-  is_chain(round, chain, top, bottom) and every link in chain { not is_contradicted(round, link) }
+  is_chain(round, chain, top, bottom) and every link in chain { not is_on_a_circle(round, link) }
 }
 
 pub spec fn stands_above(round: Round, top: Int, bottom: Int) -> Bool {
@@ -170,7 +171,7 @@ pub spec fn counts_by_id(round: Round, id: VerdictId) -> Bool {
 pub spec fn is_sound(round: Round, id: VerdictId) -> Bool {
   id < round.verdicts.size
     and counts(round, round.verdicts[id])
-    and not is_contradicted(round, round.verdicts[id])
+    and not is_on_a_circle(round, round.verdicts[id])
 }
 
 // These verdicts form chains up from the story by themselves. Each is sound, and puts a new story
@@ -232,7 +233,7 @@ pub spec fn overrules_only_on_circles(was: Round, now: Round) -> Bool {
     striker = now.verdicts[id].struck_by
     striker == verdict.struck_by
       or striker == verdict.reader
-      or (striker == editor and counts(was, verdict) and is_contradicted(was, verdict))
+      or (striker == editor and is_on_a_circle(was, verdict))
   }
 }
 
