@@ -71,23 +71,26 @@ fn confirms_levels(tally: Tally, levels: [u32]) -> Bool {
     are_levels(tally.round, levels) and are_tangles(tally.round, levels)
   }
 
+  levels.size == tally.round.stories.size
+    and no_link_climbs(tally, levels)
+    and each_level_is_a_tangle(tally, levels)
+}
+
+fn no_link_climbs(tally: Tally, levels: [u32]) -> Bool {
+  require levels.size == tally.round.stories.size
+  claim result == are_levels(tally.round, levels)
+
+  tally.round.verdicts.all(
+    verdict => levels[verdict.stronger] >= levels[verdict.weaker] or not tally.counts(verdict)
+  )
+}
+
+fn each_level_is_a_tangle(tally: Tally, levels: [u32]) -> Bool {
+  require levels.size == tally.round.stories.size
+  claim if result { are_tangles(tally.round, levels) }
+
   round = tally.round
-  if levels.size != round.stories.size { return false }
-  var links_by_level = Map<u32, List<Verdict>>()
-  for at, verdict in round.verdicts {
-    invariant every _, links in links_by_level {
-      every link in links { is_link(round, link) }
-    }
-
-    invariant every done in round.verdicts[..at] {
-      if counts(round, done) { levels[done.stronger] >= levels[done.weaker] }
-    }
-
-    level = levels[verdict.weaker]
-    if levels[verdict.stronger] > level or not tally.counts(verdict) { continue }
-    if levels[verdict.stronger] < level { return false }
-    links_by_level.get_or_insert(level, []).push(verdict)
-  }
+  links = links_within_levels(tally, levels)
 
   // Most stories have a level to themselves, and a list for each would slow every command.
   var firsts: List<StoryId?> = List.filled(levels.size, none)
@@ -116,10 +119,28 @@ fn confirms_levels(tally: Tally, levels: [u32]) -> Bool {
   }
 
   for level, tangle in tangles {
-    if not chains.is_tangle(round, tangle, links_by_level.get(level) else []) { return false }
+    if not chains.is_tangle(round, tangle, links.get(level) else []) { return false }
   }
 
   true
+}
+
+// For each level, the links whose stories are both on it.
+fn links_within_levels(tally: Tally, levels: [u32]) -> Map<u32, List<Verdict>> {
+  require levels.size == tally.round.stories.size
+  claim every _, links in result {
+    every link in links { is_link(tally.round, link) }
+  }
+
+  var by_level = Map<u32, List<Verdict>>()
+  for verdict in tally.round.verdicts {
+    level = levels[verdict.weaker]
+    if levels[verdict.stronger] == level and tally.counts(verdict) {
+      by_level.get_or_insert(level, []).push(verdict)
+    }
+  }
+
+  by_level
 }
 
 fn losses_in(tally: Tally) -> List<List<VerdictId>> {
