@@ -1,6 +1,6 @@
 // The web of preferences: what a round's verdicts add up to. It's worked out afresh by each
 // command.
-part preferences_proofs
+part preferences/circles, preferences/levels, preferences_proofs
 
 import graph { Graph }
 import ./chains
@@ -41,20 +41,6 @@ spec fn are_losses(round: Round, losses: [List<VerdictId>]) -> Bool {
     }
 }
 
-spec fn are_levels(round: Round, levels: [u32]) -> Bool {
-  levels.size == round.stories.size and every verdict in round.verdicts {
-    if counts(round, verdict) { levels[verdict.stronger] >= levels[verdict.weaker] }
-  }
-}
-
-spec fn are_tangles(round: Round, levels: [u32]) -> Bool {
-  levels.size == round.stories.size and every top in 0..levels.size {
-    every bottom in 0..levels.size {
-      if levels[top] == levels[bottom] { leads_to(round, top, bottom) }
-    }
-  }
-}
-
 pub fn Web.of(round: Round) -> Web {
   claim identical(result.round, round)
 
@@ -63,84 +49,6 @@ pub fn Web.of(round: Round) -> Web {
   levels = graph_of(round, losses).strongly_connected_components().labels
   if not confirms_levels(tally, levels) { panic("the levels are the graph's components") }
   Web { round, tally, losses, levels }
-}
-
-// The library's components aren't proved, so this checks what the proofs need of them.
-fn confirms_levels(tally: Tally, levels: [u32]) -> Bool {
-  claim if result {
-    are_levels(tally.round, levels) and are_tangles(tally.round, levels)
-  }
-
-  levels.size == tally.round.stories.size
-    and no_link_climbs(tally, levels)
-    and each_level_is_a_tangle(tally, levels)
-}
-
-fn no_link_climbs(tally: Tally, levels: [u32]) -> Bool {
-  require levels.size == tally.round.stories.size
-  claim result == are_levels(tally.round, levels)
-
-  tally.round.verdicts.all(
-    verdict => levels[verdict.stronger] >= levels[verdict.weaker] or not tally.counts(verdict)
-  )
-}
-
-fn each_level_is_a_tangle(tally: Tally, levels: [u32]) -> Bool {
-  require levels.size == tally.round.stories.size
-  claim if result { are_tangles(tally.round, levels) }
-
-  round = tally.round
-  links = links_within_levels(tally, levels)
-
-  // Most stories have a level to themselves, and a list for each would slow every command.
-  var firsts: List<StoryId?> = List.filled(levels.size, none)
-  var tangles = Map<u32, List<StoryId>>()
-  for story, level in levels {
-    invariant every at, tangle in tangles {
-      firsts.get(at) is some(some(first)) and tangle.has(first)
-    }
-
-    invariant firsts.size == levels.size and every done in 0..story {
-      levels[done] < firsts.size
-        and firsts[levels[done]] is some(first)
-        and (first == done or (tangles.get(levels[done]) is some(tangle) and tangle.has(done)))
-    }
-
-    if level >= firsts.size { return false }
-    if firsts[level] is some(first) {
-      tangles.get_or_insert_by(level, () => [first]).push(story)
-    } else {
-      firsts[level] = story
-    }
-  }
-
-  prove every story in 0..levels.size { leads_to(round, story, story) } by {
-    chains.no_links(round, story)
-  }
-
-  for level, tangle in tangles {
-    if not chains.is_tangle(round, tangle, links.get(level) else []) { return false }
-  }
-
-  true
-}
-
-// For each level, the links whose stories are both on it.
-fn links_within_levels(tally: Tally, levels: [u32]) -> Map<u32, List<Verdict>> {
-  require levels.size == tally.round.stories.size
-  claim every _, links in result {
-    every link in links { is_link(tally.round, link) }
-  }
-
-  var by_level = Map<u32, List<Verdict>>()
-  for verdict in tally.round.verdicts {
-    level = levels[verdict.weaker]
-    if levels[verdict.stronger] == level and tally.counts(verdict) {
-      by_level.get_or_insert(level, []).push(verdict)
-    }
-  }
-
-  by_level
 }
 
 fn losses_in(tally: Tally) -> List<List<VerdictId>> {
@@ -159,58 +67,6 @@ fn graph_of(round: Round, losses: [List<VerdictId>]) -> Graph {
   Graph
     .of(losses, (edges, ids) => for id in ids { edges.add(round.verdicts[id].stronger) })
     .reversed()
-}
-
-// The lowest story in this one's tangle that the editor is connected to. If there is one, the
-// tangle's circles are left to their readers.
-pub fn Web.editors_connection(self, story: StoryId) -> StoryId? {
-  require story < @losses.size
-  claim (result is none) == is_clear_of_tangle(@round, editor, story)
-  claim if result is some(lowest) {
-    @round.is_connected(editor, lowest)
-      and are_tangled(@round, lowest, story)
-      and every tie in @round.connections {
-        if tie.reader == editor and are_tangled(@round, tie.story, story) { lowest <= tie.story }
-      }
-  }
-
-  @round.connections
-    .filter(tie => tie.reader == editor and @are_tangled(tie.story, story))
-    .map(tie => tie.story)
-    .min()
-}
-
-// Whether the editor has to leave the circles through all of these verdicts to their readers.
-pub fn Web.are_left_to_readers(self, on_circles: [VerdictId]) -> Bool {
-  // Searching for her connections once for each verdict would be slow on a long circle.
-  barred =
-    Set.of(@round.connections.filter(tie => tie.reader == editor).map(tie => @levels[tie.story]))
-  on_circles.all(id => barred.has(@levels[@round.verdicts[id].stronger]))
-}
-
-// Whether a chain leads from each story down to the other. A verdict that counts is on a circle
-// just when its two stories are tangled.
-pub fn Web.are_tangled(self, a: StoryId, b: StoryId) -> Bool {
-  claim result == are_tangled(@round, a, b) by { tangle_is_level(@round, @levels, a, b) }
-
-  @levels[a] == @levels[b]
-}
-
-pub fn Web.is_on_a_circle(self, id: VerdictId) -> Bool {
-  claim result == (@round.verdicts.get(id) is some(given) and is_on_a_circle(@round, given))
-
-  verdict = @round.verdicts.get(id) else return false
-  proof circle_is_tangle(@round, verdict)
-  @tally.counts(verdict) and @are_tangled(verdict.stronger, verdict.weaker)
-}
-
-pub fn Web.verdicts_on_circles(self) -> List<VerdictId> {
-  var ids = List<VerdictId>()
-  for id in 0..@round.verdicts.size {
-    if @is_on_a_circle(id) { ids.push(id) }
-  }
-
-  ids
 }
 
 // Returns the verdicts that exclude a story, if any do. There's one for each place on the
@@ -441,58 +297,4 @@ fn Web.may_compare_any(
     not ties.has(Connection { reader, story: rival })
       and allowed.any(story => not @tally.has_heard_from(reader, pair_of(story, rival)))
   })
-}
-
-// Short circles, the newest first, that between them have every link that's on one. Each has one
-// verdict for each of its links, whose weaker story is the next one's stronger.
-pub fn Web.circles(self) -> List<List<VerdictId>> {
-  // The editor is shown every verdict that's on a circle, and isn't called if there's none.
-  claim every id, verdict in @round.verdicts {
-    if is_on_a_circle(@round, verdict) {
-      any circle in result { shows(@round, circle, id) }
-    }
-  }
-
-  claim every circle in result {
-    every id in circle { terms.counts_by_id(@round, id) }
-  }
-
-  claim result.is_empty() or any verdict in @round.verdicts { is_on_a_circle(@round, verdict) }
-
-  beats = graph_of(@round, @losses)
-  var circles = List<List<VerdictId>>(), covered = Set<VerdictId>()
-  for id, verdict in reverse @round.verdicts {
-    invariant every shown in covered {
-      any circle in circles { shows(@round, circle, shown) }
-    }
-
-    if not @is_on_a_circle(id) or covered.has(id) { continue }
-
-    way_back = beats.shortest_path(verdict.weaker, story => story == verdict.stronger)
-      else panic("a circle leads back to where it began")
-    var circle: List<VerdictId> = [id]
-    for at in 1..way_back.size {
-      circle.push(@verdict_between(way_back[at - 1], way_back[at]))
-    }
-
-    covered.extend(@verdicts_shown(circle))
-    circles.push(circle)
-  }
-
-  circles
-}
-
-fn Web.verdicts_shown(self, circle: [VerdictId]) -> List<VerdictId> {
-  claim every id in result { shows(@round, circle, id) }
-
-  circle.flat_map(link => @tally.in_favor(link))
-}
-
-spec fn shows(round: Round, circle: [VerdictId], id: VerdictId) -> Bool {
-  any link in circle { are_one_link(round, link, id) }
-}
-
-fn Web.verdict_between(self, stronger: StoryId, weaker: StoryId) -> VerdictId {
-  @losses[weaker].first_where(id => @round.verdicts[id].stronger == stronger)
-    else panic("each edge of the graph is a verdict")
 }

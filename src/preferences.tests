@@ -36,18 +36,6 @@ test "with a quorum, one reader's word excludes nobody, and disagreement is no c
   expect Web.of(round).contenders() == [1] and Web.of(round).circles().is_empty()
 }
 
-test "levels that hide a circle, invent one or run uphill aren't accepted" {
-  round = judged(1, 3, [(0, 1), (1, 0), (1, 2)])
-  expect confirms_levels(Tally.of(round), [1, 1, 0])
-  expect not confirms_levels(Tally.of(round), each([2, 1, 0], [0, 0, 0], [0, 0, 1]))
-  expect not confirms_levels(Tally.of(round), [1, 1])
-}
-
-test "levels that put a story in a tangle that no verdict joins it to aren't accepted" {
-  expect not confirms_levels(Tally.of(judged(1, 3, [(0, 1), (1, 0)])), [0, 0, 0])
-  expect not confirms_levels(Tally.of(judged(1, 2, [])), [0, 0])
-}
-
 test "the contenders are the model's, and can fill the shortlist" (
   places: FewPlaces,
   steps: List<Step>,
@@ -73,34 +61,6 @@ test "each exclusion's grounds are unbroken chains" (places: FewPlaces, steps: L
     }
 
     expect grounds.size == places
-  }
-}
-
-test "the circles close, and have just the verdicts that are on one" (steps: List<Step>) {
-  round = played(1, steps, each(1..=3))
-  web = Web.of(round)
-  var shown = Set<VerdictId>()
-  for circle in web.circles() {
-    expect not shown.has(circle[0])
-    shown.extend(circle.flat_map(id => web.tally.in_favor(id)))
-    for at, id in circle {
-      expect round.verdicts[id].weaker == round.verdicts[circle[(at + 1) % circle.size]].stronger
-    }
-  }
-
-  (counted, sound) = (model.counted_verdicts(round), model.sound_verdicts(round))
-  for id, verdict in round.verdicts {
-    expect shown.has(id) == (counted.has(verdict) and not sound.has(verdict))
-  }
-}
-
-test "breaking a circle never lifts an exclusion" (places: FewPlaces, steps: List<Step>) {
-  round = played(places, steps)
-  contenders = Web.of(round).contenders()
-  for id in Web.of(round).circles().flat_map(circle => circle) {
-    var after = copy round
-    after.strike(id, round.verdicts[id].reader)
-    expect Web.of(after).contenders().all(story => contenders.has(story))
   }
 }
 

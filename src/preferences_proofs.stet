@@ -48,42 +48,6 @@ spec fn keeps_the_rest(round: Round, kept: [StoryId]) -> Bool {
   }
 }
 
-// A chain never climbs.
-proof fn chain_descends(round: Round, levels: [u32], chain: [Verdict], top: Int, bottom: Int) {
-  require are_levels(round, levels), 0 <= top < levels.size
-  claim if is_chain(round, chain, top, bottom) {
-    0 <= bottom < levels.size and levels[top] >= levels[bottom]
-  }
-
-  if chain.size > 0 and is_chain(round, chain, top, bottom) {
-    chain_descends(round, levels, chain[1..], chain[0].weaker, bottom)
-  }
-}
-
-proof fn circle_is_tangle(round: Round, verdict: Verdict) {
-  claim if is_link(round, verdict) {
-    is_on_a_circle(round, verdict) == are_tangled(round, verdict.stronger, verdict.weaker)
-  }
-
-  if is_link(round, verdict) { chains.one_link(round, verdict) }
-}
-
-proof fn tangle_is_level(round: Round, levels: [u32], a: Int, b: Int) {
-  require are_levels(round, levels), 0 <= a < levels.size, 0 <= b < levels.size
-  claim if are_tangled(round, a, b) { levels[a] == levels[b] }
-
-  prove every down: Chain {
-    every back: Chain {
-      if is_chain(round, down.links, a, b) and is_chain(round, back.links, b, a) {
-        levels[a] == levels[b]
-      }
-    }
-  } by {
-    chain_descends(round, levels, down.links, a, b)
-    chain_descends(round, levels, back.links, b, a)
-  }
-}
-
 proof fn extend_chain(round: Round, link: Verdict, story: Int) {
   require is_link(round, link), not is_on_a_circle(round, link)
   require link.weaker == story or stands_above(round, link.weaker, story)
