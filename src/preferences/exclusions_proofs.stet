@@ -1,5 +1,4 @@
-// Why the claims about exclusions hold. Every chain keeps to its level or goes down, so a verdict
-// between two levels can't be on a circle.
+// Why the claims about exclusions hold.
 part of preferences
 
 spec fn winners(round: Round, ids: [VerdictId]) -> [Int] {

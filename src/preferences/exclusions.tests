@@ -1,5 +1,5 @@
-import ./model
-import ./samples { FewPlaces, Step, judge, judged, played }
+import ../model
+import ../samples { FewPlaces, Step, judge, judged, played }
 
 test "a story is excluded once enough others stand above it, directly or not" {
   var round = judged(2, 4, [(0, 1), (2, 3)])
