@@ -68,23 +68,34 @@ pub fn choose(web: Web, reader: ReaderId, now: Moment, accepts_risk: Bool = fals
     return own.pair
   }
 
-  unfinished = web.unfinished_pairs(stories)
-  awaiting = unfinished.filter(pair => not held.has(pair) and web.tally.may_anyone_judge(pair))
+  unfinished = web.unfinished(stories)
+  awaiting = unfinished.awaiting.filter(pair => not held.has(pair))
   if awaiting.first_where(pair => web.tally.may_judge(reader, pair)) is some(pair) { return pair }
 
   field = size_up(web, stories, reader, held + awaiting)
   allowed = field.filter(contender => not web.round.is_connected(reader, contender.story))
   judged = web.tally.undecided_pairs_of(reader)
-  best = best_candidate(allowed, held + judged) else {
-    if best_candidate(allowed, judged) is not none { fail NoPair.in_progress }
-    if unfinished.any(pair => web.tally.has_heard_from(reader, pair)) { fail NoPair.has_spoken }
-    if best_candidate(field, []) is not none { fail NoPair.connected }
-    if web.are_left_to_readers(web.verdicts_on_circles()) { fail NoPair.with_readers }
-    fail NoPair.with_editor
-  }
+  best = best_candidate(allowed, held + judged)
+    else fail why_no_pair(web, reader, field, allowed, judged, unfinished.pairs)
 
   if best.risk * 2 >= future_count and not accepts_risk { fail NoPair.too_risky }
   best.pair
+}
+
+// Lifts each bar on the reader in turn, to find the one that keeps them from a needed pair: others'
+// holds, their own opinions and then their connections. If none does, a circle is to blame.
+fn why_no_pair(
+  web: Web,
+  reader: ReaderId,
+  field: [Contender],
+  allowed: [Contender],
+  judged: [Pair],
+  unfinished: [Pair],
+) -> NoPair {
+  if best_candidate(allowed, judged) is not none { return :in_progress }
+  if unfinished.any(pair => web.tally.has_heard_from(reader, pair)) { return :has_spoken }
+  if best_candidate(field, []) is not none { return :connected }
+  if web.are_left_to_readers(web.verdicts_on_circles()) { :with_readers } else { :with_editor }
 }
 
 spec fn is_sized_up(round: Round, contender: Contender) -> Bool {

@@ -266,7 +266,7 @@ fn read_to_the_end(
       web = Web.of(round)
       pair = choose(web, reader, noon) catch reason {
         if reason is :settled { break }
-        expect not round.holds.is_empty() or not web.unfinished_pairs(web.contenders()).is_empty()
+        expect not round.holds.is_empty() or not web.unfinished(web.contenders()).pairs.is_empty()
         continue
       }
 

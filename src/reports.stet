@@ -84,7 +84,7 @@ pub fn shortlist(web: Web) -> Text {
   }
 
   for story in contenders { text += "  {story_label(web.round, story)}\n" }
-  awaiting = web.unfinished_pairs(contenders).count(pair => web.tally.may_anyone_judge(pair))
+  awaiting = web.unfinished(contenders).awaiting.size
   if awaiting > 0 {
     text += "\n{awaiting.with_noun("pair awaits", "pairs await")} another opinion.\n"
   } else if web.stuck_pair(contenders) is some(Pair { first, second }) {

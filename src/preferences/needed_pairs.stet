@@ -56,16 +56,24 @@ pub fn Web.is_needed(self, pair: Pair) -> Bool {
   @is_open(pair) and not @are_sure_of_places(pair, graph_of(@round, @losses), @contenders())
 }
 
-// The needed pairs that have an opinion, beginning with the one that has the oldest. It takes the
-// list from `contenders`, which is too slow to work out twice.
-pub fn Web.unfinished_pairs(self, contenders: [StoryId]) -> List<Pair> {
-  claim every pair in result { is_open_question(@round, pair) }
+// Each list begins with the pair that has the oldest opinion.
+pub data Unfinished {
+  pairs: List<Pair> = [],  // the needed pairs that have an opinion
+  // those of them that some reader may judge, whether or not they're held
+  awaiting: List<Pair> = [],
+}
+
+// It takes the list from `contenders`, which is too slow to work out twice.
+pub fn Web.unfinished(self, contenders: [StoryId]) -> Unfinished {
+  claim every pair in result.pairs { is_open_question(@round, pair) }
+  claim every pair in result.awaiting { is_open_question(@round, pair) }
 
   open = @tally.undecided_pairs().filter(pair => @is_open(pair))
-  if open.is_empty() { return [] }
+  if open.is_empty() { return Unfinished {} }
 
   beats = graph_of(@round, @losses)
-  open.filter(pair => not @are_sure_of_places(pair, beats, contenders))
+  pairs = open.filter(pair => not @are_sure_of_places(pair, beats, contenders))
+  Unfinished { awaiting: pairs.filter(pair => @tally.may_anyone_judge(pair)), pairs }
 }
 
 // Too few contenders could still pass either story to fill the shortlist.
