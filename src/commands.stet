@@ -2,65 +2,21 @@
 // from 0, and their numbers are checked here.
 import cli
 import io
+import ./callers { Caller }
 import ./history
 import ./manuscripts { Manuscript }
 import ./pairing
 import ./preferences { Web }
 import ./reports { story_label, verdict_label }
-import ./round {
-  Account, Connection, Hold, Name, Pair, Reader, ReaderId, Round, StoryId, Verdict, editor,
-}
+import ./round { Connection, Hold, Name, Pair, Reader, ReaderId, Round, StoryId, Verdict, editor }
 import ./terms
 
 pub type Mistake =
-  | unnamed
-  | not_joined
-  | not_your_name
-  | not_the_editor
   | no_such_story(Int)
   | same_story
   | no_such_verdict(Int)
   | not_on_a_circle
   | left_to_readers(StoryId)
-
-// The account comes from the kernel, and the name from `--as`.
-pub data Caller { account: Account, name: Name? }
-
-// Without a name, the caller is the first reader that their account joined as.
-pub fn Caller.reader_in(self, round: Round) -> ReaderId {
-  // Nobody acts as a reader from another account.
-  claim if succeeds { round.readers.get(result)?.account == @account }
-
-  if @name is some(name) {
-    round.readers.find(Reader { name, account: @account }) else fail Mistake.not_your_name
-  } else {
-    round.readers.find_where(reader => reader.account == @account) else fail Mistake.not_joined
-  }
-}
-
-spec fn Caller.is_anonymous_in(self, round: Round) -> Bool {
-  @name is none and terms.is_shared(round, @account)
-}
-
-// What a reader does in their own name starts with this, so that it's the first refusal. Otherwise
-// one who shares an account and forgets `--as` would act as its first reader.
-fn Caller.check_is_identified(self, round: Round) {
-  claim fails == @is_anonymous_in(round)
-
-  if @name is none and round.readers.count(reader => reader.account == @account) > 1 {
-    fail Mistake.unnamed
-  }
-}
-
-// For a command that anyone may run. It's none if the caller is no reader, or could be several.
-fn Caller.known_reader_in(self, round: Round) -> ReaderId? {
-  @check_is_identified(round) catch _ { return none }
-  @reader_in(round) catch _ { return none }
-}
-
-fn Caller.check_is_editor(self, round: Round) {
-  if @reader_in(round) != editor { fail Mistake.not_the_editor }
-}
 
 pub fn story_numbered(round: Round, number: Int) -> StoryId {
   if not 1 <= number <= round.stories.size { fail Mistake.no_such_story(number) }
@@ -114,13 +70,12 @@ pub fn next(
 ) -> Text {
   // The caller ends with a pair, and nobody else gains or loses a live hold.
   claim if succeeds {
-    reader = caller.reader_in(old round)
-    any hold in round.holds { hold.reader == reader }
+    caller.reader_in(old round) is some(reader)
+      and any hold in round.holds { hold.reader == reader }
       and terms.leaves_others_their_pairs(old round, round, reader, now)
   }
 
-  caller.check_is_identified(round)
-  reader = caller.reader_in(round)
+  reader = caller.identify(round).reader()
   if round.hold_of(reader) is some(hold) and hold.is_live(now) {
     return reports.assignment(round, hold, folder) + reports.staleness(Web.of(round), hold.pair)
   }
@@ -138,7 +93,7 @@ fn assign(edit round: Round, reader: ReaderId, pair: Pair, now: Moment, folder: 
 // The reader names both stories, so that an answer can't land on a pair that they didn't read.
 pub fn prefer(edit round: Round, caller: Caller, stronger: Int, weaker: Int) -> Text {
   // A reader can always answer the pair that they hold.
-  claim if caller.reader_in(old round) returns reader
+  claim if caller.reader_in(old round) is some(reader)
       and not caller.is_anonymous_in(old round)
       and (old round).hold_of(reader) is some(hold)
       and min(stronger, weaker) == hold.pair.first + 1
@@ -156,10 +111,10 @@ pub fn prefer(edit round: Round, caller: Caller, stronger: Int, weaker: Int) -> 
     }
   }
 
-  caller.check_is_identified(round)
+  identified = caller.identify(round)
   if stronger == weaker { fail Mistake.same_story }
   id = round.answer(Verdict {
-    reader: caller.reader_in(round),
+    reader: identified.reader(),
     stronger: story_numbered(round, stronger),
     weaker: story_numbered(round, weaker),
   })
@@ -173,18 +128,17 @@ pub fn prefer(edit round: Round, caller: Caller, stronger: Int, weaker: Int) -> 
 
 pub fn release(edit round: Round, caller: Caller) -> Text {
   claim if succeeds {
-    reader = caller.reader_in(old round)
-    round.holds == (old round).holds.filter(hold => hold.reader != reader)
+    caller.reader_in(old round) is some(reader)
+      and round.holds == (old round).holds.filter(hold => hold.reader != reader)
   }
 
-  caller.check_is_identified(round)
-  round.release(caller.reader_in(round))
+  round.release(caller.identify(round).reader())
   "You hold no pair now.\n"
 }
 
 pub fn declare(edit round: Round, caller: Caller, number: Int) -> Text {
   // Any reader can declare a connection to any story, and that's the only one that's added.
-  claim if caller.reader_in(old round) returns reader
+  claim if caller.reader_in(old round) is some(reader)
       and not caller.is_anonymous_in(old round)
       and 1 <= number <= (old round).stories.size {
     declared = Connection { reader, story: number - 1 }
@@ -193,8 +147,7 @@ pub fn declare(edit round: Round, caller: Caller, number: Int) -> Text {
       and every tie in round.connections { tie == declared or (old round).connections.has(tie) }
   }
 
-  caller.check_is_identified(round)
-  reader = caller.reader_in(round)
+  reader = caller.identify(round).reader()
   story = story_numbered(round, number)
   before = copy round
   round.declare(reader, story)
@@ -243,7 +196,7 @@ pub fn quorum(edit round: Round, caller: Caller, size: Int) -> Text {
   }
 
   // The editor can always ask for as many readers as there are.
-  claim if caller.reader_in(old round) returns reader
+  claim if caller.reader_in(old round) is some(reader)
       and reader == editor
       and (old round).quorum <= size <= (old round).readers.size {
     succeeds
@@ -263,12 +216,13 @@ pub fn strike(edit round: Round, caller: Caller, number: Int) -> Text {
 
   // The verdict is struck, and in the caller's own name if it wasn't before.
   claim if succeeds {
-    round.verdicts[number - 1].struck_by
-      == ((old round).verdicts[number - 1].struck_by else caller.reader_in(old round))
+    caller.reader_in(old round) is some(reader)
+      and round.verdicts[number - 1].struck_by
+        == ((old round).verdicts[number - 1].struck_by else reader)
   }
 
   // An editor who has no connection to its tangle can always strike a verdict that's on a circle.
-  claim if caller.reader_in(old round) returns reader
+  claim if caller.reader_in(old round) is some(reader)
       and not caller.is_anonymous_in(old round)
       and reader == editor
       and (old round).verdicts.get(number - 1) is some(verdict)
@@ -277,9 +231,9 @@ pub fn strike(edit round: Round, caller: Caller, number: Int) -> Text {
     succeeds
   }
 
-  caller.check_is_identified(round)
+  identified = caller.identify(round)
   if not 1 <= number <= round.verdicts.size { fail Mistake.no_such_verdict(number) }
-  (id, reader) = (number - 1, caller.reader_in(round))
+  (id, reader) = (number - 1, identified.reader())
   before = copy round
   web = Web.of(before)
   verdict = before.verdicts[id]

@@ -4,7 +4,8 @@ import file_details
 import io
 import system
 import unix { Process }
-import ./commands { Caller, Mistake }
+import ./callers { Caller, Denial }
+import ./commands { Mistake }
 import ./history
 import ./manuscripts { BadBatch }
 import ./office { Office, Trouble }
@@ -52,7 +53,7 @@ claim never uses Round.raise_quorum except [commands.quorum]
 claim never uses Round.with_all_reinstated except [history.entries]
 
 // The caller's account is the one that the kernel reports.
-claim before Caller.reader_in(caller, _) {
+claim before Caller.look_up(caller, _) {
   any Process.identity returned identity { identity.real_user == caller.account }
 }
 
@@ -150,7 +151,7 @@ fn run(options: Options) -> Text {
 }
 
 fn next_pair(folder: Path, folder_name: Str, caller: Caller, next: Next) -> Text {
-  claim before Caller.reader_in(asker, _) { asker.account == caller.account }
+  claim before Caller.look_up(asker, _) { asker.account == caller.account }
   claim before Office.save(_, now) {
     last office.load returned was and terms.acts_only_as_named(was, now, caller.name)
   }
@@ -200,12 +201,15 @@ fn describe_refusal(refusal: Refusal) -> Text {
   }
 }
 
+table describe_denial(denial: Denial) -> Str {
+  :unnamed        => "several readers share your account; say who you are with --as NAME"
+  :not_joined     => "you aren't a reader here yet; `join NAME` makes you one"
+  :not_your_name  => "your account has no reader of that name"
+  :not_the_editor => "only the editor can do that"
+}
+
 fn describe_mistake(mistake: Mistake) -> Text {
   match mistake {
-    :unnamed => "several readers share your account; say who you are with --as NAME"
-    :not_joined => "you aren't a reader here yet; `join NAME` makes you one"
-    :not_your_name => "your account has no reader of that name"
-    :not_the_editor => "only the editor can do that"
     :no_such_story(number) => "there's no story {number}"
     :same_story => "name two different stories"
     :no_such_verdict(number) => "there's no verdict {number}"
@@ -249,6 +253,7 @@ fn main() -> u8 {
   io.with_stdout(print => print(system.raw_name_bytes(run(options)))) catch failure {
     return match failure {
       Refusal(refusal) => complain(1, describe_refusal(refusal))
+      Denial(denial) => complain(1, describe_denial(denial))
       Mistake(mistake) => complain(1, describe_mistake(mistake))
       Trouble(trouble) => complain(2, describe_trouble(trouble))
       BadBatch(reason) => complain(2, describe_bad_batch(reason))
