@@ -8,7 +8,9 @@ import ./manuscripts { Manuscript }
 import ./pairing
 import ./preferences { Web }
 import ./reports { story_label, verdict_label }
-import ./round { Connection, Hold, Name, Pair, Reader, ReaderId, Round, StoryId, Verdict, editor }
+import ./round {
+  Connection, Hold, Name, Pair, Reader, ReaderId, Round, StoryId, Verdict, VerdictId, editor,
+}
 import ./terms
 
 pub type Mistake =
@@ -21,6 +23,15 @@ pub type Mistake =
 pub fn story_numbered(round: Round, number: Int) -> StoryId {
   if not 1 <= number <= round.stories.size { fail Mistake.no_such_story(number) }
   number - 1
+}
+
+// Makes a change, and says what that did to the exclusions and circles. The change can consult the
+// web as it was before.
+fn reconsider<E>(edit round: Round, change: fn(edit Round, Web) fails E) -> Text {
+  before = copy round
+  web = Web.of(before)
+  change(edit round, web)
+  reports.consequences(web, Web.of(round))
 }
 
 pub fn join(edit round: Round, caller: Caller, name: Name) -> Text {
@@ -149,10 +160,9 @@ pub fn declare(edit round: Round, caller: Caller, number: Int) -> Text {
 
   reader = caller.identify(round).reader()
   story = story_numbered(round, number)
-  before = copy round
-  round.declare(reader, story)
+  consequences = reconsider(edit round, (edit changed, _) => changed.declare(reader, story))
   "{round.readers[reader].name} is connected to {story_label(round, story)}, and has no say on it.\n"
-    + reports.consequences(Web.of(before), Web.of(round))
+    + consequences
 }
 
 pub fn withdraw(edit round: Round, caller: Caller, number: Int) -> Text {
@@ -169,10 +179,8 @@ pub fn withdraw(edit round: Round, caller: Caller, number: Int) -> Text {
 
   caller.check_is_editor(round)
   story = story_numbered(round, number)
-  before = copy round
-  round.withdraw(story)
-  "{story_label(round, story)} is withdrawn.\n"
-    + reports.consequences(Web.of(before), Web.of(round))
+  consequences = reconsider(edit round, (edit changed, _) => changed.withdraw(story))
+  "{story_label(round, story)} is withdrawn.\n" + consequences
 }
 
 pub fn reinstate(edit round: Round, caller: Caller, number: Int) -> Text {
@@ -184,10 +192,8 @@ pub fn reinstate(edit round: Round, caller: Caller, number: Int) -> Text {
 
   caller.check_is_editor(round)
   story = story_numbered(round, number)
-  before = copy round
-  round.reinstate(story)
-  "{story_label(round, story)} is reinstated.\n"
-    + reports.consequences(Web.of(before), Web.of(round))
+  consequences = reconsider(edit round, (edit changed, _) => changed.reinstate(story))
+  "{story_label(round, story)} is reinstated.\n" + consequences
 }
 
 pub fn quorum(edit round: Round, caller: Caller, size: Int) -> Text {
@@ -203,9 +209,9 @@ pub fn quorum(edit round: Round, caller: Caller, size: Int) -> Text {
   }
 
   caller.check_is_editor(round)
-  before = copy round
-  round.raise_quorum(size)
-  "The quorum is {size}.\n" + reports.consequences(Web.of(before), Web.of(round))
+  round.check_quorum(size)  // A refusal needn't wait for a web to be built.
+  consequences = reconsider(edit round, (edit changed, _) => changed.raise_quorum(size))
+  "The quorum is {size}.\n" + consequences
 }
 
 // The editor overrules a reader only to break a circle, in a tangle that they have no connection
@@ -234,23 +240,24 @@ pub fn strike(edit round: Round, caller: Caller, number: Int) -> Text {
   identified = caller.identify(round)
   if not 1 <= number <= round.verdicts.size { fail Mistake.no_such_verdict(number) }
   (id, reader) = (number - 1, identified.reader())
-  before = copy round
-  web = Web.of(before)
-  verdict = before.verdicts[id]
+  verdict = round.verdicts[id]
   overrules = reader == editor and verdict.reader != editor and verdict.struck_by is none
-  if overrules {
-    if not web.is_on_a_circle(id) { fail Mistake.not_on_a_circle }
+  consequences = reconsider(edit round, (edit changed, web) => {
+    if overrules { check_may_overrule(web, id) }
+    changed.strike(id, reader)
+  })
 
-    // A connection to one of the verdict's own stories is the reason to give first.
-    round.check_may_judge(editor, verdict.stronger)
-    round.check_may_judge(editor, verdict.weaker)
-    if web.editors_connection(verdict.stronger) is some(story) {
-      fail Mistake.left_to_readers(story)
-    }
-  }
+  "Struck {verdict_label(round, id)}\n" + consequences
+}
 
-  round.strike(id, reader)
-  "Struck {verdict_label(round, id)}\n" + reports.consequences(web, Web.of(round))
+fn check_may_overrule(web: Web, id: VerdictId) {
+  if not web.is_on_a_circle(id) { fail Mistake.not_on_a_circle }
+
+  // A connection to one of the verdict's own stories is the reason to give first.
+  verdict = web.round.verdicts[id]
+  web.round.check_may_judge(editor, verdict.stronger)
+  web.round.check_may_judge(editor, verdict.weaker)
+  if web.editors_connection(verdict.stronger) is some(story) { fail Mistake.left_to_readers(story) }
 }
 
 pub fn show_history(round: Round, caller: Caller, number: Int) -> Text {

@@ -155,9 +155,13 @@ pub fn Round.raise_quorum(edit self, quorum: Int) {
   claim succeeds == (old @quorum <= quorum <= @readers.size)
   claim @quorum == if succeeds { quorum } else { old @quorum }
 
+  @check_quorum(quorum)
+  @quorum = quorum
+}
+
+pub fn Round.check_quorum(self, quorum: Int) {
   if quorum < @quorum { fail Refusal.lower_quorum }
   if quorum > @readers.size { fail Refusal.too_few_readers }
-  @quorum = quorum
 }
 
 // An account gets one name, or a reader could shed their connections by joining again. Only the
