@@ -43,6 +43,8 @@ pub fn entries(round: Round, story: StoryId, viewer: ReaderId?) -> List<Entry> {
   var found = List<Entry>()
   for id, verdict in round.verdicts {
     invariant every entry in found { entry.id < id }
+
+    // Of the verdicts so far, just those that the claim calls for have been picked.
     invariant every done in 0..id {
       earlier = round.verdicts[done]
       (any entry in found { entry.id == done })

@@ -63,6 +63,7 @@ proof fn decided_is_known(round: Round, winner: Int, loser: Int) {
   }
 
   if is_decided_for(round, winner, loser) {
+    // Any one supporter's verdict is a chain of one link.
     prove terms.prefers(round, supporters(round, winner, loser)[0], winner, loser)
   }
 }
@@ -75,7 +76,9 @@ pub proof fn unknown_is_undecided(round: Round, pair: Pair) {
   claim round.quorum > 1
     or every verdict in round.verdicts { not is_opinion_on(round, verdict, pair) }
 
-  // A decision for either story would join the two.
+  // A decision for the first story would join the two.
   decided_is_known(round, pair.first, pair.second)
+
+  // So would one for the second.
   decided_is_known(round, pair.second, pair.first)
 }
