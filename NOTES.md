@@ -56,10 +56,10 @@ README.md defines the words that are used here.
   was started without it is refused as soon as a second reader joins from its account.
 
 ### Circles and strikes
-- The editor's connection bars her only from its own tangle, as that is when she strikes. So she may break a
-  circle that stands above her story, even if that decides its fate. A withdrawn story is in no tangle, and a
-  strike stands, whatever is declared or reinstated later. Her refusal names the lowest story of the tangle
-  that she's connected to, unless she's connected to one of the verdict's own.
+- The editor's connection bars her only from her story's own tangle. So she may break a circle that stands
+  above that story, even if that decides its fate. A withdrawn story is in no tangle, and a strike stands,
+  whatever is declared or reinstated later. A refusal names the lowest story of the tangle that she's
+  connected to, unless she's connected to one of the verdict's own.
 - A circle that's left to its readers waits for them, however long that takes. A message says that a circle
   is left to them if all that it's about are. For a change, those are the circles that it closed. For `next`,
   they're all that stand.
