@@ -292,8 +292,8 @@ tested.
   with a slow model.
 - `shortlist` calls a round stuck just when it is, names the right pair, and counts the pairs that await an
   opinion. A message says rightly whose a circle is. These are compared with the model too.
-- The commands besides `history` show no hidden opinion either. The test reverses one, and compares what each command
-  then says to another reader, with and without withdrawals.
+- The commands besides `history` show no hidden opinion either. The test reverses one, and compares what
+  each command then says to another reader, with and without withdrawals.
 - The pair favors stories that the reader knows, and readers who agree finish with little effort.
 - `release` needs `--as` on a shared account, and the right refusal is given when several apply.
 - Tests alone cover reading the command line, who may join under which name, waiting, and all that's
